@@ -1,0 +1,152 @@
+// The peat under one cell of the map: a stack of dated layers, and the account of their carbon.
+// Other modules can change a Column only through the methods here, so its rules hold whatever they
+// do.
+
+// A cell is 5 m square and a cubic meter of peat holds 40 kg of carbon, so a gram of carbon is one
+// micrometer of peat. The same number is therefore a weight and a thickness.
+pub type Grams = Size
+
+pub const years_per_step = 5
+pub const years_per_layer = 50
+pub const max_layers = 64
+
+// In each step, peat loses one part in this many.
+const dry_rot = 25
+const wet_rot = 1600
+
+pub type Plant = sedge | green_moss | red_moss | heather
+
+// `laid` is all the carbon that the layer was ever given, and `carbon` is what's left of it.
+pub data Layer { first_year: Int, last_year: Int, plant: Plant, laid: Grams, carbon: Grams }
+  where first_year <= last_year
+
+// The layers run from the bottom up.
+pub type Column {
+  pub readonly layers: List<Layer> = [],
+  pub readonly taken: Grams = 0,
+  pub readonly stored: Grams = 0,
+  pub readonly released: Grams = 0,
+}
+  // Carbon taken from the air equals what is stored plus what has been released.
+  claim @taken == @stored + @released
+  claim @stored == carbon_in(@layers)
+  // Older layers lie beneath younger ones.
+  claim is_oldest_first(@layers)
+  claim @layers.size <= max_layers
+
+pub spec fn carbon_in(layers: [Layer]) -> Int { layers.sum(layer => layer.carbon) }
+
+pub spec fn is_oldest_first(layers: [Layer]) -> Bool {
+  every upper in 0..layers.size {
+    every lower in 0..upper { layers[lower].last_year < layers[upper].first_year }
+  }
+}
+
+pub fn Column.new() -> Column { Column {} }
+
+// ## Growing
+
+// Lays a step's dead plants on top, with carbon that they took from the air.
+pub fn Column.grow(edit self, year: Size, plant: Plant, carbon: Grams) {
+  claim @taken == old @taken + carbon and @released == old @released
+  claim if carbon > 0 { @layers[@layers.size - 1].last_year >= year }
+
+  if carbon == 0 { return }
+  @taken += carbon
+  @stored += carbon
+  top = @layers.size - 1
+  fresh = Layer { first_year: year, last_year: year, plant, laid: carbon, carbon }
+  if top >= 0 and year / years_per_layer <= @layers[top].last_year / years_per_layer {
+    @layers[top] = joined(@layers[top], fresh)
+  } else {
+    if @layers.size == max_layers { join_thinnest(edit @layers) }
+    @layers.push(fresh)
+  }
+}
+
+fn joined(lower: Layer, upper: Layer) -> Layer {
+  Layer {
+    first_year: lower.first_year,
+    last_year: max(lower.last_year, upper.last_year),
+    plant: if lower.carbon > upper.carbon { lower.plant } else { upper.plant },
+    laid: lower.laid + upper.laid,
+    carbon: lower.carbon + upper.carbon,
+  }
+}
+
+// Two thin neighbors become one layer, so that a bog can run for ever in the same memory.
+fn join_thinnest(edit layers: List<Layer>) {
+  proved require layers.size >= 2 and is_oldest_first(layers)
+  claim layers.size == old layers.size - 1 and is_oldest_first(layers)
+  claim carbon_in(layers) == carbon_in(old layers)
+  claim layers[layers.size - 1].last_year == (old layers)[layers.size].last_year
+
+  var thinnest = 0
+  for at in 1..layers.size - 1 {
+    if pair_at(layers, at) < pair_at(layers, thinnest) { thinnest = at }
+  }
+
+  upper = layers.remove(thinnest + 1)
+  layers[thinnest] = joined(layers[thinnest], upper)
+}
+
+fn pair_at(layers: [Layer], at: Int) -> Int { layers[at].carbon + layers[at + 1].carbon }
+
+// ## Rotting
+
+// What becomes of a layer in a step, when its top is `freeboard` above the water.
+spec fn rots_to(before: Layer, after: Layer, freeboard: Int) -> Bool {
+  dry = min(max(freeboard, 0), before.carbon)
+  after.carbon == before.carbon - (dry + 24) / 25 - (before.carbon - dry) / 1600
+    and identical(after, Layer { ..before, carbon: after.carbon })
+}
+
+// Rots the peat for one step. The water stands `water` micrometers above the column's foot.
+pub fn Column.rot(edit self, water: Size) {
+  spec before = old @layers
+
+  claim @taken == old @taken and @layers.size == before.size
+
+  // Each layer rots quickly where it's above the water, and slowly where it's beneath.
+  claim every k in 0..before.size {
+    rots_to(before[k], @layers[k], carbon_in(before[..k + 1]) - water)
+  }
+
+  // A drowned column keeps all but a sliver, and a drained one can't stay as it is.
+  claim if water >= old @stored { (old @stored - @stored) * 1600 <= old @stored }
+  claim (old @stored - @stored) * 25 >= old @stored - water
+
+  var foot = 0, lost = 0
+  for at, edit layer in @layers {
+    invariant foot == carbon_in(before[..at]) and lost == foot - carbon_in(@layers[..at])
+    invariant every k in 0..at {
+      rots_to(before[k], @layers[k], carbon_in(before[..k + 1]) - water)
+    }
+
+    invariant lost * 25 >= foot - water and (foot > water or lost * 1600 <= foot)
+
+    wet = (water - foot).clamp(0, layer.carbon)
+    loss = (layer.carbon - wet).ceil_div(dry_rot) + wet / wet_rot
+    foot += layer.carbon
+    layer.carbon -= loss
+    lost += loss
+  }
+
+  @stored -= lost
+  @released += lost
+}
+
+// ## Cutting
+
+// Digs peat off the top until only `keep` is left. What's dug out dries and returns to the air.
+pub fn Column.cut_to(edit self, keep: Grams) {
+  claim @stored == min(old @stored, keep) and @taken == old @taken
+
+  while @stored > keep {
+    top = @layers.size - 1
+    spoil = min(@layers[top].carbon, @stored - keep)
+    @stored -= spoil
+    @released += spoil
+    if spoil == @layers[top].carbon { @layers.truncate(top) } else { @layers[top].carbon -= spoil }
+  }
+}
