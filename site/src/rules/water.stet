@@ -1,0 +1,64 @@
+// The water that each cell holds, and how cells pass it sideways.
+import ./grid { Cell, Height, cell_count, height, width }
+
+// How hard it is for water to cross a cell. Two cells with the least come level in one exchange.
+pub type Resistance = Int where least_resistance <= it <= 10_000
+pub const least_resistance = 16
+
+// A cell's floor is its mineral ground, and its depth counts all the water above that, whether
+// it's in the peat or stands over it.
+pub type Water { pub readonly floors: List<Height>, pub readonly depths: List<Height> }
+  where floors.size == cell_count and depths.size == cell_count
+
+pub fn Water.new(take floors: List<Height>) -> Water {
+  require floors.size == cell_count
+
+  Water { floors, depths: List.filled(cell_count, 0) }
+}
+
+pub fn Water.level(self, cell: Cell) -> Int { @floors[cell] + @depths[cell] }
+
+pub fn Water.pour(edit self, cell: Cell, amount: Height) { @depths[cell] += amount }
+
+// Takes away whatever is deeper than `depth`.
+pub fn Water.drain_to(edit self, cell: Cell, depth: Int) {
+  @depths[cell] = min(@depths[cell], max(depth, 0))
+}
+
+pub fn Water.lower_floor(edit self, cell: Cell, floor: Height) {
+  @floors[cell] = min(@floors[cell], floor)
+}
+
+// Every cell exchanges water with each of its four neighbors. The pairs take turns like the bricks
+// in a wall, since a plain sweep would carry water farther one way than the other.
+pub fn Water.flow(edit self, resistances: [Resistance]) {
+  require resistances.size == cell_count
+
+  // Passing water sideways neither makes any nor loses any.
+  claim @depths.sum() == old @depths.sum()
+
+  for first in 0..2 {
+    for y in 0..height {
+      for x in first..width - 1 by 2 { @exchange(y * width + x, y * width + x + 1, resistances) }
+    }
+
+    for y in first..height - 1 by 2 {
+      for x in 0..width { @exchange(y * width + x, (y + 1) * width + x, resistances) }
+    }
+  }
+}
+
+fn Water.exchange(edit self, a: Cell, b: Cell, resistances: [Resistance]) {
+  proved require a != b and resistances.size == cell_count
+  spec fall = old @level(a) - old @level(b)
+
+  claim @depths.sum() == old @depths.sum()
+
+  // Water runs only downhill, and never so far that the slope is reversed.
+  claim min(fall, 0) <= @level(a) - @level(b) <= max(fall, 0)
+
+  wanted = (@level(a) - @level(b)) * least_resistance / (resistances[a] + resistances[b])
+  moved = max(min(wanted, @depths[a]), -@depths[b])
+  @depths[a] -= moved
+  @depths[b] += moved
+}
