@@ -1,0 +1,153 @@
+// The whole piece of land, and what happens to it as the years pass.
+import shading { Vec2, noise, random, smoothstep, vec2 }
+import ./grid { Cell, Height, beside, cell_count, in_meters, meter, middle_of, millimeter }
+import ./peat { Column, years_per_step }
+import ./plants { Cover, Site }
+import ./water { Water }
+import ./weather { Rainfall }
+
+const flows_per_year = 4
+const wallow_depth: F32 = 0.8
+
+// The rim of the map can't be dug, so that rain always has somewhere to soak away.
+const rim_cells = 4
+
+// `meadow` is the height of the ground before anyone dug it.
+pub type Bog {
+  pub readonly year: Size = 0,
+  pub readonly meadow: List<Height>,
+  pub readonly water: Water,
+  pub readonly columns: List<Column>,
+  pub readonly covers: List<Cover>,
+  luck: List<F32>,
+}
+  where meadow.size == cell_count
+    and columns.size == cell_count
+    and covers.size == cell_count
+    and luck.size == cell_count
+
+// A dry meadow, where nothing will happen until someone digs.
+pub fn Bog.new(seed: u16) -> Bog {
+  shift = vec2(random(seed), random(Int(seed) + 1)) * 500
+  meadow = List.filled_by(cell_count, cell => {
+    in_micrometers(1.5 + 0.12 * noise(middle_of(cell) / 14 + shift))
+  })
+
+  Bog {
+    meadow,
+    water: Water(meadow),
+    columns: List.filled(cell_count, Column()),
+    covers: List.filled(cell_count, Cover {}),
+    luck: List.filled_by(cell_count, cell => noise(middle_of(cell) / 2.2 + shift) * 2 - 1),
+  }
+}
+
+// A meadow with a muddy hollow in it, whose outline depends on the seed.
+pub fn Bog.with_hollow(seed: u16) -> Bog {
+  var bog = Bog(seed)
+  middle = vec2(F32(grid.width), F32(grid.height)) / 2
+  for cell in 0..cell_count {
+    place = middle_of(cell)
+    wobble = noise(place / 17 + vec2(F32(seed % 100) * 7, 5)) - 0.5
+    bog.dig_cell(cell, ((place - middle) / vec2(44, 23)).length() + wobble * 0.5)
+  }
+
+  bog
+}
+
+fn in_micrometers(meters: F32) -> Height { (meters * F32(meter)).to_int_clamped(0, 1000 * meter) }
+
+// ## Measuring
+
+pub fn Bog.surface(self, cell: Cell) -> Int { @water.floors[cell] + @columns[cell].stored }
+
+// How far the surface is above the water, in meters. It's negative in a pool.
+pub fn Bog.dryness(self, cell: Cell) -> F32 { in_meters(@surface(cell) - @water.level(cell)) }
+
+// How far the surface is above the old meadow, in meters.
+pub fn Bog.rise(self, cell: Cell) -> F32 { in_meters(@surface(cell) - @meadow[cell]) }
+
+// Digging puddles the ground, which then holds water. Everywhere else it leaks.
+pub fn Bog.is_dug(self, cell: Cell) -> Bool { @water.floors[cell] < @meadow[cell] }
+
+// ## Digging
+
+// `offset` is 0 in the middle of the wallow, and 1 at its edge.
+fn Bog.dig_cell(edit self, cell: Cell, offset: F32) {
+  if offset >= 1 or grid.distance_to_edge(cell) < rim_cells { return }
+  depth = in_micrometers(0.02 + wallow_depth * smoothstep(1.1, 0.2, offset))
+  @water.lower_floor(cell, @meadow[cell] - depth)
+  @covers[cell] = plants.bare_mud
+}
+
+// ## Passing time
+
+// Moves everything on by `years_per_step`.
+pub fn Bog.step(edit self, rainfall: Rainfall) {
+  for _ in 0..years_per_step {
+    @rain(weather.rain_in(@year, rainfall))
+    @year += 1
+  }
+
+  @grow_and_rot()
+}
+
+fn Bog.rain(edit self, amount: Height) {
+  for cell in 0..cell_count {
+    @water.pour(cell, amount)
+    if not @is_dug(cell) { @water.drain_to(cell, after_seeping(@water.depths[cell])) }
+  }
+
+  resistances = List.filled_by(cell_count, cell => @covers[cell].resistance(@dryness(cell)))
+  for _ in 0..flows_per_year { @water.flow(resistances) }
+}
+
+// Undug ground drinks more than the wettest year brings.
+fn after_seeping(depth: Height) -> Int { depth - 20 * millimeter - depth / 30 }
+
+fn Bog.grow_and_rot(edit self) {
+  // Every cell sees its neighbors as they were before the step.
+  hummocks = @covers.map(cover => cover.hummock)
+  for cell in 0..cell_count {
+    if @water.depths[cell] == 0 and @columns[cell].stored == 0 and not @is_dug(cell) { continue }
+    site = @site_at(cell, hummocks)
+    @covers[cell].adapt(site)
+    growth = in_micrometers(@covers[cell].growth(site) * F32(years_per_step))
+    @columns[cell].rot(@water.depths[cell])
+    @columns[cell].grow(@year, @covers[cell].main_plant(), growth)
+  }
+}
+
+const adjoining: [(i16, i16); _] = [(0, 0), (1, 0), (-1, 0), (0, 1), (0, -1)]
+const ring: [(i16, i16); _] = [(3, 0), (2, 2), (0, 3), (-2, 2), (-3, 0), (-2, -2), (0, -3), (2, -2)]
+
+fn Bog.site_at(self, cell: Cell, hummocks: [F32]) -> Site {
+  slope = @slope_at(cell)
+  var near: F32 = 0, far: F32 = 0, weights: F32 = 0
+  for (east, south) in adjoining { near += hummocks[beside(cell, east, south)] }
+  for (east, south) in ring {
+    // On a slope, the cells that are straight uphill and downhill count the most.
+    fall = slope.x * F32(east) + slope.y * F32(south)
+    weight = fall * fall + slope.length_squared() * 1.5 + 0.002
+    far += hummocks[beside(cell, east, south)] * weight
+    weights += weight
+  }
+
+  Site {
+    water: in_meters(@water.depths[cell]),
+    dryness: @dryness(cell),
+    rise: @rise(cell),
+    slope: slope.length(),
+    hummocks_near: near / F32(adjoining.size),
+    hummocks_far: far / weights,
+    luck: @luck[cell],
+  }
+}
+
+// The slope of the water, in meters for each cell to the east and to the south.
+fn Bog.slope_at(self, cell: Cell) -> Vec2 {
+  vec2(
+    in_meters(@water.level(beside(cell, 3, 0)) - @water.level(beside(cell, -3, 0))),
+    in_meters(@water.level(beside(cell, 0, 3)) - @water.level(beside(cell, 0, -3))),
+  ) / 6
+}

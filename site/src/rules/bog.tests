@@ -1,0 +1,32 @@
+import ./grid { cell_at }
+import ./helpers { aged, count_cells, run, summit }
+
+test "no peat forms on a meadow that nobody digs, even in the heaviest rain" {
+  var bog = Bog(1)
+  run(edit bog, 200, rainfall: 200)
+  expect bog.columns.all(column => column.taken == 0)
+}
+
+test "the hollow first fills with water, and lays down sedge peat" {
+  bog = aged(150)
+  expect bog.dryness(summit) < -0.2 and bog.rise(summit) < 0
+  expect bog.columns[summit].layers.map(layer => layer.plant) == [:sedge, :sedge, :sedge, :sedge]
+}
+
+test "a dome rises, holds up its own water, and has pools and hummocks" {
+  set_time_limit(120s)
+  var bog = aged(1500)
+  (shoulder, foot) = (cell_at(36, 36), cell_at(8, 36))
+  expect bog.rise(summit) > 2 and bog.rise(summit) > bog.rise(shoulder) + 0.5
+  expect bog.rise(shoulder) > 0.5 and bog.rise(foot) == 0
+  expect bog.water.level(summit) > bog.meadow[summit] + 2 * meter
+
+  pools = count_cells(cell => bog.rise(cell) > 1 and bog.dryness(cell) < -0.05)
+  hummocks = count_cells(cell => bog.covers[cell].hummock > 0.5 and bog.dryness(cell) > 0.1)
+  expect 200 < pools < 1200 and 400 < hummocks < 1600
+
+  // The dome lives on rain alone, so a drought shrinks it.
+  before = bog.rise(summit)
+  run(edit bog, 400, rainfall: 0)
+  expect bog.rise(summit) < before - 0.5 and bog.covers[summit].main_plant() == :heather
+}
