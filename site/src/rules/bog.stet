@@ -3,11 +3,15 @@ import shading { Vec2, noise, random, smoothstep, vec2 }
 import ./grid { Cell, Height, beside, cell_count, in_meters, meter, middle_of, millimeter }
 import ./peat { Column, years_per_step }
 import ./plants { Cover, Site }
-import ./water { Water }
+import ./water { Resistance, Water }
 import ./weather { Rainfall }
 
 const flows_per_year = 4
-const wallow_depth: F32 = 0.8
+const meadow_resistance = 70
+
+// These two are in meters.
+pub const meadow_level: F32 = 1.5
+const wallow_depth: F32 = 0.7
 
 // The rim of the map can't be dug, so that rain always has somewhere to soak away.
 const rim_cells = 4
@@ -30,7 +34,7 @@ pub type Bog {
 pub fn Bog.new(seed: u16) -> Bog {
   shift = vec2(random(seed), random(Int(seed) + 1)) * 500
   meadow = List.filled_by(cell_count, cell => {
-    in_micrometers(1.5 + 0.12 * noise(middle_of(cell) / 14 + shift))
+    in_micrometers(meadow_level + 0.12 * (noise(middle_of(cell) / 14 + shift) - 0.5))
   })
 
   Bog {
@@ -45,11 +49,12 @@ pub fn Bog.new(seed: u16) -> Bog {
 // A meadow with a muddy hollow in it, whose outline depends on the seed.
 pub fn Bog.with_hollow(seed: u16) -> Bog {
   var bog = Bog(seed)
+  shift = vec2(F32(seed % 100) * 7 + 3.3, 11.6)
   middle = vec2(F32(grid.width), F32(grid.height)) / 2
   for cell in 0..cell_count {
     place = middle_of(cell)
-    wobble = noise(place / 17 + vec2(F32(seed % 100) * 7, 5)) - 0.5
-    bog.dig_cell(cell, ((place - middle) / vec2(44, 23)).length() + wobble * 0.5)
+    wobble = noise(place / 15 + shift) * 0.45 + noise(place / 6 + shift) * 0.14 - 0.3
+    bog.dig_cell(cell, ((place - middle) / vec2(45, 25)).length() + wobble)
   }
 
   bog
@@ -67,38 +72,52 @@ pub fn Bog.dryness(self, cell: Cell) -> F32 { in_meters(@surface(cell) - @water.
 // How far the surface is above the old meadow, in meters.
 pub fn Bog.rise(self, cell: Cell) -> F32 { in_meters(@surface(cell) - @meadow[cell]) }
 
+// The greatest rise anywhere.
+pub fn Bog.summit(self) -> F32 {
+  var highest = 0
+  for cell in 0..cell_count { highest = max(highest, @surface(cell) - @meadow[cell]) }
+  in_meters(highest)
+}
+
 // Digging puddles the ground, which then holds water. Everywhere else it leaks.
 pub fn Bog.is_dug(self, cell: Cell) -> Bool { @water.floors[cell] < @meadow[cell] }
+
+// Nothing changes on such a cell, since its rain soaks straight in.
+fn Bog.is_dry_meadow(self, cell: Cell) -> Bool {
+  @water.depths[cell] == 0 and not @is_dug(cell) and @columns[cell].stored == 0
+}
 
 // ## Digging
 
 // `offset` is 0 in the middle of the wallow, and 1 at its edge.
 fn Bog.dig_cell(edit self, cell: Cell, offset: F32) {
   if offset >= 1 or grid.distance_to_edge(cell) < rim_cells { return }
-  depth = in_micrometers(0.02 + wallow_depth * smoothstep(1.1, 0.2, offset))
-  @water.lower_floor(cell, @meadow[cell] - depth)
+  depth = 0.05 + (wallow_depth + @luck[cell] * 0.14) * smoothstep(1.15, 0.1, offset)
+  @water.lower_floor(cell, @meadow[cell] - in_micrometers(depth))
+
+  // The deepest spots strike water.
+  @water.pour(cell, in_micrometers(depth - 0.55 - in_meters(@water.depths[cell])))
   @covers[cell] = plants.bare_mud
 }
 
 // ## Passing time
 
-// Moves everything on by `years_per_step`.
-pub fn Bog.step(edit self, rainfall: Rainfall) {
-  for _ in 0..years_per_step {
-    @rain(weather.rain_in(@year, rainfall))
-    @year += 1
-  }
-
-  @grow_and_rot()
+// Water moves every year. Plants and peat are slower, and take a step every few years.
+pub fn Bog.pass_year(edit self, rainfall: Rainfall) {
+  @rain(weather.rain_in(@year, rainfall))
+  @year += 1
+  if @year % years_per_step == 0 { @grow_and_rot() }
 }
 
 fn Bog.rain(edit self, amount: Height) {
+  var resistances: List<Resistance> = List.filled(cell_count, meadow_resistance)
   for cell in 0..cell_count {
+    if @is_dry_meadow(cell) { continue }
     @water.pour(cell, amount)
     if not @is_dug(cell) { @water.drain_to(cell, after_seeping(@water.depths[cell])) }
+    resistances[cell] = @covers[cell].resistance(@dryness(cell))
   }
 
-  resistances = List.filled_by(cell_count, cell => @covers[cell].resistance(@dryness(cell)))
   for _ in 0..flows_per_year { @water.flow(resistances) }
 }
 
@@ -109,11 +128,12 @@ fn Bog.grow_and_rot(edit self) {
   // Every cell sees its neighbors as they were before the step.
   hummocks = @covers.map(cover => cover.hummock)
   for cell in 0..cell_count {
-    if @water.depths[cell] == 0 and @columns[cell].stored == 0 and not @is_dug(cell) { continue }
+    if @is_dry_meadow(cell) { continue }
     site = @site_at(cell, hummocks)
     @covers[cell].adapt(site)
     growth = in_micrometers(@covers[cell].growth(site) * F32(years_per_step))
-    @columns[cell].rot(@water.depths[cell])
+    @columns[cell].rot_in_air(@water.depths[cell])
+    @columns[cell].rot_slowly()
     @columns[cell].grow(@year, @covers[cell].main_plant(), growth)
   }
 }

@@ -1,11 +1,10 @@
 import ./bog { Bog }
 import ./grid { Cell, cell_at, cell_count }
-import ./peat { years_per_step }
 
 pub const summit = cell_at(64, 36)
 
 pub fn run(edit land: Bog, years: Int, rainfall: u8 = 100) {
-  for _ in 0..years / years_per_step { land.step(rainfall) }
+  for _ in 0..years { land.pass_year(rainfall) }
 }
 
 // The opening hollow, after this many years of the usual rain.

@@ -10,9 +10,13 @@ pub const years_per_step = 5
 pub const years_per_layer = 50
 pub const max_layers = 64
 
-// In each step, peat loses one part in this many.
+// Dry peat loses one part in `dry_rot` at each step. Any peat loses one part in `slow_rot` over
+// `turns` steps, which is 64 times slower.
 const dry_rot = 25
-const wet_rot = 1600
+const slow_rot = 160
+const turns = 10
+
+type Turn = Int where 0 <= it < turns
 
 pub type Plant = sedge | green_moss | red_moss | heather
 
@@ -26,6 +30,7 @@ pub type Column {
   pub readonly taken: Grams = 0,
   pub readonly stored: Grams = 0,
   pub readonly released: Grams = 0,
+  turn: Turn = 0,
 }
   // Carbon taken from the air equals what is stored plus what has been released.
   claim @taken == @stored + @released
@@ -94,46 +99,84 @@ fn pair_at(layers: [Layer], at: Int) -> Int { layers[at].carbon + layers[at + 1]
 
 // ## Rotting
 
-// What becomes of a layer in a step, when its top is `freeboard` above the water.
-spec fn rots_to(before: Layer, after: Layer, freeboard: Int) -> Bool {
-  dry = min(max(freeboard, 0), before.carbon)
-  after.carbon == before.carbon - (dry + 24) / 25 - (before.carbon - dry) / 1600
+// Whether `after` is the same layer, less this much carbon.
+spec fn has_lost(before: Layer, after: Layer, loss: Int) -> Bool {
+  after.carbon == before.carbon - loss
     and identical(after, Layer { ..before, carbon: after.carbon })
 }
 
-// Rots the peat for one step. The water stands `water` micrometers above the column's foot.
-pub fn Column.rot(edit self, water: Size) {
+// How much of a layer lies above the water.
+spec fn dry_part(layers: [Layer], at: Int, water: Int) -> Int {
+  require 0 <= at < layers.size
+
+  min(max(carbon_in(layers[..at + 1]) - water, 0), layers[at].carbon)
+}
+
+// The quick rot of one step. The water stands `water` micrometers above the column's foot.
+pub fn Column.rot_in_air(edit self, water: Size) {
   spec before = old @layers
 
   claim @taken == old @taken and @layers.size == before.size
 
-  // Each layer rots quickly where it's above the water, and slowly where it's beneath.
+  // Each layer loses a twenty-fifth of what it has above the water, and nothing beneath.
   claim every k in 0..before.size {
-    rots_to(before[k], @layers[k], carbon_in(before[..k + 1]) - water)
+    has_lost(before[k], @layers[k], (dry_part(before, k, water) + 24) / 25)
   }
 
-  // A drowned column keeps all but a sliver, and a drained one can't stay as it is.
-  claim if water >= old @stored { (old @stored - @stored) * 1600 <= old @stored }
+  // The peat never rots away to below the water, and what's above it can't stay as it is.
+  claim @stored >= min(old @stored, water)
   claim (old @stored - @stored) * 25 >= old @stored - water
 
-  var foot = 0, lost = 0
-  for at, edit layer in @layers {
-    invariant foot == carbon_in(before[..at]) and lost == foot - carbon_in(@layers[..at])
-    invariant every k in 0..at {
-      rots_to(before[k], @layers[k], carbon_in(before[..k + 1]) - water)
+  var at = @layers.size, top = @stored, lost = 0
+  while top > water {
+    invariant 0 <= at <= @layers.size == before.size and top == carbon_in(before[..at])
+    invariant every k in 0..at { identical(@layers[k], before[k]) }
+    invariant every k in at..before.size {
+      has_lost(before[k], @layers[k], (dry_part(before, k, water) + 24) / 25)
     }
 
-    invariant lost * 25 >= foot - water and (foot > water or lost * 1600 <= foot)
+    invariant carbon_in(@layers) == @stored - lost
+    invariant 0 <= lost <= max(@stored - max(top, water), 0) <= lost * 25
 
-    wet = (water - foot).clamp(0, layer.carbon)
-    loss = (layer.carbon - wet).ceil_div(dry_rot) + wet / wet_rot
-    foot += layer.carbon
-    layer.carbon -= loss
+    at -= 1
+    loss = min(top - water, @layers[at].carbon).ceil_div(dry_rot)
+    top -= @layers[at].carbon
+    @layers[at].carbon -= loss
     lost += loss
   }
 
   @stored -= lost
   @released += lost
+}
+
+// The slow rot of one step, which goes on even under water. Layers take turns, since visiting them
+// all at each step would be most of the work of running a bog.
+pub fn Column.rot_slowly(edit self) {
+  spec before = old @layers
+
+  claim @taken == old @taken and @layers.size == before.size
+
+  // Each layer has a turn once in ten steps, and then loses a 160th.
+  claim @turn == (old @turn + 1) % 10
+  claim every k in 0..before.size {
+    has_lost(before[k], @layers[k], if k % 10 == old @turn { before[k].carbon / 160 } else { 0 })
+  }
+
+  for at in @turn..@layers.size by turns {
+    invariant at % 10 == @turn
+    invariant every k in at..before.size { identical(@layers[k], before[k]) }
+    invariant every k in 0..before.size { k % 10 == @turn or identical(@layers[k], before[k]) }
+    invariant every k in 0..min(at, before.size) {
+      k % 10 != @turn or has_lost(before[k], @layers[k], before[k].carbon / 160)
+    }
+
+    loss = @layers[at].carbon / slow_rot
+    @layers[at].carbon -= loss
+    @stored -= loss
+    @released += loss
+  }
+
+  @turn = (@turn + 1) % turns
 }
 
 // ## Cutting

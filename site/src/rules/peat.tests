@@ -17,9 +17,15 @@ test "a layer gathers fifty years of growth" {
 
 test "only the peat above the water rots quickly" {
   var column = three_layers()
-  column.rot(150_000)
-  expect thicknesses(column) == [100_000 - 62, 100_000 - 2000 - 31, 100_000 - 4000]
-  expect column.released == 6093
+  column.rot_in_air(150_000)
+  expect thicknesses(column) == [100_000, 100_000 - 2000, 100_000 - 4000]
+  expect column.released == 6000
+}
+
+test "in fifty years, slow rot takes a 160th of every layer" {
+  var column = three_layers()
+  for _ in 0..50 / years_per_step { column.rot_slowly() }
+  expect thicknesses(column) == [100_000 - 625, 100_000 - 625, 100_000 - 625]
 }
 
 test "a spade takes the youngest peat first" {
@@ -40,14 +46,15 @@ test "a full column joins its two thinnest neighbors" {
     == Layer { first_year: 350, last_year: 400, plant: :sedge, laid: 2, carbon: 2 }
 }
 
-type Event = grow(year: u16, carbon: u16) | rot(water: u16) | cut(keep: u16)
+type Event = grow(year: u16, carbon: u16) | dry(water: u16) | age | cut(keep: u16)
 
 test "no history, even with its years out of order, breaks the account" (events: List<Event>) {
   var column = Column()
   for event in events {
     match event {
       :grow(year, carbon) => column.grow(year, :heather, carbon)
-      :rot(water) => column.rot(water)
+      :dry(water) => column.rot_in_air(water)
+      :age => column.rot_slowly()
       :cut(keep) => column.cut_to(keep)
     }
 

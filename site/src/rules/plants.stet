@@ -32,14 +32,16 @@ pub fn Cover.adapt(edit self, site: Site) {
 // below. That's all it takes to line the hummocks up in broken rings around the dome.
 fn hummock_vigor(site: Site) -> F32 {
   company = 1.55 * (site.hummocks_near - site.hummocks_far)
-  saturate(company + 0.1 + clamp(site.dryness, -0.3, 0.2) * 0.8 + site.luck * 0.45)
+  footing = clamp(site.dryness, -0.3, 0.2) * 0.8 - smoothstep(0.1, 0.3, site.slope) * 0.17
+  saturate(company + footing + 0.1 + site.luck * 0.55)
 }
 
 // The dryness at which these plants stop growing. They build up until they near it, so hummocks
 // stand proud of the water, and the flat ground between them drowns.
 fn Cover.driest(self, site: Site) -> F32 {
-  flooding = @moss * smoothstep(0.16, 0.05, site.slope + site.luck * 0.06)
-  mix(mix(0.26, -0.14, flooding * smoothstep(0.1, 0.4, site.hummocks_far)), 0.52, @hummock)
+  flooding = @moss * smoothstep(0.24, 0.08, site.slope + site.luck * 0.14)
+  hollow = mix(0.26, -0.12, flooding * smoothstep(0.15, 0.45, site.hummocks_far))
+  mix(hollow, 0.5, @hummock)
 }
 
 // The meters of peat that they add in a year, before any of it rots.

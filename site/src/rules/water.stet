@@ -57,6 +57,7 @@ fn Water.exchange(edit self, a: Cell, b: Cell, resistances: [Resistance]) {
   // Water runs only downhill, and never so far that the slope is reversed.
   claim min(fall, 0) <= @level(a) - @level(b) <= max(fall, 0)
 
+  if @depths[a] == 0 and @depths[b] == 0 { return }
   wanted = (@level(a) - @level(b)) * least_resistance / (resistances[a] + resistances[b])
   moved = max(min(wanted, @depths[a]), -@depths[b])
   @depths[a] -= moved

@@ -1,0 +1,70 @@
+// The page's state, and the task that runs the world and has it drawn on each frame.
+import browser
+import gpu
+import ./rules/bog { Bog }
+import ./rules/weather { Rainfall }
+import ./scene/painter { Painter }
+import ./scene/view { Gauge }
+import ./world { Speed, World }
+
+// A hidden tab gets no frames, and the bog waits for it.
+const longest_frame_seconds = 0.25
+
+pub var speed = Speed.steady
+pub var rainfall: Rainfall = 100
+pub var year = 0
+pub var gauge = Gauge.for_summit(0)
+
+// This is none until the browser has answered.
+pub var has_gpu: Bool? = none
+var gpu_losses = 0
+var map_canvas: HTMLCanvasElement? = none
+var slice_canvas: HTMLCanvasElement? = none
+
+pub fn set_speed(chosen: Speed) { @speed = chosen }
+pub fn set_rainfall(chosen: Rainfall) { @rainfall = chosen }
+pub fn show_map_on(canvas: HTMLCanvasElement) { @map_canvas = canvas }
+pub fn show_slice_on(canvas: HTMLCanvasElement) { @slice_canvas = canvas }
+
+// A browser may take its GPU away, as after a long sleep, and then have none for a while.
+task find_gpu {
+  loop {
+    @has_gpu = await gpu.start()
+    if @has_gpu == true {
+      await gpu.lost()
+      @has_gpu = none
+      @gpu_losses += 1
+    }
+
+    await sleep(2s)
+  }
+}
+
+// The world outlives each GPU, so a visitor's bog survives the loss of one.
+task play {
+  var world = World(Bog.with_hollow(1))
+  loop {
+    _ = await Window.next_frame()
+    if @has_gpu == true { await play_until_gpu_is_lost(edit world) }
+  }
+}
+
+fn play_until_gpu_is_lost(edit world: World) {
+  losses = @gpu_losses
+  var painter = Painter(world), last_frame = await Window.next_frame()
+  loop {
+    now = await Window.next_frame()
+    if @gpu_losses != losses { return }
+    seconds = min((now - last_frame) / 1000.0, longest_frame_seconds)
+    last_frame = now
+
+    world.advance(seconds, @speed, @rainfall)
+    @year = world.bog.year
+    painter.follow(world, F32(seconds))
+    @gauge = painter.gauge()
+    if @map_canvas is some(map) and @slice_canvas is some(slice) {
+      painter.draw_map(map, world)
+      painter.draw_slice(slice, map, world)
+    }
+  }
+}

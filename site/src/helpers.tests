@@ -1,0 +1,67 @@
+// Steps and questions for the tests that open the page.
+import test_tabs { BrowserTab, TestColor, css, open_blank_tab, wait }
+
+// The GPU is drawn in software, so the window is small and is drawn only when a test looks.
+pub fn open_exhibit() -> BrowserTab {
+  tab = open_blank_tab()
+  tab.add_gpu()
+  tab.resize(960, 600)
+  tab.set_frame_rate(10)
+  tab.set_gpu_drawing(false)
+  tab.visit("/")
+  tab.click("Pause")
+  wait(300ms)
+  tab
+}
+
+// Runs the bog on, and pauses it again.
+pub fn run_for(tab: BrowserTab, years: Int) {
+  tab.click("Fast")
+  wait(10ms * years)
+  tab.click("Pause")
+}
+
+// Lets the picture catch up with the bog, and draws it.
+pub fn look(tab: BrowserTab) {
+  wait(1s)
+  tab.set_gpu_drawing(true)
+  wait(200ms)
+  tab.set_gpu_drawing(false)
+}
+
+// A point of the map's canvas, from a place that's measured in cells.
+pub fn on_map(tab: BrowserTab, x: F64, y: F64) -> (F64, F64) {
+  box = tab.bounding_box(css("#map"))
+  scale = min(box.width / 128.0, box.height / 72.0)
+  (box.width / 2.0 + (x - 64.0) * scale, box.height / 2.0 + (y - 36.0) * scale)
+}
+
+pub fn map_color(tab: BrowserTab, x: F64, y: F64) -> TestColor {
+  (left, top) = on_map(tab, x, y)
+  tab.color_at(css("#map"), left, top)
+}
+
+// The colors at `count` even steps along a line on the map.
+pub fn map_colors(
+  tab: BrowserTab,
+  from: (F64, F64),
+  to: (F64, F64),
+  count: Size,
+) -> List<TestColor> {
+  List.filled_by(count, k => {
+    along = F64(k) / F64(count)
+    map_color(tab, from.0 + (to.0 - from.0) * along, from.1 + (to.1 - from.1) * along)
+  })
+}
+
+// The color in the slice at a cell's x, and this far from its top to its bottom.
+pub fn slice_color(tab: BrowserTab, x: F64, share_down: F64) -> TestColor {
+  box = tab.bounding_box(css("#slice"))
+  tab.color_at(css("#slice"), on_map(tab, x, 0.0).0, box.height * share_down)
+}
+
+pub fn is_pale(c: TestColor) -> Bool { min(c.r, min(c.g, c.b)) > 130 }
+pub fn is_green(c: TestColor) -> Bool { c.g > c.r and Int(c.g) > Int(c.b) + 15 }
+pub fn is_blue(c: TestColor) -> Bool { Int(c.b) > Int(c.r) + 20 and c.b >= c.g }
+pub fn is_red(c: TestColor) -> Bool { Int(c.r) * 10 > Int(c.g) * 17 }
+pub fn is_brown(c: TestColor) -> Bool { c.r > c.g > c.b and not is_red(c) and c.r < 170 }

@@ -1,0 +1,65 @@
+// Draws the world. It holds all that's on the GPU, so it can be made afresh if the GPU is lost.
+import browser
+import graphics { Frame }
+import shading { Camera2d, Vec2, black, vec2 }
+import ../world { World }
+import ./ground
+import ./land { Land }
+import ./slice { Slice }
+import ./view { Gauge, View, map_camera, slice_camera }
+
+// Beyond this many pixels, the map gains little and a modest GPU would struggle.
+const most_pixels = 2_400_000
+
+// `revision` is the world's, as of the last time that it was copied to the GPU.
+pub type Painter { land: Land, slice: Slice, revision: Int }
+
+pub fn Painter.new(world: World) -> Painter {
+  Painter { land: Land(world.bog), slice: slice_of(world), revision: world.revision }
+}
+
+fn slice_of(world: World) -> Slice {
+  Slice(world.bog, world.slice_row, Gauge.for_summit(world.bog.summit()))
+}
+
+pub fn Painter.gauge(self) -> Gauge { @slice.gauge }
+
+pub fn Painter.follow(edit self, world: World, seconds: F32) {
+  if @revision != world.revision {
+    @land.follow(world.bog)
+    @slice = slice_of(world)
+    @revision = world.revision
+  }
+
+  @land.ease(seconds)
+}
+
+fn start_frame(canvas: HTMLCanvasElement) -> Frame {
+  graphics.resize_to_display(canvas, most_pixels)
+  Frame.new(canvas)
+}
+
+fn size_of(canvas: HTMLCanvasElement) -> Vec2 { vec2(F32(canvas.width), F32(canvas.height)) }
+
+fn view_of(frame: Frame, camera: Camera2d, world: World) -> View {
+  View { camera, pixel_size: camera.size.x / F32(frame.width), time: world.time() }
+}
+
+pub fn Painter.draw_map(self, canvas: HTMLCanvasElement, world: World) {
+  frame = start_frame(canvas)
+  view = view_of(frame, map_camera(size_of(canvas)), world)
+  frame.render_to_screen(black, (edit pass) => {
+    pass.camera = view.camera
+    pass.fill(pixel => ground.color_at(pixel.position_2d(), @land, view))
+  })
+}
+
+// The slice lines up with the map, whose canvas is just as wide.
+pub fn Painter.draw_slice(self, canvas: HTMLCanvasElement, map: HTMLCanvasElement, world: World) {
+  frame = start_frame(canvas)
+  view = view_of(frame, slice_camera(size_of(canvas), map_camera(size_of(map))), world)
+  frame.render_to_screen(black, (edit pass) => {
+    pass.camera = view.camera
+    pass.fill(pixel => @slice.color_at(pixel.position_2d(), @land, view))
+  })
+}
