@@ -23,6 +23,7 @@ main {
 .stage { display: grid; grid-template-rows: minmax(0, 1fr) 28%; gap: 3px; min-height: 0; }
 .map, .slice { position: relative; min-height: 0; overflow: hidden; }
 canvas { position: absolute; inset: 0; width: 100%; height: 100%; }
+#map { cursor: crosshair; touch-action: none; }
 .no-gpu { position: absolute; inset: 40% 1rem auto; text-align: center; }
 
 .tick, .key { position: absolute; font-size: 0.75rem; line-height: 1; pointer-events: none; }
@@ -34,6 +35,7 @@ canvas { position: absolute; inset: 0; width: 100%; height: 100%; }
 
 aside { display: flex; flex-direction: column; gap: 0.9rem; padding: 1rem 1.1rem; overflow-y: auto; }
 h1 { margin: 0; font-size: 1.8rem; font-weight: 600; line-height: 1.1; }
+h2 { margin: 0; font-size: 1.1rem; font-weight: 600; }
 aside p { margin: 0; }
 
 .time { display: grid; grid-template-columns: 1fr auto; gap: 0.4rem 0.6rem; align-items: center; }
@@ -41,3 +43,12 @@ aside p { margin: 0; }
 .rain { display: flex; gap: 0.6rem; align-items: center; }
 .rain input { flex: 1; min-width: 0; }
 .rainfall { font-variant-numeric: tabular-nums; }
+
+.core { display: flex; flex: 1; flex-direction: column; min-height: 16rem; }
+.caption, .no-core, .tray small { font-size: 0.85rem; color: var(--muted-foreground); }
+.no-core { display: grid; flex: 1; place-items: center; margin-top: 0.4rem; padding: 2rem; border: 1px dashed #55483b; border-radius: 0.5rem; text-align: center; }
+.tray { position: relative; flex: 1; }
+.tray canvas { left: 0.5rem; width: 4rem; }
+.tray ol { margin: 0; padding: 0; list-style: none; }
+.tray li { position: absolute; left: 4.6rem; margin: 0; font-size: 0.9rem; white-space: nowrap; translate: 0 -50%; }
+.tray li::before { content: ""; display: inline-block; width: 1.3rem; margin-right: 0.5rem; border-top: 1px solid #8a7a66; vertical-align: middle; }

@@ -1,5 +1,6 @@
 // The page's layout.
 import ./controls { TimeControls }
+import ./core_panel { CorePanel }
 import ./pictures { MapPicture, SlicePicture }
 
 view Page() {
@@ -11,6 +12,7 @@ view Page() {
     <aside>
       <h1>"The Bog Rises"</h1>
       <TimeControls/>
+      <CorePanel/>
     </aside>
   </main>
 }

@@ -1,7 +1,7 @@
 import test_tabs { css, open_tab, wait }
 import ./helpers {
-  is_blue, is_brown, is_green, is_pale, is_red, slice_color, look, map_color, map_colors,
-  open_exhibit, run_for,
+  is_blue, is_brown, is_green, is_pale, core_color, is_yellow, stroke, is_red, slice_color, look,
+  map_color, map_colors, open_exhibit, run_for,
 }
 
 with test_tabs
@@ -27,6 +27,34 @@ test "a muddy hollow in a meadow becomes a bog with pools and red hummocks" {
   expect Set.of(peat.map(color => color.r / 16)).size >= 3
   expect is_pale(slice_color(tab, 12.0, 0.4))
   expect tab.texts(css(".tick")) == ["2 m", "4 m"]
+}
+
+test "a click pulls up a striped core, with its oldest layers at the bottom" {
+  set_time_limit(4m)
+  tab = open_exhibit()
+  run_for(tab, 700)
+  expect tab.is_visible(css(".no-core"))
+  stroke(tab, [(63.5, 30.5)])
+  look(tab)
+  (meters, rest) = tab.texts(css(".caption"))[0].cut(' ')
+  expect 3.0 < (meters.to_float() else 0.0) < 4.0 and rest == "m of peat, pulled in year 700"
+  labels = tab.texts(css(".tray li"))
+  years = labels.filter_map(label => label.words().list()[1].to_int())
+  tops = tab.bounding_boxes(css(".tray li")).map(box => box.y)
+  expect years.size >= 6 and years == years.sorted().reversed() and tops == tops.sorted()
+  expect labels[0].ends_with("moss") and labels[labels.size - 1].ends_with("sedge")
+
+  // Sedge peat is olive, and the moss peat above it is a warmer brown.
+  (upper, lower) = (core_color(tab, 0.2), core_color(tab, 0.88))
+  expect F64(upper.r) / F64(upper.g) > 1.22 > F64(lower.r) / F64(lower.g)
+  stripes = List.filled_by(20, k => core_color(tab, 0.1 + F64(k) * 0.04))
+  expect stripes.all(color => color.r > 45 and Int(color.r) > Int(color.b) + 20)
+  expect Set.of(stripes.map(color => color.r / 16)).size >= 3
+  expect is_yellow(map_color(tab, 64.2, 27.7))
+
+  stroke(tab, [(8.0, 10.0)])
+  expect tab.texts(css(".caption")) == ["There's no peat here."]
+  expect tab.count(css(".tray li")) == 0
 }
 
 test "the clock runs at the chosen speed, and the bog outlives its GPU" {

@@ -2,10 +2,11 @@
 import browser
 import gpu
 import ./rules/bog { Bog }
+import ./rules/core { Core }
 import ./rules/weather { Rainfall }
-import ./scene/painter { Painter }
+import ./scene/painter { Painter, draw_core }
 import ./scene/view { Gauge }
-import ./world { Speed, World }
+import ./world { Speed, Touch, World }
 
 // A hidden tab gets no frames, and the bog waits for it.
 const longest_frame_seconds = 0.25
@@ -14,17 +15,24 @@ pub var speed = Speed.steady
 pub var rainfall: Rainfall = 100
 pub var year = 0
 pub var gauge = Gauge.for_summit(0)
+pub var latest_core: Core? = none
+
+// These wait for the next frame, since the world belongs to the task that runs it.
+var touches: List<Touch> = []
 
 // This is none until the browser has answered.
 pub var has_gpu: Bool? = none
 var gpu_losses = 0
 var map_canvas: HTMLCanvasElement? = none
 var slice_canvas: HTMLCanvasElement? = none
+var core_canvas: HTMLCanvasElement? = none
 
+pub fn touch(latest: Touch) { @touches.push(latest) }
 pub fn set_speed(chosen: Speed) { @speed = chosen }
 pub fn set_rainfall(chosen: Rainfall) { @rainfall = chosen }
 pub fn show_map_on(canvas: HTMLCanvasElement) { @map_canvas = canvas }
 pub fn show_slice_on(canvas: HTMLCanvasElement) { @slice_canvas = canvas }
+pub fn show_core_on(canvas: HTMLCanvasElement) { @core_canvas = canvas }
 
 // A browser may take its GPU away, as after a long sleep, and then have none for a while.
 task find_gpu {
@@ -58,6 +66,11 @@ fn play_until_gpu_is_lost(edit world: World) {
     seconds = min((now - last_frame) / 1000.0, longest_frame_seconds)
     last_frame = now
 
+    for next in replace(edit @touches, []) {
+      world.touch(next)
+      @latest_core = world.core
+    }
+
     world.advance(seconds, @speed, @rainfall)
     @year = world.bog.year
     painter.follow(world, F32(seconds))
@@ -66,5 +79,7 @@ fn play_until_gpu_is_lost(edit world: World) {
       painter.draw_map(map, world)
       painter.draw_slice(slice, map, world)
     }
+
+    if @core_canvas is some(tray) { draw_core(tray, world) }
   }
 }

@@ -36,6 +36,18 @@ pub fn on_map(tab: BrowserTab, x: F64, y: F64) -> (F64, F64) {
   (box.width / 2.0 + (x - 64.0) * scale, box.height / 2.0 + (y - 36.0) * scale)
 }
 
+// Presses at the first place, drags through the others, and lets go.
+pub fn stroke(tab: BrowserTab, places: [(F64, F64)]) {
+  for k, (x, y) in places {
+    (left, top) = on_map(tab, x, y)
+    tab.point_at(css("#map"), left, top)
+    if k == 0 { tab.pointer_down() }
+  }
+
+  tab.pointer_up()
+  wait(200ms)
+}
+
 pub fn map_color(tab: BrowserTab, x: F64, y: F64) -> TestColor {
   (left, top) = on_map(tab, x, y)
   tab.color_at(css("#map"), left, top)
@@ -60,6 +72,12 @@ pub fn slice_color(tab: BrowserTab, x: F64, share_down: F64) -> TestColor {
   tab.color_at(css("#slice"), on_map(tab, x, 0.0).0, box.height * share_down)
 }
 
+pub fn core_color(tab: BrowserTab, share_down: F64) -> TestColor {
+  box = tab.bounding_box(css("#core"))
+  tab.color_at(css("#core"), box.width * 0.55, box.height * share_down)
+}
+
+pub fn is_yellow(c: TestColor) -> Bool { c.r > 240 and c.g > 180 and c.b < 100 }
 pub fn is_pale(c: TestColor) -> Bool { min(c.r, min(c.g, c.b)) > 130 }
 pub fn is_green(c: TestColor) -> Bool { c.g > c.r and Int(c.g) > Int(c.b) + 15 }
 pub fn is_blue(c: TestColor) -> Bool { Int(c.b) > Int(c.r) + 20 and c.b >= c.g }

@@ -1,15 +1,44 @@
 // The canvases, and the labels that lie over them.
 import browser
+import shading { Vec2, vec2 }
 import ./exhibit
 import ./rules/bog
+import ./scene/view { map_camera }
+
+fn place_of(event: PointerEvent) -> Vec2 {
+  size = vec2(F32(event.width), F32(event.height)).max(vec2(1, 1))
+  camera = map_camera(size)
+  camera.top_left + vec2(F32(event.x), F32(event.y)) / size * camera.size
+}
 
 pub view MapPicture() {
+  // Only the first finger to land is followed.
+  var held_by: Int? = none
+
+  fn press(event: PointerEvent) {
+    if event.button != 0 or @held_by is not none { return }
+    @held_by = event.id
+    exhibit.touch(:press(place_of(event)))
+  }
+
+  fn move(event: PointerEvent) {
+    if @held_by == event.id { exhibit.touch(:drag(place_of(event))) }
+  }
+
+  fn lift(event: PointerEvent) {
+    if @held_by == event.id { @held_by = none }
+  }
+
   <div class="map">
     <canvas
       id="map"
       role="img"
       aria-label="The bog, seen from above"
       on.mount={exhibit.show_map_on(element)}
+      on.pointerdown={press(event)}
+      on.pointermove={move(event)}
+      on.pointerup={lift(event)}
+      on.pointercancel={lift(event)}
     ></canvas>
     if exhibit.has_gpu == false {
       <p class="no-gpu" role="alert">"This exhibit needs a browser with WebGPU."</p>

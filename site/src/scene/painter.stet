@@ -5,7 +5,9 @@ import shading { Camera2d, Vec2, black, vec2 }
 import ../world { World }
 import ./ground
 import ./land { Land }
+import ./marks
 import ./slice { Slice }
+import ./tray
 import ./view { Gauge, View, map_camera, slice_camera }
 
 // Beyond this many pixels, the map gains little and a modest GPU would struggle.
@@ -51,6 +53,7 @@ pub fn Painter.draw_map(self, canvas: HTMLCanvasElement, world: World) {
   frame.render_to_screen(black, (edit pass) => {
     pass.camera = view.camera
     pass.fill(pixel => ground.color_at(pixel.position_2d(), @land, view))
+    marks.draw_on_map(edit pass, world, view)
   })
 }
 
@@ -61,5 +64,17 @@ pub fn Painter.draw_slice(self, canvas: HTMLCanvasElement, map: HTMLCanvasElemen
   frame.render_to_screen(black, (edit pass) => {
     pass.camera = view.camera
     pass.fill(pixel => @slice.color_at(pixel.position_2d(), @land, view))
+    marks.draw_on_slice(edit pass, world, @slice, view)
+  })
+}
+
+pub fn draw_core(canvas: HTMLCanvasElement, world: World) {
+  sample = world.core else return
+  frame = start_frame(canvas)
+  camera = Camera2d { top_left: Vec2.zero(), size: size_of(canvas) / F32(frame.height) }
+  view = view_of(frame, camera, world)
+  frame.render_to_screen(tray.background, (edit pass) => {
+    pass.camera = camera
+    tray.draw(edit pass, sample, world.core_age(), view)
   })
 }

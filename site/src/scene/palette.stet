@@ -3,6 +3,7 @@ import shading { srgb }
 
 pub const grass = srgb(0x62894a)
 pub const dark_grass = srgb(0x3f6b45)
+pub const clay = srgb(0x8d8a82)
 pub const mud = srgb(0x76573d)
 pub const sedge = srgb(0x688a45)
 pub const straw = srgb(0xb5ad6a)

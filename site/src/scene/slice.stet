@@ -14,7 +14,6 @@ import ./sky
 import ./strata { Band, band_count }
 import ./view { Gauge, View }
 
-const clay = srgb(0x8d8a82)
 const water_line = srgb(0x7fdcff)
 
 // Heights at one cell, in meters.
@@ -104,9 +103,11 @@ fn Slice.peat_at(self, at: Vec2, height: F32, above_water: F32) -> Rgb {
 fn mineral(at: Vec2, depth: F32) -> Rgb {
   pebble = clump_at(at * vec2(0.8, 1.1))
   is_stone = smoothstep(0.36, 0.3, pebble.offset.length() + pebble.luck.x * 0.7)
-  earth =
-    (palette.mud * 0.8).mix(clay * 0.55, smoothstep(0.2, 2.2, depth + billows(at * 0.4) - 0.5))
-  (earth * (0.85 + noise(at * 4) * 0.3)).mix(clay * pebble.light(), is_stone * 0.7)
+  earth = (palette.mud * 0.8).mix(
+    palette.clay * 0.55,
+    smoothstep(0.2, 2.2, depth + billows(at * 0.4) - 0.5),
+  )
+  (earth * (0.85 + noise(at * 4) * 0.3)).mix(palette.clay * pebble.light(), is_stone * 0.7)
 }
 
 // The living skin takes its color from the map. Cushions, blades and bushes give it an outline.

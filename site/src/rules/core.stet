@@ -1,0 +1,66 @@
+// A sample of one cell's peat, as it was in the year that it was pulled up.
+import ./bog { Bog }
+import ./grid { Cell, meter }
+import ./peat { Column, Layer }
+
+// A shorter core than this doesn't fill its tray.
+const shortest_tray = 2 * meter
+
+pub data Core { cell: Cell, year: Int, column: Column }
+
+pub fn Core.pull(bog: Bog, cell: Cell) -> Core {
+  Core { cell, year: bog.year, column: bog.columns[cell] }
+}
+
+// A layer, and the micrometers of peat that lie above it.
+pub data Stripe { layer: Layer, depth: Int }
+
+// The layers from the surface down.
+pub fn Core.stripes(self) -> List<Stripe> {
+  claim result.size == @column.layers.size
+
+  // Each stripe starts where the one above it ends.
+  claim result.is_empty() or result[0].depth == 0
+  claim every k in 1..result.size {
+    result[k].depth == result[k - 1].depth + result[k - 1].layer.carbon
+  }
+
+  // Older layers always lie beneath younger ones.
+  claim every lower in 0..result.size {
+    every upper in 0..lower {
+      result[lower].layer.last_year < result[upper].layer.first_year
+    }
+  }
+
+  claim every k in 0..result.size { result[k].layer == @column.layers[result.size - 1 - k] }
+
+  var stripes = List<Stripe>(), depth = 0
+  for layer in reverse @column.layers {
+    stripes.push(Stripe { layer, depth })
+    depth += layer.carbon
+  }
+
+  stripes
+}
+
+// Where a depth is shown, from 0 at the top of the tray to 1 at its bottom. There's room above
+// the peat for its plants, and below it for some clay.
+pub fn Core.share_down(self, depth: Int) -> F32 {
+  0.05 + 0.88 * F32(depth) / F32(max(@column.stored, shortest_tray))
+}
+
+pub data Label { share_down: F32, layer: Layer }
+
+// As many of the layers as there's room to name.
+pub fn Core.labels(self) -> List<Label> {
+  var labels = List<Label>()
+  for stripe in @stripes() {
+    share_down = @share_down(stripe.depth + stripe.layer.carbon / 2)
+    has_room = labels.last().map(above => share_down - above.share_down > 0.11) else true
+    if has_room and stripe.layer.carbon > 0 {
+      labels.push(Label { share_down, layer: stripe.layer })
+    }
+  }
+
+  labels
+}

@@ -1,0 +1,50 @@
+// The lines that are drawn over the land: where the slice runs, and where the core came from.
+import graphics { RenderPass }
+import shading { Rgba, Vec2, abs, black, fract, srgb, step, transparent, vec2 }
+import ../rules/grid
+import ../world { World }
+import ./paint { coverage, distance_to_segment, over }
+import ./slice { Slice }
+import ./view { View }
+
+const chalk = srgb(0xfff6df)
+const flag = srgb(0xffc93c)
+
+// A place that no camera shows, for a mark that isn't wanted.
+const nowhere = vec2(-9999, -9999)
+
+fn core_place(world: World) -> Vec2 {
+  world.core.map(core => grid.middle_of(core.cell)) else nowhere
+}
+
+pub fn draw_on_map(edit pass: RenderPass, world: World, view: View) {
+  (row, pole) = (F32(world.slice_row) + 0.5, core_place(world))
+  pass.fill_with_alpha(:premultiplied, pixel => {
+    at = pixel.position_2d()
+    dashes = coverage(abs(at.y - row) - view.pixel_size * 0.5, view.pixel_size)
+      * step(0.5, fract(at.x * 0.7))
+    with_pole(over(transparent, chalk, dashes * 0.55), at - pole, view)
+  })
+}
+
+pub fn draw_on_slice(edit pass: RenderPass, world: World, slice: Slice, view: View) {
+  place = core_place(world)
+  if place.y != F32(world.slice_row) + 0.5 { return }
+  pass.fill_with_alpha(:premultiplied, pixel => {
+    with_pole(transparent, pixel.position_2d() - slice.surface_at(place.x, view), view)
+  })
+}
+
+// A surveyor's pole with a pennant, standing in the hole that the core left.
+fn with_pole(below: Rgba, at: Vec2, view: View) -> Rgba {
+  hole = coverage((at * vec2(1, 1.6)).length() - 0.55, view.pixel_size)
+  pole = distance_to_segment(at, vec2(0, 0), vec2(0, -3.4))
+  pennant = max(-at.x, abs(at.y + 2.8) - (2 - at.x) * 0.33)
+  outlined =
+    over(below, black, max(hole, coverage(min(pole - 0.2, pennant - 0.1), view.pixel_size)) * 0.7)
+  over(
+    over(outlined, flag, coverage(pennant, view.pixel_size)),
+    chalk,
+    coverage(pole - 0.11, view.pixel_size),
+  )
+}
