@@ -1,17 +1,26 @@
 // The whole piece of land, and what happens to it as the years pass.
 import shading { Vec2, noise, random, smoothstep, vec2 }
-import ./grid { Cell, Height, beside, cell_count, in_meters, meter, middle_of, millimeter }
+import ./ditches { Ditches }
+import ./grid { Cell, Height, cell_count, in_meters, meter, middle_of, millimeter }
 import ./peat { Column, years_per_step }
-import ./plants { Cover, Site }
+import ./plants { Cover }
+import ./surroundings
 import ./water { Resistance, Water }
 import ./weather { Rainfall }
 
 const flows_per_year = 4
 const meadow_resistance = 70
+const dam_resistance = 500
 
 // These two are in meters.
 pub const meadow_level: F32 = 1.5
 const wallow_depth: F32 = 0.7
+
+// A ditch is cut down to this far below the meadow.
+const ditch_fall = 300 * millimeter
+
+// A ditch that has stopped running takes at least this long to grow over.
+pub const years_to_mend = 150
 
 // The rim of the map can't be dug, so that rain always has somewhere to soak away.
 const rim_cells = 4
@@ -23,7 +32,8 @@ pub type Bog {
   pub readonly water: Water,
   pub readonly columns: List<Column>,
   pub readonly covers: List<Cover>,
-  luck: List<F32>,
+  pub readonly luck: List<F32>,
+  pub readonly ditches: Ditches = Ditches(),
 }
   where meadow.size == cell_count
     and columns.size == cell_count
@@ -100,13 +110,58 @@ fn Bog.dig_cell(edit self, cell: Cell, offset: F32) {
   @covers[cell] = plants.bare_mud
 }
 
+// ## Ditching and damming
+
+pub fn Bog.cut_ditch(edit self, from: Vec2, to: Vec2) {
+  @ditches.cut(from, to, cell => @water.floors[cell] < @meadow[cell])
+
+  // The new stretch is dug out, and so is any old one that it has set running again.
+  for cell, reach in @ditches.reaches {
+    if reach.idle_years > 0 and not reach.is_running() { continue }
+    @columns[cell].cut_to(max(@meadow[cell] - ditch_fall - @water.floors[cell], 0))
+    @covers[cell] = plants.bare_mud
+  }
+}
+
+// The middle of the nearest cell where a ditch's water could soak away.
+pub fn Bog.nearest_outfall(self, place: Vec2) -> Vec2 {
+  var nearest = Vec2.zero()
+  for cell in 0..cell_count {
+    is_nearer = (middle_of(cell) - place).length() < (nearest - place).length()
+    if is_nearer and @is_dry_meadow(cell) { nearest = middle_of(cell) }
+  }
+
+  nearest
+}
+
+pub fn Bog.dam(edit self, place: Vec2, radius: F32) { @ditches.dam(place, radius) }
+
+fn Bog.empty_ditches(edit self) {
+  for cell, reach in @ditches.reaches {
+    bed = @meadow[cell] - ditch_fall
+    if reach.is_running() { @water.drain_to(cell, bed - @water.floors[cell]) }
+  }
+}
+
+// A still ditch is mended once its moss has nearly reached the top of the water.
+fn Bog.mend_ditches(edit self) {
+  @ditches.age(years_per_step)
+  @ditches.forget((cell, reach) => {
+    depth = @water.depths[cell] - @columns[cell].stored
+    reach.idle_years >= years_to_mend and depth < 400 * millimeter
+  })
+}
+
 // ## Passing time
 
 // Water moves every year. Plants and peat are slower, and take a step every few years.
 pub fn Bog.pass_year(edit self, rainfall: Rainfall) {
   @rain(weather.rain_in(@year, rainfall))
   @year += 1
-  if @year % years_per_step == 0 { @grow_and_rot() }
+  if @year % years_per_step == 0 {
+    @grow_and_rot()
+    @mend_ditches()
+  }
 }
 
 fn Bog.rain(edit self, amount: Height) {
@@ -118,7 +173,11 @@ fn Bog.rain(edit self, amount: Height) {
     resistances[cell] = @covers[cell].resistance(@dryness(cell))
   }
 
-  for _ in 0..flows_per_year { @water.flow(resistances) }
+  for cell, _ in @ditches.dams { resistances[cell] = dam_resistance }
+  for _ in 0..flows_per_year {
+    @water.flow(resistances)
+    @empty_ditches()
+  }
 }
 
 // Undug ground drinks more than the wettest year brings.
@@ -129,45 +188,15 @@ fn Bog.grow_and_rot(edit self) {
   hummocks = @covers.map(cover => cover.hummock)
   for cell in 0..cell_count {
     if @is_dry_meadow(cell) { continue }
-    site = @site_at(cell, hummocks)
-    @covers[cell].adapt(site)
-    growth = in_micrometers(@covers[cell].growth(site) * F32(years_per_step))
+    site = surroundings.site_at(self, cell, hummocks)
     @columns[cell].rot_in_air(@water.depths[cell])
     @columns[cell].rot_slowly()
+
+    // Running water keeps a ditch bare, but moss races across one that's still and sheltered.
+    if @ditches.is_running(cell) { continue }
+    years = if @ditches.reaches.has(cell) { 2 * years_per_step } else { years_per_step }
+    @covers[cell].adapt(site)
+    growth = in_micrometers(@covers[cell].growth(site) * F32(years))
     @columns[cell].grow(@year, @covers[cell].main_plant(), growth)
   }
-}
-
-const adjoining: [(i16, i16); _] = [(0, 0), (1, 0), (-1, 0), (0, 1), (0, -1)]
-const ring: [(i16, i16); _] = [(3, 0), (2, 2), (0, 3), (-2, 2), (-3, 0), (-2, -2), (0, -3), (2, -2)]
-
-fn Bog.site_at(self, cell: Cell, hummocks: [F32]) -> Site {
-  slope = @slope_at(cell)
-  var near: F32 = 0, far: F32 = 0, weights: F32 = 0
-  for (east, south) in adjoining { near += hummocks[beside(cell, east, south)] }
-  for (east, south) in ring {
-    // On a slope, the cells that are straight uphill and downhill count the most.
-    fall = slope.x * F32(east) + slope.y * F32(south)
-    weight = fall * fall + slope.length_squared() * 1.5 + 0.002
-    far += hummocks[beside(cell, east, south)] * weight
-    weights += weight
-  }
-
-  Site {
-    water: in_meters(@water.depths[cell]),
-    dryness: @dryness(cell),
-    rise: @rise(cell),
-    slope: slope.length(),
-    hummocks_near: near / F32(adjoining.size),
-    hummocks_far: far / weights,
-    luck: @luck[cell],
-  }
-}
-
-// The slope of the water, in meters for each cell to the east and to the south.
-fn Bog.slope_at(self, cell: Cell) -> Vec2 {
-  vec2(
-    in_meters(@water.level(beside(cell, 3, 0)) - @water.level(beside(cell, -3, 0))),
-    in_meters(@water.level(beside(cell, 0, 3)) - @water.level(beside(cell, 0, -3))),
-  ) / 6
 }

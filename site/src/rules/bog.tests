@@ -30,3 +30,27 @@ test "a dome rises, holds up its own water, and has pools and hummocks" {
   run(edit bog, 400, rainfall: 0)
   expect bog.rise(summit) < before - 0.5 and bog.covers[summit].main_plant() == :heather
 }
+
+fn stored(bog: Bog) -> Int { bog.columns.sum(column => column.stored) }
+
+fn heath(bog: Bog) -> Int { count_cells(cell => bog.covers[cell].heather > 0.3) }
+
+test "a ditch dries and shrinks the dome, and dams revive it" {
+  set_time_limit(120s)
+  var bog = aged(1500)
+  (bank, whole) = (cell_at(67, 36), stored(bog))
+  (rise, healthy_heath) = (bog.rise(bank), heath(bog))
+  bog.cut_ditch(vec2(64.5, 2), vec2(64.5, 70))
+  run(edit bog, 250)
+  expect bog.dryness(bank) > 0.4 and bog.rise(bank) < rise - 0.8
+  expect heath(bog) > healthy_heath + 300 and stored(bog) < whole * 9 / 10
+
+  var neglected = copy bog
+  drained = stored(bog)
+  for y in 2..70 by 4 { bog.dam(vec2(64.5, F32(y)), 4) }
+  run(edit bog, 600)
+  run(edit neglected, 600)
+  expect stored(neglected) < drained and stored(bog) > drained * 11 / 10
+  expect bog.rise(bank) > neglected.rise(bank) + 1.5 and heath(bog) < 50
+  expect bog.ditches.reaches.size < 5 and neglected.ditches.reaches.size == 69
+}

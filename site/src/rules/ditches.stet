@@ -1,0 +1,107 @@
+// Ditches and dams: where they are, and which stretches still carry water off the bog.
+import shading { Vec2 }
+import ./grid { Cell, beside, cell_under }
+
+// Dams are built no closer together than this, in cells.
+const dam_spacing: F32 = 3.5
+
+// One cell's length of ditch. `along` has a length of 1.
+pub data Reach {
+  at: Vec2,
+  along: Vec2,
+  is_in_wallow: Bool,
+  // While water runs here, this falls by one with each cell downstream.
+  course: Int? = none,
+  idle_years: Int = 0,
+}
+
+pub fn Reach.is_running(self) -> Bool { @course is not none }
+
+pub data Dam { at: Vec2, along: Vec2 }
+
+pub type Ditches {
+  pub readonly reaches: Map<Cell, Reach> = Map(),
+  pub readonly dams: Map<Cell, Dam> = Map(),
+}
+
+pub fn Ditches.new() -> Ditches { Ditches {} }
+
+pub fn Ditches.is_running(self, cell: Cell) -> Bool { @reaches.get(cell)?.course is not none }
+
+// Cuts a straight ditch, which breaks any dam in its way.
+pub fn Ditches.cut(edit self, from: Vec2, to: Vec2, is_in_wallow: fn(Cell) -> Bool) {
+  along = (to - from).normalize() else shading.vec2(0, 1)
+  steps = ((to - from).length() * 2).ceil().to_int_clamped(1, 1000)
+  for step in 0..=steps {
+    at = from.mix(to, F32(step) / F32(steps))
+    cell = cell_under(at)
+    @reaches[cell] = Reach { at, along, is_in_wallow: is_in_wallow(cell) }
+    @dams.retain((dammed, _) => not around(cell).has(dammed))
+  }
+
+  @trace_water()
+}
+
+// Dams whatever ditch lies within `radius`, starting with the nearest.
+pub fn Ditches.dam(edit self, place: Vec2, radius: F32) {
+  nearby = @reaches.values().filter(reach => (reach.at - place).length() < radius)
+  for reach in nearby.sorted_by(reach => ((reach.at - place).length() * 100).to_int_clamped()) {
+    if @dams.any((_, dam) => (dam.at - reach.at).length() < dam_spacing) { continue }
+    @dams[cell_under(reach.at)] = Dam { at: reach.at, along: reach.along }
+  }
+
+  @trace_water()
+}
+
+pub fn Ditches.age(edit self, years: Int) {
+  for _, edit reach in @reaches {
+    reach.idle_years = if reach.is_running() { 0 } else { reach.idle_years + years }
+  }
+}
+
+// Forgets each reach that has gone, and each dam that no longer has any ditch beside it.
+pub fn Ditches.forget(edit self, is_gone: fn(Cell, Reach) -> Bool) {
+  before = @reaches.size
+  @reaches.retain((cell, reach) => not is_gone(cell, reach))
+  if @reaches.size == before { return }
+  @dams.retain((cell, _) => around(cell).any(near => @reaches.has(near)))
+  @trace_water()
+}
+
+// A reach runs if open ditch joins it both to the wallow and to the leaky ground outside.
+fn Ditches.trace_water(edit self) {
+  from_wallow = @distances(reach => reach.is_in_wallow)
+  from_outside = @distances(reach => not reach.is_in_wallow)
+  for cell, edit reach in @reaches {
+    reach.course = match (from_outside.get(cell), from_wallow.get(cell)) {
+      (some(outside), some(wallow)) => outside - wallow
+      else => none
+    }
+  }
+}
+
+// How many cells of open ditch lie between each reach and the nearest start, if any joins them.
+fn Ditches.distances(self, is_start: fn(Reach) -> Bool) -> Map<Cell, Int> {
+  var distances = Map<Cell, Int>(), waiting = Deque<(Cell, Int)>()
+  for cell, reach in @reaches {
+    if is_start(reach) { waiting.push_back((cell, 0)) }
+  }
+
+  while waiting.pop_front() is some((cell, distance)) {
+    if distances.has(cell) or not @is_open(cell) { continue }
+    distances[cell] = distance
+    for near in around(cell) { waiting.push_back((near, distance + 1)) }
+  }
+
+  distances
+}
+
+// A dam blocks the cells around it too, or water would slip past its corner.
+fn Ditches.is_open(self, cell: Cell) -> Bool {
+  @reaches.has(cell) and not around(cell).any(near => @dams.has(near))
+}
+
+// A cell and its eight neighbors.
+fn around(cell: Cell) -> List<Cell> {
+  List.filled_by(9, k => beside(cell, i16(k % 3 - 1), i16(k / 3 - 1)))
+}
