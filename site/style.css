@@ -5,6 +5,7 @@
   --font-heading: "Iowan Old Style", "Palatino Linotype", Palatino, Georgia, serif;
   --font-size: 15px;
   --peat: #211a15;
+  --gold: #e9c25c;
   --cream: #f3e9d2;
 }
 
@@ -25,6 +26,13 @@ main {
 canvas { position: absolute; inset: 0; width: 100%; height: 100%; }
 #map { cursor: crosshair; touch-action: none; }
 .no-gpu { position: absolute; inset: 40% 1rem auto; text-align: center; }
+
+.map, .tools { grid-area: 1 / 1; }
+.tools { z-index: 1; display: flex; flex-direction: column; gap: 3px; place-self: center start; margin: 0.7rem; padding: 4px; border-radius: 0.8rem; background: #211a15e0; }
+.tools button { flex-direction: column; gap: 0.2rem; width: 3.7rem; height: 3.7rem; padding: 0; border: 0; border-radius: 0.6rem; color: var(--cream); background: none; box-shadow: none; }
+.tools button:hover { background: #ffffff1c; }
+.tools button[aria-pressed="true"] { color: var(--peat); background: var(--gold); }
+.tools svg { width: 1.4rem; height: 1.4rem; }
 
 .tick, .key { position: absolute; font-size: 0.75rem; line-height: 1; pointer-events: none; }
 .tick { left: 0; padding: 0 0.4rem 2px; border-bottom: 1px solid; translate: 0 -100%; color: #1d2f33; }
@@ -52,3 +60,5 @@ aside p { margin: 0; }
 .tray ol { margin: 0; padding: 0; list-style: none; }
 .tray li { position: absolute; left: 4.6rem; margin: 0; font-size: 0.9rem; white-space: nowrap; translate: 0 -50%; }
 .tray li::before { content: ""; display: inline-block; width: 1.3rem; margin-right: 0.5rem; border-top: 1px solid #8a7a66; vertical-align: middle; }
+
+.start-over { display: grid; grid-template-columns: 1fr 1fr; gap: 0.5rem; }

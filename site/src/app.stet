@@ -1,5 +1,5 @@
 // The page's layout.
-import ./controls { TimeControls }
+import ./controls { StartOver, TimeControls, Toolbar }
 import ./core_panel { CorePanel }
 import ./pictures { MapPicture, SlicePicture }
 
@@ -7,12 +7,14 @@ view Page() {
   <main class="dark">
     <div class="stage">
       <MapPicture/>
+      <Toolbar/>
       <SlicePicture/>
     </div>
     <aside>
       <h1>"The Bog Rises"</h1>
       <TimeControls/>
       <CorePanel/>
+      <StartOver/>
     </aside>
   </main>
 }

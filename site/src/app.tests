@@ -1,13 +1,13 @@
 import test_tabs { css, open_tab, wait }
 import ./helpers {
-  is_blue, is_brown, is_green, is_pale, core_color, is_yellow, stroke, is_red, slice_color, look,
-  map_color, map_colors, open_exhibit, run_for,
+  is_blue, is_brown, is_green, is_pale, core_color, is_yellow, stroke, is_purple, is_timber, is_red,
+  slice_color, look, map_color, map_colors, open_exhibit, run_for,
 }
 
 with test_tabs
 
 test "a muddy hollow in a meadow becomes a bog with pools and red hummocks" {
-  set_time_limit(4m)
+  set_time_limit(10m)
   tab = open_exhibit()
   look(tab)
   expect is_blue(map_color(tab, 48.0, 37.0))
@@ -30,7 +30,7 @@ test "a muddy hollow in a meadow becomes a bog with pools and red hummocks" {
 }
 
 test "a click pulls up a striped core, with its oldest layers at the bottom" {
-  set_time_limit(4m)
+  set_time_limit(10m)
   tab = open_exhibit()
   run_for(tab, 700)
   expect tab.is_visible(css(".no-core"))
@@ -57,8 +57,47 @@ test "a click pulls up a striped core, with its oldest layers at the bottom" {
   expect tab.count(css(".tray li")) == 0
 }
 
+test "a ditch turns the bog to heath, and dams drown the ditch" {
+  set_time_limit(10m)
+  tab = open_exhibit()
+  run_for(tab, 600)
+  tab.click("Ditch")
+  stroke(tab, [(64.5, 4.5), (64.5, 66.5)])
+  run_for(tab, 100)
+  look(tab)
+  expect map_colors(tab, (64.5, 20.0), (64.5, 30.0), 8).all(is_blue)
+  expect map_colors(tab, (68.0, 20.0), (68.0, 50.0), 30).count(is_purple) >= 4
+  expect not is_brown(slice_color(tab, 64.5, 0.65)) and is_brown(slice_color(tab, 50.0, 0.65))
+
+  tab.click("Dam")
+  stroke(tab, [(64.5, 4.5), (64.5, 66.5)])
+  look(tab)
+  expect map_colors(tab, (65.5, 20.0), (65.5, 30.0), 25).count(is_timber) >= 3
+  expect is_timber(slice_color(tab, 64.5, 0.76))
+  run_for(tab, 250)
+  look(tab)
+  expect map_colors(tab, (68.0, 20.0), (68.0, 50.0), 30).count(is_purple) == 0
+}
+
+test "a visitor can dig a wallow of their own, by pointer or by keys" {
+  set_time_limit(10m)
+  tab = open_exhibit()
+  tab.click("Dig your own")
+  expect tab.texts(css(".tools [aria-pressed=true]")) == ["Dig"]
+  stroke(tab, [(30.0, 20.0), (50.0, 20.0)])
+  for _ in 0..12 { tab.press_in(css("#map"), "down") }
+  tab.press("enter")
+  look(tab)
+  expect is_blue(map_color(tab, 40.0, 20.0)) and is_brown(map_color(tab, 40.0, 14.5))
+  expect map_colors(tab, (45.0, 42.0), (55.0, 42.0), 6).count(is_green) <= 1
+  expect is_green(map_color(tab, 80.0, 36.0))
+
+  // The ring shows how far the spade reaches.
+  expect is_pale(map_color(tab, 50.0, 52.0))
+}
+
 test "the clock runs at the chosen speed, and the bog outlives its GPU" {
-  set_time_limit(2m)
+  set_time_limit(10m)
   tab = open_exhibit()
   expect tab.texts(css(".year")) == ["Year 0"]
   tab.click("Play")

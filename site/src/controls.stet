@@ -1,7 +1,51 @@
 // The buttons and sliders.
 import icons { Icon }
+import widgets/tooltips
 import ./exhibit
-import ./world { Speed }
+import ./world { Speed, Tool }
+
+table tool_icon(tool: Tool) -> icons.Drawing {
+  :dig   => icons.shovel
+  :ditch => icons.pickaxe
+  :dam   => icons.fence
+  :core  => icons.test_tube
+}
+
+table tool_tip(tool: Tool) -> Str {
+  :dig   => "Drag to dig a wallow. A wider one grows a higher dome."
+  :ditch => "Drag across the bog to drain it."
+  :dam   => "Drag along a ditch to block it."
+  :core  => "Click to pull up a core and move the slice."
+}
+
+pub view Toolbar() {
+  <div class="tools" role="group" aria-label="Tool">
+    for tool in Tool.all {
+      <button
+        aria-pressed={exhibit.tool == tool}
+        data-tip={tool_tip(tool)}
+        on.click={exhibit.set_tool(tool)}
+      >
+        <Icon name={tool_icon(tool)}/>
+        {tool.label}
+      </button>
+    }
+    <tooltips.Tooltips/>
+  </div>
+}
+
+pub view StartOver() {
+  <div class="start-over" role="group" aria-label="Start over">
+    <button class="small" on.click={exhibit.start_with_hollow()}>
+      <Icon name={icons.rotate_ccw}/>
+      "New hollow"
+    </button>
+    <button class="small" on.click={exhibit.start_with_meadow()}>
+      <Icon name={icons.shovel}/>
+      "Dig your own"
+    </button>
+  </div>
+}
 
 table speed_icon(speed: Speed) -> icons.Drawing {
   :paused => icons.pause

@@ -1,16 +1,19 @@
 // The page's state, and the task that runs the world and has it drawn on each frame.
 import browser
 import gpu
+import shading { Vec2 }
 import ./rules/bog { Bog }
 import ./rules/core { Core }
 import ./rules/weather { Rainfall }
+import ./scene/marks { Brush }
 import ./scene/painter { Painter, draw_core }
 import ./scene/view { Gauge }
-import ./world { Speed, Touch, World }
+import ./world { Speed, Tool, Touch, World }
 
 // A hidden tab gets no frames, and the bog waits for it.
 const longest_frame_seconds = 0.25
 
+pub var tool = Tool.core
 pub var speed = Speed.steady
 pub var rainfall: Rainfall = 100
 pub var year = 0
@@ -19,6 +22,10 @@ pub var latest_core: Core? = none
 
 // These wait for the next frame, since the world belongs to the task that runs it.
 var touches: List<Touch> = []
+var next_bog: Bog? = none
+
+// Where the pointer is on the map, if it's there.
+pub var pointer: Vec2? = none
 
 // This is none until the browser has answered.
 pub var has_gpu: Bool? = none
@@ -28,11 +35,22 @@ var slice_canvas: HTMLCanvasElement? = none
 var core_canvas: HTMLCanvasElement? = none
 
 pub fn touch(latest: Touch) { @touches.push(latest) }
+pub fn point_at(place: Vec2?) { @pointer = place }
+pub fn set_tool(chosen: Tool) { @tool = chosen }
 pub fn set_speed(chosen: Speed) { @speed = chosen }
 pub fn set_rainfall(chosen: Rainfall) { @rainfall = chosen }
 pub fn show_map_on(canvas: HTMLCanvasElement) { @map_canvas = canvas }
 pub fn show_slice_on(canvas: HTMLCanvasElement) { @slice_canvas = canvas }
 pub fn show_core_on(canvas: HTMLCanvasElement) { @core_canvas = canvas }
+
+pub fn start_with_hollow() { start_over(Bog.with_hollow(random_seed()), :core) }
+pub fn start_with_meadow() { start_over(Bog(random_seed()), :dig) }
+
+fn random_seed() -> u16 { u16(Random.below(65_536)) }
+
+fn start_over(take bog: Bog, first_tool: Tool) {
+  (@next_bog, @tool, @latest_core) = (bog, first_tool, none)
+}
 
 // A browser may take its GPU away, as after a long sleep, and then have none for a while.
 task find_gpu {
@@ -66,20 +84,25 @@ fn play_until_gpu_is_lost(edit world: World) {
     seconds = min((now - last_frame) / 1000.0, longest_frame_seconds)
     last_frame = now
 
-    for next in replace(edit @touches, []) {
-      world.touch(next)
-      @latest_core = world.core
-    }
-
+    take_input(edit world)
     world.advance(seconds, @speed, @rainfall)
-    @year = world.bog.year
     painter.follow(world, F32(seconds))
-    @gauge = painter.gauge()
-    if @map_canvas is some(map) and @slice_canvas is some(slice) {
-      painter.draw_map(map, world)
-      painter.draw_slice(slice, map, world)
-    }
-
-    if @core_canvas is some(tray) { draw_core(tray, world) }
+    (@year, @gauge) = (world.bog.year, painter.gauge())
+    draw(painter, world)
   }
+}
+
+fn take_input(edit world: World) {
+  if @next_bog.take() is some(bog) { world.start_over(bog) }
+  for next in replace(edit @touches, []) {
+    world.touch(next)
+    @latest_core = world.core
+  }
+}
+
+fn draw(painter: Painter, world: World) {
+  map = @map_canvas else return
+  painter.draw_map(map, world, @pointer.map(at => Brush { at, radius: @tool.radius }))
+  if @slice_canvas is some(slice) { painter.draw_slice(slice, map, world) }
+  if @core_canvas is some(tray) { draw_core(tray, world) }
 }

@@ -12,8 +12,22 @@ pub table Speed | label: Str | years_per_second: F64 {
   fast          | "Fast"     | 100.0
 }
 
+// A tool's radius is in cells.
+pub table Tool | label: Str | radius: F32 {
+  dig          | "Dig"      | 8
+  ditch        | "Ditch"    | 1
+  dam          | "Dam"      | 4.5
+  core         | "Core"     | 1
+}
+
 // What the pointer did on the map, at a place that's measured in cells.
-pub type Touch = press(Vec2) | drag(Vec2)
+pub type Touch = press(Tool, Vec2) | drag(Vec2) | lift
+
+// A drag that's under way. `last` is where its tool was last used.
+data Stroke { tool: Tool, last: Vec2, highest_rise: F32 = 0 }
+
+// Tools are used at about this spacing along a drag, which also smooths the line of a ditch.
+const stride: F32 = 1.5
 
 // A slow computer runs fewer years, so that its frames don't get longer and longer.
 const most_years_per_frame = 10.0
@@ -24,12 +38,17 @@ pub type World {
   pub readonly revision: Int = 0,
   pub readonly slice_row: Int = grid.height / 2,
   pub readonly core: Core? = none,
+  stroke: Stroke? = none,
   core_seconds: F64 = 0.0,
   seconds: F64 = 0.0,
   years_due: F64 = 0.0,
 }
 
 pub fn World.new(take bog: Bog) -> World { World { bog } }
+
+pub fn World.start_over(edit self, take bog: Bog) {
+  self = World { bog, revision: @revision + 1, seconds: @seconds }
+}
 
 // The clock for ripples and wings. It starts again each hour, before an F32 gets too coarse.
 pub fn World.time(self) -> F32 { F32(@seconds % 3600.0) }
@@ -47,14 +66,60 @@ pub fn World.advance(edit self, seconds: F64, speed: Speed, rainfall: Rainfall) 
 // The seconds since the core was pulled up.
 pub fn World.core_age(self) -> F32 { F32(@seconds - @core_seconds) }
 
+// ## The visitor's tools
+
 pub fn World.touch(edit self, touch: Touch) {
-  if touch is :press(_) { @core_seconds = @seconds }
-  place = match touch {
-    :press(at) | :drag(at) => at
+  match touch {
+    :press(tool, place) => @press(tool, grid.inside(place))
+    :drag(place) => @drag(grid.inside(place))
+    :lift => @lift()
   }
 
-  cell = grid.cell_under(place)
-  @core = Core.pull(@bog, cell)
-  @slice_row = cell / grid.width
   @revision += 1
+}
+
+fn World.press(edit self, tool: Tool, place: Vec2) {
+  if tool == :core { @core_seconds = @seconds }
+  var stroke = Stroke { tool, last: place }
+  @work(edit stroke, place)
+  @stroke = stroke
+}
+
+fn World.drag(edit self, place: Vec2) {
+  var stroke = @stroke.take() else return
+  @work_toward(edit stroke, place)
+  @stroke = stroke
+}
+
+// A ditch with no way out would only fill up, so it's carried on to the nearest dry ground.
+fn World.lift(edit self) {
+  stroke = @stroke.take() else return
+  if stroke.tool != :ditch or @bog.has_outfall(stroke.last) { return }
+  @bog.cut_ditch(stroke.last, @bog.nearest_outfall(stroke.last))
+}
+
+fn World.work_toward(edit self, edit stroke: Stroke, place: Vec2) {
+  while (place - stroke.last).length() >= stride {
+    next = stroke.last + (place - stroke.last).normalize_or_zero() * stride
+    @work(edit stroke, next)
+  }
+}
+
+fn World.work(edit self, edit stroke: Stroke, place: Vec2) {
+  cell = grid.cell_under(place)
+
+  // The slice follows the pointer, but a ditch shows best where the bog is highest.
+  rise = @bog.rise(cell)
+  if stroke.tool is :dig | :core or (stroke.tool == :ditch and rise > stroke.highest_rise) {
+    (@slice_row, stroke.highest_rise) = (cell / grid.width, rise)
+  }
+
+  match stroke.tool {
+    :dig => @bog.dig(place, stroke.tool.radius)
+    :ditch => @bog.cut_ditch(stroke.last, place)
+    :dam => @bog.dam(place, stroke.tool.radius)
+    :core => @core = Core.pull(@bog, cell)
+  }
+
+  stroke.last = place
 }

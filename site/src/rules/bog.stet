@@ -99,9 +99,24 @@ fn Bog.is_dry_meadow(self, cell: Cell) -> Bool {
 
 // ## Digging
 
+// Digs a round wallow, through any peat, ditch or dam that's there.
+pub fn Bog.dig(edit self, place: Vec2, radius: F32) {
+  for cell in 0..cell_count {
+    @dig_cell(cell, (middle_of(cell) - place).length() / radius + @luck[cell].abs() * 0.15)
+  }
+
+  @ditches.forget((_, reach) => (reach.at - place).length() < radius)
+}
+
 // `offset` is 0 in the middle of the wallow, and 1 at its edge.
 fn Bog.dig_cell(edit self, cell: Cell, offset: F32) {
   if offset >= 1 or grid.distance_to_edge(cell) < rim_cells { return }
+
+  // Peat is cut back to a sloping bank, and takes its water with it. Only bare ground is dug.
+  before = @columns[cell].stored
+  @columns[cell].cut_to(in_micrometers(6 * smoothstep(0.7, 1, offset)))
+  if @columns[cell].stored < before { @water.drain_to(cell, @columns[cell].stored) }
+  if @columns[cell].stored > 0 { return }
   depth = 0.05 + (wallow_depth + @luck[cell] * 0.14) * smoothstep(1.15, 0.1, offset)
   @water.lower_floor(cell, @meadow[cell] - in_micrometers(depth))
 
@@ -133,6 +148,9 @@ pub fn Bog.nearest_outfall(self, place: Vec2) -> Vec2 {
 
   nearest
 }
+
+// Whether a ditch here has a way out, or would only fill up.
+pub fn Bog.has_outfall(self, place: Vec2) -> Bool { @ditches.leads_outside(grid.cell_under(place)) }
 
 pub fn Bog.dam(edit self, place: Vec2, radius: F32) { @ditches.dam(place, radius) }
 

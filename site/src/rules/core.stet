@@ -1,15 +1,15 @@
 // A sample of one cell's peat, as it was in the year that it was pulled up.
 import ./bog { Bog }
 import ./grid { Cell, meter }
-import ./peat { Column, Layer }
+import ./peat { Column, Layer, Plant }
 
 // A shorter core than this doesn't fill its tray.
 const shortest_tray = 2 * meter
 
-pub data Core { cell: Cell, year: Int, column: Column }
+pub data Core { cell: Cell, year: Int, column: Column, living: Plant = :sedge }
 
 pub fn Core.pull(bog: Bog, cell: Cell) -> Core {
-  Core { cell, year: bog.year, column: bog.columns[cell] }
+  Core { cell, year: bog.year, column: bog.columns[cell], living: bog.covers[cell].main_plant() }
 }
 
 // A layer, and the micrometers of peat that lie above it.

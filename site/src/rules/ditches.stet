@@ -28,6 +28,10 @@ pub fn Ditches.new() -> Ditches { Ditches {} }
 
 pub fn Ditches.is_running(self, cell: Cell) -> Bool { @reaches.get(cell)?.course is not none }
 
+pub fn Ditches.leads_outside(self, cell: Cell) -> Bool {
+  @distances(reach => not reach.is_in_wallow).has(cell)
+}
+
 // Cuts a straight ditch, which breaks any dam in its way.
 pub fn Ditches.cut(edit self, from: Vec2, to: Vec2, is_in_wallow: fn(Cell) -> Bool) {
   along = (to - from).normalize() else shading.vec2(0, 1)

@@ -25,6 +25,11 @@ pub fn cell_under(place: Vec2) -> Cell {
   cell_at(place.x.to_int_clamped(0, width), place.y.to_int_clamped(0, height))
 }
 
+// The nearest place that's on the map.
+pub fn inside(place: Vec2) -> Vec2 {
+  place.max(vec2(0.5, 0.5)).min(vec2(F32(width), F32(height)) - 0.5)
+}
+
 pub fn middle_of(cell: Cell) -> Vec2 { vec2(F32(cell % width) + 0.5, F32(cell / width) + 0.5) }
 
 pub fn in_meters(micrometers: Int) -> F32 { F32(micrometers) / F32(meter) }

@@ -61,7 +61,7 @@ fn mire(place: Vec2, patch: Patch) -> Rgb {
     palette.sedge.mix(palette.straw, billows(place * 0.3) * reeds * 1.6) * (0.75 + reeds * 0.35)
   tuft = smoothstep(0.85, 1, clump.luck.y) * smoothstep(0.55, 0.1, clump.offset.length())
   living = sedge.mix(moss(place, patch, clump), edge(patch.moss, place, 0.3))
-  mud.mix(heath(living, patch, clump), edge(patch.green + tuft, place, 0.15))
+  mud.mix(heath(living, place, patch, clump), edge(patch.green + tuft, place, 0.15))
 }
 
 fn moss(place: Vec2, patch: Patch, clump: Clump) -> Rgb {
@@ -80,11 +80,18 @@ fn moss(place: Vec2, patch: Patch, clump: Clump) -> Rgb {
 }
 
 // Drying moss bleaches, and then heather closes over it, bush by bush.
-fn heath(living: Rgb, patch: Patch, clump: Clump) -> Rgb {
-  parched = living.mix(palette.parched_moss * 0.8, smoothstep(0.03, 0.4, patch.heather) * 0.85)
-  bush = palette.twigs.mix(palette.heather, smoothstep(0.1, 0.8, clump.luck.y)) * clump.light()
-  radius = saturate(patch.heather * 1.3 - clump.luck.x * 0.8) * 0.75
-  parched.mix(bush, smoothstep(radius, radius - 0.08, clump.offset.length()))
+fn heath(living: Rgb, place: Vec2, patch: Patch, clump: Clump) -> Rgb {
+  if patch.heather < 0.02 { return living }
+  drifts = billows(place * 0.28 + 7)
+  parched =
+    palette.parched_moss.mix(palette.twigs, smoothstep(0.3, 1, patch.heather * 0.6 + drifts * 0.6))
+  floor =
+    living.mix(parched * (0.6 + noise(place * 5) * 0.4), smoothstep(0.03, 0.5, patch.heather) * 0.9)
+  bloom = smoothstep(0.35, 0.85, drifts * 0.8 + clump.luck.y * 0.4)
+  bush = palette.twigs.mix(palette.heather, bloom) * mix(1, clump.light(), 0.7)
+    * (0.7 + noise(place * 7) * 0.5)
+  radius = saturate(patch.heather * (0.4 + drifts * 1.6) - clump.luck.x * 0.8) * 0.8
+  floor.mix(bush, smoothstep(radius, radius - 0.12, clump.offset.length()))
 }
 
 fn open_water(place: Vec2, depth: F32, patch: Patch, view: View) -> Rgb {

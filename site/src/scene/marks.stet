@@ -1,4 +1,5 @@
-// The lines that are drawn over the land: where the slice runs, and where the core came from.
+// The lines that are drawn over the land: where the slice runs, where the core came from, and
+// what the tool would reach.
 import graphics { RenderPass }
 import shading { Rgba, Vec2, abs, black, fract, srgb, step, transparent, vec2 }
 import ../rules/grid
@@ -13,17 +14,21 @@ const flag = srgb(0xffc93c)
 // A place that no camera shows, for a mark that isn't wanted.
 const nowhere = vec2(-9999, -9999)
 
+pub data Brush { at: Vec2, radius: F32 }
+
 fn core_place(world: World) -> Vec2 {
   world.core.map(core => grid.middle_of(core.cell)) else nowhere
 }
 
-pub fn draw_on_map(edit pass: RenderPass, world: World, view: View) {
+pub fn draw_on_map(edit pass: RenderPass, world: World, brush: Brush?, view: View) {
+  reach = brush else Brush { at: nowhere, radius: 1 }
   (row, pole) = (F32(world.slice_row) + 0.5, core_place(world))
   pass.fill_with_alpha(:premultiplied, pixel => {
     at = pixel.position_2d()
     dashes = coverage(abs(at.y - row) - view.pixel_size * 0.5, view.pixel_size)
       * step(0.5, fract(at.x * 0.7))
-    with_pole(over(transparent, chalk, dashes * 0.55), at - pole, view)
+    ring = coverage(abs((at - reach.at).length() - reach.radius) - view.pixel_size, view.pixel_size)
+    with_pole(over(transparent, chalk, max(dashes * 0.55, ring * 0.9)), at - pole, view)
   })
 }
 

@@ -3,9 +3,10 @@ import browser
 import graphics { Frame }
 import shading { Camera2d, Vec2, black, vec2 }
 import ../world { World }
+import ./earthworks
 import ./ground
 import ./land { Land }
-import ./marks
+import ./marks { Brush }
 import ./slice { Slice }
 import ./tray
 import ./view { Gauge, View, map_camera, slice_camera }
@@ -47,13 +48,14 @@ fn view_of(frame: Frame, camera: Camera2d, world: World) -> View {
   View { camera, pixel_size: camera.size.x / F32(frame.width), time: world.time() }
 }
 
-pub fn Painter.draw_map(self, canvas: HTMLCanvasElement, world: World) {
+pub fn Painter.draw_map(self, canvas: HTMLCanvasElement, world: World, brush: Brush?) {
   frame = start_frame(canvas)
   view = view_of(frame, map_camera(size_of(canvas)), world)
   frame.render_to_screen(black, (edit pass) => {
     pass.camera = view.camera
     pass.fill(pixel => ground.color_at(pixel.position_2d(), @land, view))
-    marks.draw_on_map(edit pass, world, view)
+    earthworks.draw_on_map(edit pass, world.bog.ditches, @land, view)
+    marks.draw_on_map(edit pass, world, brush, view)
   })
 }
 
@@ -64,6 +66,7 @@ pub fn Painter.draw_slice(self, canvas: HTMLCanvasElement, map: HTMLCanvasElemen
   frame.render_to_screen(black, (edit pass) => {
     pass.camera = view.camera
     pass.fill(pixel => @slice.color_at(pixel.position_2d(), @land, view))
+    earthworks.draw_on_slice(edit pass, world.bog.ditches, @slice, view)
     marks.draw_on_slice(edit pass, world, @slice, view)
   })
 }

@@ -11,8 +11,8 @@ pub const green_moss = srgb(0x8fae45)
 pub const golden_moss = srgb(0xa99a52)
 pub const red_moss = srgb(0x942f3e)
 pub const rusty_moss = srgb(0xb0623c)
-pub const parched_moss = srgb(0xc4ab82)
-pub const heather = srgb(0x9a6499)
+pub const parched_moss = srgb(0xbfa677)
+pub const heather = srgb(0x8d5f86)
 pub const twigs = srgb(0x5e4536)
 pub const shallows = srgb(0x3d7886)
 pub const deeps = srgb(0x16385c)

@@ -21,7 +21,12 @@ data Levels { floor: F32 = 0, surface: F32 = 0, water: F32 = 0 }
 
 Levels is vector
 
-pub type Slice { row: F32, pub readonly gauge: Gauge, levels: Grid<Levels>, bands: Grid<Band> }
+pub type Slice {
+  pub readonly row: F32,
+  pub readonly gauge: Gauge,
+  levels: Grid<Levels>,
+  bands: Grid<Band>,
+}
 
 pub fn Slice.new(bog: Bog, row: Int, gauge: Gauge) -> Slice {
   var levels = Grid.filled(grid.width, 1, Levels {})

@@ -10,7 +10,7 @@ pub const band_count = 64
 table fresh_color(plant: Plant) -> Rgb {
   :sedge      => srgb(0x6e6134)
   :green_moss => srgb(0xa07c3e)
-  :red_moss   => srgb(0xa84a2c)
+  :red_moss   => srgb(0x9e4a2e)
   :heather    => srgb(0x4a3034)
 }
 

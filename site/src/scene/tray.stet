@@ -23,17 +23,16 @@ table living_color(plant: Plant) -> Rgb {
 }
 
 fn pieces_of(sample: Core) -> List<Piece> {
-  stripes = sample.stripes()
   foot = sample.share_down(sample.column.stored)
-  var pieces = stripes.map(stripe => Piece {
+  var pieces = sample.stripes().map(stripe => Piece {
     top: sample.share_down(stripe.depth),
     bottom: sample.share_down(stripe.depth + stripe.layer.carbon),
-    color: strata.color_of(stripe.layer) * 1.2,
+    color: strata.color_of(stripe.layer),
   })
 
   pieces.push(Piece { top: foot, bottom: foot + 0.06, color: palette.clay })
 
-  living = stripes.first().map(stripe => living_color(stripe.layer.plant)) else palette.mud
+  living = living_color(sample.living)
   pieces.push(Piece {
     top: 0,
     bottom: sample.share_down(0) + 0.004,
@@ -66,7 +65,12 @@ fn Piece.color_at(self, uv: Vec2, view: View) -> Rgba {
   fibers =
     0.7 + noise(vec2(across * 7, down * 260)) * 0.35 + noise(vec2(across * 22, down * 150)) * 0.25
   gleam = smoothstep(0.22, 0, abs(across + 0.42)) * fibers * 0.05
-  color = @color * (0.3 + roundness * 0.8 - across * 0.2) * fibers + white * gleam
+
+  // Each layer has a dark seam at its foot, and faint bands from the years within it.
+  seam =
+    smoothstep(0.006, 0.001, @bottom - down + (noise(vec2(across * 4, @top * 99)) - 0.5) * 0.004)
+  banding = (0.7 + noise(vec2(across * 0.6, down * 130)) * 0.5) * (1 - seam * 0.6)
+  color = @color * banding * (0.3 + roundness * 0.8 - across * 0.2) * fibers + white * gleam
 
   side = (abs(across) - 0.9 - noise(vec2(down * 70, across)) * 0.07) * view.camera.size.x / 2
   shoots = @bottom * (1 - roundness * (0.45 + noise(vec2(across * 9, 0)) * 0.5)) - down

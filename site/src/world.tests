@@ -1,0 +1,44 @@
+import shading { vec2 }
+import ./rules/grid { cell_at, cell_count }
+import ./rules/helpers { aged, count_cells, summit }
+
+fn use_tool(edit world: World, tool: Tool, from: Vec2, to: Vec2) {
+  for touch in [Touch.press(tool, from), :drag(to), :lift] { world.touch(touch) }
+}
+
+test "a ditch that stops in the middle of the bog is carried on to dry ground" {
+  var world = World(aged(100))
+  use_tool(edit world, :ditch, vec2(64.5, 36.5), vec2(70, 30))
+  expect world.bog.ditches.is_running(summit)
+}
+
+test "a ditch that already has a way out is left as it was drawn" {
+  var world = World(aged(100))
+  use_tool(edit world, :ditch, vec2(64.5, 2.5), vec2(64.5, 20.5))
+  expect world.bog.ditches.reaches.keys().sorted() == List.filled_by(19, k => cell_at(64, k + 2))
+}
+
+test "digging sends peat back to the air" {
+  var world = World(aged(300))
+  before = copy world.bog.columns[summit]
+  use_tool(edit world, :dig, vec2(60, 36), vec2(68, 36))
+  after = world.bog.columns[summit]
+  expect before.stored > 0 and (after.stored, after.released) == (0, before.taken)
+}
+
+test "the rim can't be dug, however far off the map the pointer goes" {
+  var world = World(Bog(1))
+  use_tool(edit world, :dig, vec2(-900, -900), vec2(900, 900))
+  expect world.bog.is_dug(summit)
+  expect count_cells(cell => world.bog.is_dug(cell) and grid.distance_to_edge(cell) < 4) == 0
+}
+
+test "a core doesn't change after it's pulled, and starting over clears it" {
+  var world = World(aged(100))
+  use_tool(edit world, :core, vec2(50, 20), vec2(50, 20))
+  pulled = copy world.core
+  for _ in 0..10 { world.advance(0.1, :fast, 100) }
+  expect world.core == pulled and world.core?.year == 100 and world.slice_row == 20
+  world.start_over(Bog(2))
+  expect world.core is none and world.bog.year == 0
+}
