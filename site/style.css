@@ -52,6 +52,18 @@ aside p { margin: 0; }
 .rain input { flex: 1; min-width: 0; }
 .rainfall { font-variant-numeric: tabular-nums; }
 
+h2 small { font: 0.85rem var(--font-sans); color: var(--muted-foreground); }
+.carbon dl { display: grid; grid-template-columns: repeat(3, 1fr); gap: 0; margin: 0.2rem 0 0.3rem; }
+.carbon dl div { position: relative; display: flex; flex-direction: column-reverse; text-align: center; }
+.carbon dt { font-size: 0.8rem; font-weight: 400; color: var(--muted-foreground); }
+.carbon dd { margin: 0; font-size: 1.15rem; font-weight: 600; font-variant-numeric: tabular-nums; }
+.carbon dd::before { position: absolute; left: 0; translate: -50%; font-weight: 400; color: var(--muted-foreground); }
+.stored dd { color: #b9dd6b; }
+.stored dd::before { content: "="; }
+.released dd { color: #ff9f57; }
+.released dd::before { content: "+"; }
+.carbon svg { display: block; width: 100%; height: 2.8rem; border-bottom: 1px solid #55483b; fill: #b9dd6b38; stroke: #b9dd6b; }
+
 .core { display: flex; flex: 1; flex-direction: column; min-height: 16rem; }
 .caption, .no-core, .tray small { font-size: 0.85rem; color: var(--muted-foreground); }
 .no-core { display: grid; flex: 1; place-items: center; margin-top: 0.4rem; padding: 2rem; border: 1px dashed #55483b; border-radius: 0.5rem; text-align: center; }

@@ -1,4 +1,5 @@
 // The page's layout.
+import ./carbon_panel { CarbonPanel }
 import ./controls { StartOver, TimeControls, Toolbar }
 import ./core_panel { CorePanel }
 import ./pictures { MapPicture, SlicePicture }
@@ -13,6 +14,7 @@ view Page() {
     <aside>
       <h1>"The Bog Rises"</h1>
       <TimeControls/>
+      <CarbonPanel/>
       <CorePanel/>
       <StartOver/>
     </aside>

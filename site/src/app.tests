@@ -1,7 +1,7 @@
 import test_tabs { css, open_tab, wait }
 import ./helpers {
-  is_blue, is_brown, is_green, is_pale, core_color, is_yellow, stroke, is_purple, is_timber, is_red,
-  slice_color, look, map_color, map_colors, open_exhibit, run_for,
+  is_blue, is_brown, is_green, is_pale, core_color, is_yellow, stroke, tonnes, is_purple, is_timber,
+  is_red, slice_color, look, map_color, map_colors, open_exhibit, run_for,
 }
 
 with test_tabs
@@ -94,6 +94,24 @@ test "a visitor can dig a wallow of their own, by pointer or by keys" {
 
   // The ring shows how far the spade reaches.
   expect is_pale(map_color(tab, 50.0, 52.0))
+}
+
+test "the carbon figures balance, and digging moves carbon from stored to released" {
+  set_time_limit(10m)
+  tab = open_exhibit()
+  expect tonnes(tab) == [0, 0, 0]
+  run_for(tab, 300)
+  [taken, stored, released] = tonnes(tab) else panic("there should be three figures")
+  expect taken == stored + released and stored > 5 * released > 0
+  expect tab.attribute(css("polygon"), "points")?.split(' ').list().size == 32
+
+  tab.click("Dig")
+  stroke(tab, [(50.0, 36.0), (70.0, 36.0)])
+  dug = stored - tonnes(tab)[1]
+  expect dug > 300 and tonnes(tab) == [taken, stored - dug, released + dug]
+  tab.click("New hollow")
+  wait(200ms)
+  expect tonnes(tab) == [0, 0, 0]
 }
 
 test "the clock runs at the chosen speed, and the bog outlives its GPU" {

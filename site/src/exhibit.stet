@@ -3,6 +3,7 @@ import browser
 import gpu
 import shading { Vec2 }
 import ./rules/bog { Bog }
+import ./rules/carbon { History, Ledger }
 import ./rules/core { Core }
 import ./rules/weather { Rainfall }
 import ./scene/marks { Brush }
@@ -16,8 +17,12 @@ const longest_frame_seconds = 0.25
 pub var tool = Tool.core
 pub var speed = Speed.steady
 pub var rainfall: Rainfall = 100
+
+// The views read these copies of what the world knows.
 pub var year = 0
 pub var gauge = Gauge.for_summit(0)
+pub var ledger = Ledger()
+pub var history = History()
 pub var latest_core: Core? = none
 
 // These wait for the next frame, since the world belongs to the task that runs it.
@@ -48,9 +53,7 @@ pub fn start_with_meadow() { start_over(Bog(random_seed()), :dig) }
 
 fn random_seed() -> u16 { u16(Random.below(65_536)) }
 
-fn start_over(take bog: Bog, first_tool: Tool) {
-  (@next_bog, @tool, @latest_core) = (bog, first_tool, none)
-}
+fn start_over(take bog: Bog, first_tool: Tool) { (@next_bog, @tool) = (bog, first_tool) }
 
 // A browser may take its GPU away, as after a long sleep, and then have none for a while.
 task find_gpu {
@@ -84,20 +87,24 @@ fn play_until_gpu_is_lost(edit world: World) {
     seconds = min((now - last_frame) / 1000.0, longest_frame_seconds)
     last_frame = now
 
+    revision = world.revision
     take_input(edit world)
     world.advance(seconds, @speed, @rainfall)
     painter.follow(world, F32(seconds))
-    (@year, @gauge) = (world.bog.year, painter.gauge())
+    @year = world.bog.year
+    if world.revision != revision { publish(world, painter) }
     draw(painter, world)
   }
 }
 
 fn take_input(edit world: World) {
   if @next_bog.take() is some(bog) { world.start_over(bog) }
-  for next in replace(edit @touches, []) {
-    world.touch(next)
-    @latest_core = world.core
-  }
+  for next in replace(edit @touches, []) { world.touch(next) }
+}
+
+fn publish(world: World, painter: Painter) {
+  (@ledger, @history, @gauge) = (world.ledger(), world.history, painter.gauge())
+  if @latest_core != world.core { @latest_core = world.core }
 }
 
 fn draw(painter: Painter, world: World) {

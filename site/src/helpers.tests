@@ -29,6 +29,11 @@ pub fn look(tab: BrowserTab) {
   tab.set_gpu_drawing(false)
 }
 
+// The three figures in the carbon panel: taken, stored and released.
+pub fn tonnes(tab: BrowserTab) -> List<Int> {
+  tab.texts(css(".carbon dd")).filter_map(figure => figure.replace(",", "").to_int())
+}
+
 // A point of the map's canvas, from a place that's measured in cells.
 pub fn on_map(tab: BrowserTab, x: F64, y: F64) -> (F64, F64) {
   box = tab.bounding_box(css("#map"))

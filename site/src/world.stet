@@ -1,6 +1,7 @@
 // The exhibit: a bog, the clock that runs it, and what the visitor does to it. Nothing here draws.
 import shading { Vec2 }
 import ./rules/bog { Bog }
+import ./rules/carbon { History, Ledger }
 import ./rules/core { Core }
 import ./rules/grid
 import ./rules/peat { years_per_step }
@@ -36,6 +37,7 @@ const most_years_per_frame = 10.0
 pub type World {
   pub readonly bog: Bog,
   pub readonly revision: Int = 0,
+  pub readonly history: History = History(),
   pub readonly slice_row: Int = grid.height / 2,
   pub readonly core: Core? = none,
   stroke: Stroke? = none,
@@ -59,9 +61,14 @@ pub fn World.advance(edit self, seconds: F64, speed: Speed, rainfall: Rainfall) 
   while @years_due >= 1.0 {
     @years_due -= 1.0
     @bog.pass_year(rainfall)
-    if @bog.year % years_per_step == 0 { @revision += 1 }
+    if @bog.year % years_per_step == 0 {
+      @history.note(@bog.year, @ledger().stored)
+      @revision += 1
+    }
   }
 }
+
+pub fn World.ledger(self) -> Ledger { Ledger.of(@bog.columns) }
 
 // The seconds since the core was pulled up.
 pub fn World.core_age(self) -> F32 { F32(@seconds - @core_seconds) }

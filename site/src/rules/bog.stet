@@ -207,8 +207,7 @@ fn Bog.grow_and_rot(edit self) {
   for cell in 0..cell_count {
     if @is_dry_meadow(cell) { continue }
     site = surroundings.site_at(self, cell, hummocks)
-    @columns[cell].rot_in_air(@water.depths[cell])
-    @columns[cell].rot_slowly()
+    @rot(cell)
 
     // Running water keeps a ditch bare, but moss races across one that's still and sheltered.
     if @ditches.is_running(cell) { continue }
@@ -217,4 +216,18 @@ fn Bog.grow_and_rot(edit self) {
     growth = in_micrometers(@covers[cell].growth(site) * F32(years))
     @columns[cell].grow(@year, @covers[cell].main_plant(), growth)
   }
+}
+
+fn Bog.rot(edit self, cell: Cell) {
+  spec before = old @columns[cell].stored
+  spec dry = max(old @surface(cell) - old @water.level(cell), 0)
+
+  // Whatever stands above the water level here loses at least a twenty-fifth.
+  claim (before - @columns[cell].stored) * 25 >= dry
+
+  // What lies beneath it is touched by nothing but the slow rot.
+  claim @columns[cell].stored * 160 >= (before - dry) * 159
+
+  @columns[cell].rot_in_air(@water.depths[cell])
+  @columns[cell].rot_slowly()
 }

@@ -162,8 +162,11 @@ pub fn Column.rot_slowly(edit self) {
     has_lost(before[k], @layers[k], if k % 10 == old @turn { before[k].carbon / 160 } else { 0 })
   }
 
+  claim old @stored * 159 <= @stored * 160 <= old @stored * 160
+
   for at in @turn..@layers.size by turns {
     invariant at % 10 == @turn
+    invariant 0 <= (old @stored - @stored) * 160 <= carbon_in(before[..min(at, before.size)])
     invariant every k in at..before.size { identical(@layers[k], before[k]) }
     invariant every k in 0..before.size { k % 10 == @turn or identical(@layers[k], before[k]) }
     invariant every k in 0..min(at, before.size) {

@@ -1,0 +1,57 @@
+// The whole bog's carbon account, and its history.
+import ./peat { Column }
+
+const grams_per_tonne = 1_000_000
+
+// Carbon taken from the air always equals what is stored plus what has been released.
+pub type Ledger {
+  pub readonly taken: Int = 0,
+  pub readonly stored: Int = 0,
+  pub readonly released: Int = 0,
+}
+  claim @taken == @stored + @released and @stored >= 0 and @released >= 0
+
+pub fn Ledger.new() -> Ledger { Ledger {} }
+
+// Each total is added up by itself, in grams.
+pub fn Ledger.of(columns: [Column]) -> Ledger {
+  claim result.taken == columns.sum(column => column.taken)
+  claim result.stored == columns.sum(column => peat.carbon_in(column.layers))
+  claim result.released == columns.sum(column => column.released)
+
+  var taken = 0, stored = 0, released = 0
+  for column in columns {
+    taken += column.taken
+    stored += column.stored
+    released += column.released
+  }
+
+  Ledger { taken, stored, released }
+}
+
+// Rounding each figure by itself could leave the sum a tonne out, so what's released takes up the
+// difference.
+pub fn Ledger.in_tonnes(self) -> Ledger {
+  claim result.taken == @taken / 1_000_000 and result.stored == @stored / 1_000_000
+  claim (result.released * 1_000_000 - @released).abs() < 1_000_000
+
+  (taken, stored) = (@taken / grams_per_tonne, @stored / grams_per_tonne)
+  Ledger { taken, stored, released: taken - stored }
+}
+
+const most_readings = 240
+
+// What was stored in the year 0, and every `interval` years since. When there are too many
+// readings, every other one is dropped.
+pub type History { pub readonly readings: List<Int> = [0], pub readonly interval: Int = 10 }
+  where interval > 0
+
+pub fn History.new() -> History { History {} }
+
+pub fn History.note(edit self, year: Int, stored: Int) {
+  if year != @readings.size * @interval { return }
+  @readings.push(stored)
+  if @readings.size <= most_readings { return }
+  @readings = @readings.chunks(2).map(pair => pair[0])
+  @interval *= 2
+}
