@@ -1,7 +1,7 @@
 import test_tabs { css, open_tab, wait }
 import ./helpers {
-  is_blue, is_brown, is_green, is_pale, core_color, is_yellow, stroke, tonnes, is_purple, is_timber,
-  is_red, slice_color, look, map_color, map_colors, open_exhibit, run_for,
+  is_blue, is_brown, is_green, is_pale, core_color, is_yellow, stroke, is_pine, tonnes, is_purple,
+  is_timber, is_red, slice_color, look, map_color, map_colors, open_exhibit, run_for,
 }
 
 with test_tabs
@@ -112,6 +112,14 @@ test "the carbon figures balance, and digging moves carbon from stored to releas
   tab.click("New hollow")
   wait(200ms)
   expect tonnes(tab) == [0, 0, 0]
+}
+
+test "pines stand in the corners, and the meadow is open" {
+  set_time_limit(10m)
+  tab = open_exhibit()
+  look(tab)
+  expect map_colors(tab, (112.0, 58.0), (126.0, 62.0), 12).count(is_pine) >= 4
+  expect map_colors(tab, (112.0, 30.0), (116.0, 36.0), 6).count(is_pine) == 0
 }
 
 test "the clock runs at the chosen speed, and the bog outlives its GPU" {

@@ -85,6 +85,7 @@ pub fn core_color(tab: BrowserTab, share_down: F64) -> TestColor {
 pub fn is_yellow(c: TestColor) -> Bool { c.r > 240 and c.g > 180 and c.b < 100 }
 pub fn is_purple(c: TestColor) -> Bool { c.r > c.b > c.g }
 pub fn is_timber(c: TestColor) -> Bool { c.r > 170 and c.r > c.g > c.b > 90 }
+pub fn is_pine(c: TestColor) -> Bool { c.g > c.b and Int(c.b) > Int(c.r) + 20 }
 pub fn is_pale(c: TestColor) -> Bool { min(c.r, min(c.g, c.b)) > 130 }
 pub fn is_green(c: TestColor) -> Bool { c.g > c.r and Int(c.g) > Int(c.b) + 15 }
 pub fn is_blue(c: TestColor) -> Bool { Int(c.b) > Int(c.r) + 20 and c.b >= c.g }

@@ -13,7 +13,7 @@ fn place_of(event: PointerEvent) -> Vec2 {
 }
 
 fn use_keys(event: KeyEvent) {
-  place = exhibit.pointer else vec2(F32(grid.width), F32(grid.height)) / 2
+  place = exhibit.pointer else grid.size / 2
   match event.key {
     "ArrowLeft" => exhibit.point_at(grid.inside(place - vec2(2, 0)))
     "ArrowRight" => exhibit.point_at(grid.inside(place + vec2(2, 0)))

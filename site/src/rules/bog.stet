@@ -60,7 +60,7 @@ pub fn Bog.new(seed: u16) -> Bog {
 pub fn Bog.with_hollow(seed: u16) -> Bog {
   var bog = Bog(seed)
   shift = vec2(F32(seed % 100) * 7 + 3.3, 11.6)
-  middle = vec2(F32(grid.width), F32(grid.height)) / 2
+  middle = grid.size / 2
   for cell in 0..cell_count {
     place = middle_of(cell)
     wobble = noise(place / 15 + shift) * 0.45 + noise(place / 6 + shift) * 0.14 - 0.3
@@ -134,7 +134,7 @@ pub fn Bog.cut_ditch(edit self, from: Vec2, to: Vec2) {
   for cell, reach in @ditches.reaches {
     if reach.idle_years > 0 and not reach.is_running() { continue }
     @columns[cell].cut_to(max(@meadow[cell] - ditch_fall - @water.floors[cell], 0))
-    @covers[cell] = plants.bare_mud
+    if not @is_dry_meadow(cell) { @covers[cell] = plants.bare_mud }
   }
 }
 

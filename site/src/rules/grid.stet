@@ -4,6 +4,7 @@ import shading { Vec2, vec2 }
 pub const width = 128
 pub const height = 72
 pub const cell_count = width * height
+pub const size = vec2(F32(width), F32(height))
 
 // Cells are numbered in rows, from the north west.
 pub type Cell = Int where 0 <= it < cell_count
@@ -26,9 +27,7 @@ pub fn cell_under(place: Vec2) -> Cell {
 }
 
 // The nearest place that's on the map.
-pub fn inside(place: Vec2) -> Vec2 {
-  place.max(vec2(0.5, 0.5)).min(vec2(F32(width), F32(height)) - 0.5)
-}
+pub fn inside(place: Vec2) -> Vec2 { place.max(vec2(0.5, 0.5)).min(size - 0.5) }
 
 pub fn middle_of(cell: Cell) -> Vec2 { vec2(F32(cell % width) + 0.5, F32(cell / width) + 0.5) }
 

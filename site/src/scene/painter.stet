@@ -9,16 +9,22 @@ import ./land { Land }
 import ./marks { Brush }
 import ./slice { Slice }
 import ./tray
+import ./trees { Woods }
 import ./view { Gauge, View, map_camera, slice_camera }
 
 // Beyond this many pixels, the map gains little and a modest GPU would struggle.
 const most_pixels = 2_400_000
 
 // `revision` is the world's, as of the last time that it was copied to the GPU.
-pub type Painter { land: Land, slice: Slice, revision: Int }
+pub type Painter { land: Land, slice: Slice, woods: Woods, revision: Int }
 
 pub fn Painter.new(world: World) -> Painter {
-  Painter { land: Land(world.bog), slice: slice_of(world), revision: world.revision }
+  Painter {
+    land: Land(world.bog),
+    slice: slice_of(world),
+    woods: Woods(),
+    revision: world.revision,
+  }
 }
 
 fn slice_of(world: World) -> Slice {
@@ -35,6 +41,7 @@ pub fn Painter.follow(edit self, world: World, seconds: F32) {
   }
 
   @land.ease(seconds)
+  @woods.grow(@land, seconds)
 }
 
 fn start_frame(canvas: HTMLCanvasElement) -> Frame {
@@ -55,6 +62,7 @@ pub fn Painter.draw_map(self, canvas: HTMLCanvasElement, world: World, brush: Br
     pass.camera = view.camera
     pass.fill(pixel => ground.color_at(pixel.position_2d(), @land, view))
     earthworks.draw_on_map(edit pass, world.bog.ditches, @land, view)
+    @woods.draw_on_map(edit pass, view)
     marks.draw_on_map(edit pass, world, brush, view)
   })
 }
@@ -67,6 +75,7 @@ pub fn Painter.draw_slice(self, canvas: HTMLCanvasElement, map: HTMLCanvasElemen
     pass.camera = view.camera
     pass.fill(pixel => @slice.color_at(pixel.position_2d(), @land, view))
     earthworks.draw_on_slice(edit pass, world.bog.ditches, @slice, view)
+    @woods.draw_on_slice(edit pass, @slice, view)
     marks.draw_on_slice(edit pass, world, @slice, view)
   })
 }

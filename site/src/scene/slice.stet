@@ -71,6 +71,11 @@ pub fn Slice.surface_at(self, x: F32, view: View) -> Vec2 {
   vec2(x, @gauge.share_down(@levels_at(x).surface) * view.camera.size.y)
 }
 
+pub fn Slice.is_flooded(self, x: F32) -> Bool {
+  levels = @levels_at(x)
+  levels.water > levels.surface + 0.03
+}
+
 pub fn Slice.color_at(self, at: Vec2, land: Land, view: View) -> Rgb {
   levels = @levels_at(at.x)
   height = @gauge.height_at(at.y / view.camera.size.y)

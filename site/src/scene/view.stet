@@ -9,10 +9,9 @@ pub data View { camera: Camera2d, pixel_size: F32, time: F32 }
 // The camera for a map of this size in pixels. It shows all the cells, and more meadow if the
 // shapes differ.
 pub fn map_camera(pixels: Vec2) -> Camera2d {
-  cells = vec2(F32(grid.width), F32(grid.height))
   canvas = pixels.max(vec2(1, 1))
-  size = canvas * max(cells.x / canvas.x, cells.y / canvas.y)
-  Camera2d { top_left: (cells - size) / 2, size }
+  size = canvas * max(grid.size.x / canvas.x, grid.size.y / canvas.y)
+  Camera2d { top_left: (grid.size - size) / 2, size }
 }
 
 // The camera for a slice of this size in pixels. It's as wide as the map's, and its top is at 0.
