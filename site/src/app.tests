@@ -1,7 +1,8 @@
 import test_tabs { css, open_tab, wait }
 import ./helpers {
-  is_blue, is_brown, is_green, is_pale, core_color, is_yellow, stroke, is_pine, tonnes, is_purple,
-  is_timber, is_red, slice_color, look, map_color, map_colors, open_exhibit, run_for,
+  is_blue, is_brown, is_green, is_pale, core_color, is_yellow, stroke, is_lime, is_orange,
+  slice_colors, is_pine, tonnes, is_purple, is_timber, is_red, slice_color, look, map_color,
+  map_colors, open_exhibit, run_for,
 }
 
 with test_tabs
@@ -120,6 +121,34 @@ test "pines stand in the corners, and the meadow is open" {
   look(tab)
   expect map_colors(tab, (112.0, 58.0), (126.0, 62.0), 12).count(is_pine) >= 4
   expect map_colors(tab, (112.0, 30.0), (116.0, 36.0), 6).count(is_pine) == 0
+}
+
+test "rain streaks the sky, and stops when it's turned off" {
+  set_time_limit(10m)
+  tab = open_exhibit()
+  for (rainfall, is_raining) in [("200", true), ("0", false)] {
+    tab.type("Rain", rainfall)
+    wait(4s)
+    look(tab)
+    sky = slice_colors(tab, 30.0, 90.0, 0.38, 150)
+    streaks = List.filled_by(149, k => Int(sky[k].r) - Int(sky[k + 1].r)).count(drop => drop > 8)
+    expect (streaks > 0) == is_raining and tab.texts(css(".rainfall")) == ["{rainfall}%"]
+  }
+}
+
+test "green specks fall on growing peat, and orange ones rise from drying peat" {
+  set_time_limit(10m)
+  tab = open_exhibit()
+  run_for(tab, 300)
+  look(tab)
+  growing = slice_colors(tab, 40.0, 90.0, 0.65, 130)
+  expect growing.any(is_lime) and not growing.any(is_orange)
+
+  tab.type("Rain", "0")
+  run_for(tab, 200)
+  look(tab)
+  drying = slice_colors(tab, 40.0, 90.0, 0.67, 130)
+  expect drying.any(is_orange) and not drying.any(is_lime)
 }
 
 test "the clock runs at the chosen speed, and the bog outlives its GPU" {

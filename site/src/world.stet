@@ -1,5 +1,5 @@
 // The exhibit: a bog, the clock that runs it, and what the visitor does to it. Nothing here draws.
-import shading { Vec2 }
+import shading { Vec2, exp, mix, saturate }
 import ./rules/bog { Bog }
 import ./rules/carbon { History, Ledger }
 import ./rules/core { Core }
@@ -33,11 +33,13 @@ const stride: F32 = 1.5
 // A slow computer runs fewer years, so that its frames don't get longer and longer.
 const most_years_per_frame = 10.0
 
-// `revision` goes up whenever there's something new to draw.
+// `revision` goes up whenever there's something new to draw. `shower` is how hard it looks to be
+// raining, from 0 to 1.
 pub type World {
   pub readonly bog: Bog,
   pub readonly revision: Int = 0,
   pub readonly history: History = History(),
+  pub readonly shower: F32 = 0.6,
   pub readonly slice_row: Int = grid.height / 2,
   pub readonly core: Core? = none,
   stroke: Stroke? = none,
@@ -57,6 +59,11 @@ pub fn World.time(self) -> F32 { F32(@seconds % 3600.0) }
 
 pub fn World.advance(edit self, seconds: F64, speed: Speed, rainfall: Rainfall) {
   @seconds += seconds
+
+  // The shower follows the weather gently, so that it doesn't flicker as the centuries race by.
+  downpour = saturate(F32(rainfall) / 100 * (0.15 + weather.wetness(@bog.year) * 0.7))
+  @shower = mix(downpour, @shower, exp(F32(-seconds)))
+
   @years_due = min(@years_due + seconds * speed.years_per_second, most_years_per_frame)
   while @years_due >= 1.0 {
     @years_due -= 1.0

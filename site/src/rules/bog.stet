@@ -3,7 +3,7 @@ import shading { Vec2, noise, random, smoothstep, vec2 }
 import ./ditches { Ditches }
 import ./grid { Cell, Height, cell_count, in_meters, meter, middle_of, millimeter }
 import ./peat { Column, years_per_step }
-import ./plants { Cover }
+import ./plants { Cover, Site }
 import ./surroundings
 import ./water { Resistance, Water }
 import ./weather { Rainfall }
@@ -25,7 +25,8 @@ pub const years_to_mend = 150
 // The rim of the map can't be dug, so that rain always has somewhere to soak away.
 const rim_cells = 4
 
-// `meadow` is the height of the ground before anyone dug it.
+// `meadow` is the height of the ground before anyone dug it. `gains` has how much each cell's peat
+// grew in the last step, which is negative where it shrank.
 pub type Bog {
   pub readonly year: Size = 0,
   pub readonly meadow: List<Height>,
@@ -33,12 +34,14 @@ pub type Bog {
   pub readonly columns: List<Column>,
   pub readonly covers: List<Cover>,
   pub readonly luck: List<F32>,
+  pub readonly gains: List<Int> = List.filled(cell_count, 0),
   pub readonly ditches: Ditches = Ditches(),
 }
   where meadow.size == cell_count
     and columns.size == cell_count
     and covers.size == cell_count
     and luck.size == cell_count
+    and gains.size == cell_count
 
 // A dry meadow, where nothing will happen until someone digs.
 pub fn Bog.new(seed: u16) -> Bog {
@@ -187,7 +190,7 @@ fn Bog.rain(edit self, amount: Height) {
   for cell in 0..cell_count {
     if @is_dry_meadow(cell) { continue }
     @water.pour(cell, amount)
-    if not @is_dug(cell) { @water.drain_to(cell, after_seeping(@water.depths[cell])) }
+    @water.drain_to(cell, @water.depths[cell] - weather.evaporation - @seepage(cell))
     resistances[cell] = @covers[cell].resistance(@dryness(cell))
   }
 
@@ -199,23 +202,32 @@ fn Bog.rain(edit self, amount: Height) {
 }
 
 // Undug ground drinks more than the wettest year brings.
-fn after_seeping(depth: Height) -> Int { depth - 20 * millimeter - depth / 30 }
+fn Bog.seepage(self, cell: Cell) -> Int {
+  if @is_dug(cell) { 0 } else { 23 * millimeter + @water.depths[cell] / 30 }
+}
 
 fn Bog.grow_and_rot(edit self) {
   // Every cell sees its neighbors as they were before the step.
   hummocks = @covers.map(cover => cover.hummock)
   for cell in 0..cell_count {
-    if @is_dry_meadow(cell) { continue }
-    site = surroundings.site_at(self, cell, hummocks)
-    @rot(cell)
+    before = @columns[cell].stored
+    if not @is_dry_meadow(cell) {
+      site = surroundings.site_at(self, cell, hummocks)
+      @rot(cell)
+      @grow(cell, site)
+    }
 
-    // Running water keeps a ditch bare, but moss races across one that's still and sheltered.
-    if @ditches.is_running(cell) { continue }
-    years = if @ditches.reaches.has(cell) { 2 * years_per_step } else { years_per_step }
-    @covers[cell].adapt(site)
-    growth = in_micrometers(@covers[cell].growth(site) * F32(years))
-    @columns[cell].grow(@year, @covers[cell].main_plant(), growth)
+    @gains[cell] = @columns[cell].stored - before
   }
+}
+
+fn Bog.grow(edit self, cell: Cell, site: Site) {
+  // Running water keeps a ditch bare, but moss races across one that's still and sheltered.
+  if @ditches.is_running(cell) { return }
+  years = if @ditches.reaches.has(cell) { 2 * years_per_step } else { years_per_step }
+  @covers[cell].adapt(site)
+  growth = in_micrometers(@covers[cell].growth(site) * F32(years))
+  @columns[cell].grow(@year, @covers[cell].main_plant(), growth)
 }
 
 fn Bog.rot(edit self, cell: Cell) {

@@ -13,6 +13,12 @@ test "the hollow first fills with water, and lays down sedge peat" {
   expect bog.columns[summit].layers.map(layer => layer.plant) == [:sedge, :sedge, :sedge, :sedge]
 }
 
+test "even a young, flat bog turns to heath if the rain stops" {
+  var bog = aged(300)
+  run(edit bog, 400, rainfall: 0)
+  expect bog.covers[summit].main_plant() == :heather
+}
+
 test "a dome rises, holds up its own water, and has pools and hummocks" {
   set_time_limit(120s)
   var bog = aged(1500)

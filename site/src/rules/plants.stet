@@ -63,7 +63,7 @@ pub fn Cover.resistance(self, dryness: F32) -> Resistance {
 
 // The plant whose remains make up most of this year's peat.
 pub fn Cover.main_plant(self) -> Plant {
-  if @moss < 0.5 { return :sedge }
   if @heather > 0.3 { return :heather }
+  if @moss < 0.5 { return :sedge }
   if @hummock > 0.4 { :red_moss } else { :green_moss }
 }

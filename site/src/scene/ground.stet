@@ -3,6 +3,7 @@ import shading { Rgb, Vec2, mix, noise, rgb, saturate, smoothstep, sqrt, vec2, w
 import ./land { Land, Patch }
 import ./paint { Clump, billows, clump_at, coverage, wobble }
 import ./palette
+import ./rain
 import ./view { View }
 
 pub fn color_at(place: Vec2, land: Land, view: View) -> Rgb {
@@ -99,5 +100,11 @@ fn open_water(place: Vec2, depth: F32, patch: Patch, view: View) -> Rgb {
   clouds = billows(place * 0.05 + ripples * 0.025 - vec2(view.time * 0.02, 0))
   body = palette.shallows.mix(palette.deeps, smoothstep(0, 0.2, depth))
   silty = body.mix(palette.mud * 0.6, smoothstep(0.2, 0, depth) * (1 - patch.green) * 0.7)
-  silty.mix(palette.sky, smoothstep(0.35, 0.85, clouds) * 0.3 + 0.02 + ripples.x * 0.015)
+  silty.mix(
+    palette.sky,
+    smoothstep(0.35, 0.85, clouds) * 0.3
+      + 0.02
+      + ripples.x * 0.015
+      + rain.rings(place, view) * 0.45,
+  )
 }

@@ -5,10 +5,11 @@ import graphics { Grid, Texture }
 import shading { Vec2, exp, rgba, smoothstep, tanh, vec2 }
 import ../rules/bog { Bog }
 import ../rules/grid { Cell, cell_count, in_meters }
+import ../rules/peat { years_per_step }
 import ./paint { sample_smoothly, toward_sun }
 
-// The look of one spot. `rise` and `dryness` are in meters, `light` is 1 on level ground, and the
-// rest are shares from 0 to 1. `mire` is 0 on the meadow.
+// The look of one spot. `rise` and `dryness` are in meters, `gain` is in millimeters of peat a
+// year, and `light` is 1 on level ground. The rest are shares, and `mire` is 0 on the meadow.
 pub data Patch {
   rise: F32 = 0,
   dryness: F32 = 0,
@@ -18,6 +19,7 @@ pub data Patch {
   moss: F32 = 0,
   hummock: F32 = 0,
   heather: F32 = 0,
+  gain: F32 = 0,
 }
 
 pub Patch is vector
@@ -33,10 +35,11 @@ pub fn Patch.of(bog: Bog, cell: Cell) -> Patch {
     moss: cover.moss,
     hummock: cover.hummock,
     heather: cover.heather,
+    gain: F32(bog.gains[cell]) / F32(grid.millimeter * years_per_step),
   }
 }
 
-// The two textures hold the first and the last four fields of each shown Patch.
+// The two textures hold the fields of each shown Patch that have to be blended between cells.
 pub type Land { latest: Grid<Patch>, shown: Grid<Patch>, relief: Texture, cover: Texture }
 
 pub fn Land.new(bog: Bog) -> Land {
@@ -96,4 +99,8 @@ pub fn Land.at(self, place: Vec2) -> Patch {
     hummock: cover.b,
     heather: cover.a,
   }
+}
+
+pub fn Land.gain_at(self, place: Vec2) -> F32 {
+  @shown.at(place.x.to_int_clamped(0, grid.width), place.y.to_int_clamped(0, grid.height)).gain
 }

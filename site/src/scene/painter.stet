@@ -7,6 +7,8 @@ import ./earthworks
 import ./ground
 import ./land { Land }
 import ./marks { Brush }
+import ./motes { Motes }
+import ./rain
 import ./slice { Slice }
 import ./tray
 import ./trees { Woods }
@@ -16,13 +18,14 @@ import ./view { Gauge, View, map_camera, slice_camera }
 const most_pixels = 2_400_000
 
 // `revision` is the world's, as of the last time that it was copied to the GPU.
-pub type Painter { land: Land, slice: Slice, woods: Woods, revision: Int }
+pub type Painter { land: Land, slice: Slice, woods: Woods, motes: Motes, revision: Int }
 
 pub fn Painter.new(world: World) -> Painter {
   Painter {
     land: Land(world.bog),
     slice: slice_of(world),
     woods: Woods(),
+    motes: Motes(),
     revision: world.revision,
   }
 }
@@ -52,7 +55,12 @@ fn start_frame(canvas: HTMLCanvasElement) -> Frame {
 fn size_of(canvas: HTMLCanvasElement) -> Vec2 { vec2(F32(canvas.width), F32(canvas.height)) }
 
 fn view_of(frame: Frame, camera: Camera2d, world: World) -> View {
-  View { camera, pixel_size: camera.size.x / F32(frame.width), time: world.time() }
+  View {
+    camera,
+    pixel_size: camera.size.x / F32(frame.width),
+    time: world.time(),
+    rain: world.shower,
+  }
 }
 
 pub fn Painter.draw_map(self, canvas: HTMLCanvasElement, world: World, brush: Brush?) {
@@ -63,6 +71,8 @@ pub fn Painter.draw_map(self, canvas: HTMLCanvasElement, world: World, brush: Br
     pass.fill(pixel => ground.color_at(pixel.position_2d(), @land, view))
     earthworks.draw_on_map(edit pass, world.bog.ditches, @land, view)
     @woods.draw_on_map(edit pass, view)
+    rain.draw_on_map(edit pass, view)
+    @motes.draw_on_map(edit pass, @land, view)
     marks.draw_on_map(edit pass, world, brush, view)
   })
 }
@@ -76,6 +86,7 @@ pub fn Painter.draw_slice(self, canvas: HTMLCanvasElement, map: HTMLCanvasElemen
     pass.fill(pixel => @slice.color_at(pixel.position_2d(), @land, view))
     earthworks.draw_on_slice(edit pass, world.bog.ditches, @slice, view)
     @woods.draw_on_slice(edit pass, @slice, view)
+    @motes.draw_on_slice(edit pass, @slice, @land, view)
     marks.draw_on_slice(edit pass, world, @slice, view)
   })
 }

@@ -3,8 +3,8 @@ import shading { Camera2d, Vec2, vec2 }
 import ../rules/bog
 import ../rules/grid
 
-// `time` is in seconds, and `pixel_size` is in the camera's units.
-pub data View { camera: Camera2d, pixel_size: F32, time: F32 }
+// `pixel_size` is in the camera's units, `time` is in seconds, and `rain` runs from 0 to 1.
+pub data View { camera: Camera2d, pixel_size: F32, time: F32, rain: F32 }
 
 // The camera for a map of this size in pixels. It shows all the cells, and more meadow if the
 // shapes differ.
