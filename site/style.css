@@ -26,6 +26,8 @@ main {
 canvas { position: absolute; inset: 0; width: 100%; height: 100%; }
 #map { cursor: crosshair; touch-action: none; }
 .no-gpu { position: absolute; inset: 40% 1rem auto; text-align: center; }
+.guide { position: absolute; inset: auto 0.7rem 0.5rem; width: fit-content; margin: 0 auto; padding: 0.4rem 0.9rem; border-radius: 0.6rem; background: #211a15e0; line-height: 1.3; text-align: center; pointer-events: none; }
+.guide b { font: 600 1.1rem var(--font-heading); color: var(--gold); }
 
 .map, .tools { grid-area: 1 / 1; }
 .tools { z-index: 1; display: flex; flex-direction: column; gap: 3px; place-self: center start; margin: 0.7rem; padding: 4px; border-radius: 0.8rem; background: #211a15e0; }
@@ -64,9 +66,12 @@ h2 small { font: 0.85rem var(--font-sans); color: var(--muted-foreground); }
 .released dd::before { content: "+"; }
 .carbon svg { display: block; width: 100%; height: 2.8rem; border-bottom: 1px solid #55483b; fill: #b9dd6b38; stroke: #b9dd6b; }
 
-.core { display: flex; flex: 1; flex-direction: column; min-height: 16rem; }
-.caption, .no-core, .tray small { font-size: 0.85rem; color: var(--muted-foreground); }
-.no-core { display: grid; flex: 1; place-items: center; margin-top: 0.4rem; padding: 2rem; border: 1px dashed #55483b; border-radius: 0.5rem; text-align: center; }
+.core { display: flex; flex: 1; flex-direction: column; min-height: 15rem; }
+.caption, .core small { font-size: 0.85rem; color: var(--muted-foreground); }
+.sights { display: grid; flex: 1; align-content: space-evenly; max-height: 24rem; margin: 0.6rem 0 0; padding: 0.3rem 0 0; border-top: 1px solid #55483b; list-style: none; }
+.sights li { margin: 0; font-size: 0.9rem; }
+.sights i { display: inline-block; width: 1.1rem; height: 1.1rem; margin-right: 0.6rem; border-radius: 50%; vertical-align: middle; }
+.sights .speck { scale: 0.45; }
 .tray { position: relative; flex: 1; }
 .tray canvas { left: 0.5rem; width: 4rem; }
 .tray ol { margin: 0; padding: 0; list-style: none; }

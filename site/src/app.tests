@@ -34,7 +34,7 @@ test "a click pulls up a striped core, with its oldest layers at the bottom" {
   set_time_limit(10m)
   tab = open_exhibit()
   run_for(tab, 700)
-  expect tab.is_visible(css(".no-core"))
+  expect tab.is_visible(css(".sights"))
   stroke(tab, [(63.5, 30.5)])
   look(tab)
   (meters, rest) = tab.texts(css(".caption"))[0].cut(' ')
@@ -85,10 +85,13 @@ test "a visitor can dig a wallow of their own, by pointer or by keys" {
   tab = open_exhibit()
   tab.click("Dig your own")
   expect tab.texts(css(".tools [aria-pressed=true]")) == ["Dig"]
+  wait(200ms)
+  expect tab.texts(css(".guide b")) == ["A dry meadow."]
   stroke(tab, [(30.0, 20.0), (50.0, 20.0)])
   for _ in 0..12 { tab.press_in(css("#map"), "down") }
   tab.press("enter")
   look(tab)
+  expect tab.texts(css(".guide")) == ["A small wallow. It drains too easily to hold up a dome. Dig it wider."]
   expect is_blue(map_color(tab, 40.0, 20.0)) and is_brown(map_color(tab, 40.0, 14.5))
   expect map_colors(tab, (45.0, 42.0), (55.0, 42.0), 6).count(is_green) <= 1
   expect is_green(map_color(tab, 80.0, 36.0))

@@ -40,7 +40,31 @@ pub view CorePanel() {
         </ol>
       </div>
     } else {
-      <p class="no-core">"Click the bog to pull up a core, and read its layers."</p>
+      <p class="caption">"Click the bog to pull one up, and read its layers."</p>
+      <FieldGuide/>
     }
   </section>
+}
+
+table Sight | label: Str | note: Str | color: Literal {
+  pool | "Pools" | "rain that the bog holds up" | "#3d7896"
+  sedge | "Sedge" | "fills ponds and wet edges" | "#9aa55a"
+  lawn | "Green moss" | "carpets the wet hollows" | "#9dbb45"
+  hummock | "Red moss" | "builds hummocks and ridges" | "#b23645"
+  heath | "Heather" | "takes over drying peat" | "#96669a"
+  gain | "Green specks" | "carbon being stored" | "#b9ff6b"
+  loss | "Orange specks" | "carbon being released" | "#ff7f27"
+}
+
+// This fills the tray until there's a core to put in it.
+view FieldGuide() {
+  <ul class="sights" aria-label="What to look for">
+    for sight in Sight.all {
+      <li>
+        <i class.speck={sight is :gain | :loss} style.background-color={sight.color}></i>
+        "{sight.label} "
+        <small>{sight.note}</small>
+      </li>
+    }
+  </ul>
 }

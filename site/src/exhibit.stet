@@ -9,6 +9,7 @@ import ./rules/weather { Rainfall }
 import ./scene/marks { Brush }
 import ./scene/painter { Painter, draw_core }
 import ./scene/view { Gauge }
+import ./story { Chapter }
 import ./world { Speed, Tool, Touch, World }
 
 // A hidden tab gets no frames, and the bog waits for it.
@@ -21,6 +22,7 @@ pub var rainfall: Rainfall = 100
 // The views read these copies of what the world knows.
 pub var year = 0
 pub var gauge = Gauge.for_summit(0)
+pub var chapter = Chapter.pond
 pub var ledger = Ledger()
 pub var history = History()
 pub var latest_core: Core? = none
@@ -104,6 +106,7 @@ fn take_input(edit world: World) {
 
 fn publish(world: World, painter: Painter) {
   (@ledger, @history, @gauge) = (world.ledger(), world.history, painter.gauge())
+  @chapter = world.story.chapter(world.bog, @rainfall)
   if @latest_core != world.core { @latest_core = world.core }
 }
 

@@ -66,6 +66,8 @@ pub view MapPicture() {
     ></canvas>
     if exhibit.has_gpu == false {
       <p class="no-gpu" role="alert">"This exhibit needs a browser with WebGPU."</p>
+    } else {
+      <p class="guide" role="status"><b>{exhibit.chapter.title}</b>" {exhibit.chapter.text}"</p>
     }
   </div>
 }

@@ -6,6 +6,7 @@ import ./rules/core { Core }
 import ./rules/grid
 import ./rules/peat { years_per_step }
 import ./rules/weather { Rainfall }
+import ./story { Story }
 
 pub table Speed | label: Str | years_per_second: F64 {
   paused        | "Pause"    | 0.0
@@ -39,6 +40,7 @@ pub type World {
   pub readonly bog: Bog,
   pub readonly revision: Int = 0,
   pub readonly history: History = History(),
+  pub readonly story: Story = Story(),
   pub readonly shower: F32 = 0.6,
   pub readonly slice_row: Int = grid.height / 2,
   pub readonly core: Core? = none,
@@ -70,6 +72,7 @@ pub fn World.advance(edit self, seconds: F64, speed: Speed, rainfall: Rainfall) 
     @bog.pass_year(rainfall)
     if @bog.year % years_per_step == 0 {
       @history.note(@bog.year, @ledger().stored)
+      @story.follow(@bog)
       @revision += 1
     }
   }

@@ -1,0 +1,56 @@
+// What the guide tells the visitor, which depends on how the bog is doing.
+import ./rules/bog { Bog }
+import ./rules/grid { cell_count }
+import ./rules/weather { Rainfall }
+
+pub table Chapter | title: Str             | text: Str {
+  meadow          | "A dry meadow."        | "Rain soaks straight through it. Drag to dig a wallow that will hold water."
+  cramped         | "A small wallow."      | "It drains too easily to hold up a dome. Dig it wider."
+  pond            | "A muddy hollow."      | "Rain is filling it. Dead plants can't rot under the water, so they pile up as peat."
+  fen             | "The pond is closing." | "Sedge has built the peat up to the brim, and bog moss is moving in."
+  rising          | "The bog rises."       | "Peat holds the rain like a sponge, so the water climbs with it. Click to pull up a core."
+  dome            | "A raised bog."        | "Its pools now stand meters above the meadow. What would a ditch do? Cut one and see."
+  parched         | "Drought."             | "A bog lives on rain alone. As the water sinks, the peat above it rots."
+  drained         | "Drained."             | "Peat above the water rots back into the air, and the dome slumps. Drag Dam along the ditch."
+  leaking         | "Still leaking."       | "Water is running out past your dams. Dam the ditch wherever it glints."
+  mending         | "Dammed."              | "The water is coming back, and moss will follow it. Mending takes centuries."
+  mended          | "Mended."              | "Moss has buried the ditch. Pull a core there, and look for the missing years."
+}
+
+// A wallow of fewer cells than this never grows much of a dome.
+const least_wallow = 700
+
+// A few cells of ditch below the last dam do little harm.
+const least_drain = 6
+
+// What has happened so far. `peak` is the highest that the bog has ever risen, in meters.
+pub type Story { peak: F32 = 0, was_dammed: Bool = false }
+
+pub fn Story.new() -> Story { Story {} }
+
+pub fn Story.follow(edit self, bog: Bog) {
+  @peak = max(@peak, bog.summit())
+  @was_dammed = @was_dammed or not bog.ditches.dams.is_empty()
+}
+
+pub fn Story.chapter(self, bog: Bog, rainfall: Rainfall) -> Chapter {
+  var wallow = 0
+  for cell in 0..cell_count {
+    if bog.is_dug(cell) { wallow += 1 }
+  }
+
+  draining = bog.ditches.reaches.count((_, reach) => reach.is_in_wallow and reach.is_running())
+  has_dams = bog.ditches.dams.any((cell, _) => bog.is_dug(cell))
+  if wallow == 0 { return :meadow }
+  if draining >= least_drain {
+    return if has_dams { :leaking } else { :drained }
+  }
+
+  if rainfall <= 50 { return :parched }
+  if wallow < least_wallow { return :cramped }
+  if has_dams { return :mending }
+  if @was_dammed { return :mended }
+  if @peak < 0.3 { return :pond }
+  if @peak < 1.2 { return :fen }
+  if @peak < 3.3 { :rising } else { :dome }
+}
