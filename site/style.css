@@ -79,3 +79,16 @@ h2 small { font: 0.85rem var(--font-sans); color: var(--muted-foreground); }
 .tray li::before { content: ""; display: inline-block; width: 1.3rem; margin-right: 0.5rem; border-top: 1px solid #8a7a66; vertical-align: middle; }
 
 .start-over { display: grid; grid-template-columns: 1fr 1fr; gap: 0.5rem; }
+
+/* A phone scrolls, with the tools in a row between the two pictures. */
+
+@media (max-width: 760px) {
+  main { display: block; height: auto; }
+  .stage { grid-template-rows: auto auto 9rem; }
+  .map { height: calc(56.25vw + 7.5rem); }
+  .tools { grid-area: auto; flex-direction: row; place-self: stretch; margin: 0; }
+  .tools button { flex: 1; flex-direction: row; gap: 0.4rem; height: 3rem; }
+  .guide { inset: auto 0 0; width: auto; border-radius: 0; font-size: 0.85rem; }
+  .guide b { font-size: 0.95rem; }
+  .core { min-height: 24rem; }
+}

@@ -91,7 +91,8 @@ test "a visitor can dig a wallow of their own, by pointer or by keys" {
   for _ in 0..12 { tab.press_in(css("#map"), "down") }
   tab.press("enter")
   look(tab)
-  expect tab.texts(css(".guide")) == ["A small wallow. It drains too easily to hold up a dome. Dig it wider."]
+  expect tab.texts(css(".guide"))
+    == ["A small wallow. It drains too easily to hold up a dome. Dig it wider."]
   expect is_blue(map_color(tab, 40.0, 20.0)) and is_brown(map_color(tab, 40.0, 14.5))
   expect map_colors(tab, (45.0, 42.0), (55.0, 42.0), 6).count(is_green) <= 1
   expect is_green(map_color(tab, 80.0, 36.0))
@@ -144,13 +145,13 @@ test "green specks fall on growing peat, and orange ones rise from drying peat" 
   tab = open_exhibit()
   run_for(tab, 300)
   look(tab)
-  growing = slice_colors(tab, 40.0, 90.0, 0.65, 130)
+  growing = [0.62, 0.645, 0.67].flat_map(down => slice_colors(tab, 40.0, 90.0, down, 100))
   expect growing.any(is_lime) and not growing.any(is_orange)
 
   tab.type("Rain", "0")
   run_for(tab, 200)
   look(tab)
-  drying = slice_colors(tab, 40.0, 90.0, 0.67, 130)
+  drying = [0.62, 0.645, 0.67].flat_map(down => slice_colors(tab, 40.0, 90.0, down, 100))
   expect drying.any(is_orange) and not drying.any(is_lime)
 }
 
@@ -158,11 +159,12 @@ test "the clock runs at the chosen speed, and the bog outlives its GPU" {
   set_time_limit(10m)
   tab = open_exhibit()
   expect tab.texts(css(".year")) == ["Year 0"]
-  tab.click("Play")
-  wait(2s)
-  expect tab.texts(css(".year")) == ["Year 50"]
   run_for(tab, 100)
   wait(1s)
+  expect tab.texts(css(".year")) == ["Year 100"]
+  tab.click("Play")
+  wait(2s)
+  tab.click("Pause")
   expect tab.texts(css(".year")) == ["Year 150"]
 
   tab.lose_gpu(missing_for: 1s)
@@ -170,6 +172,13 @@ test "the clock runs at the chosen speed, and the bog outlives its GPU" {
   look(tab)
   expect tab.texts(css(".year")) == ["Year 150"]
   expect is_blue(map_color(tab, 48.0, 36.0))
+}
+
+test "the page fits a phone" {
+  tab = open_tab("/")
+  tab.resize(390, 800)
+  (map, tools) = (tab.bounding_box(css("#map")), tab.bounding_box(css(".tools")))
+  expect not tab.overflows_horizontally(css("html")) and tools.y >= map.y + map.height
 }
 
 test "a browser with no GPU is told so" {

@@ -46,14 +46,14 @@ pub view CorePanel() {
   </section>
 }
 
-table Sight | label: Str | note: Str | color: Literal {
-  pool | "Pools" | "rain that the bog holds up" | "#3d7896"
-  sedge | "Sedge" | "fills ponds and wet edges" | "#9aa55a"
-  lawn | "Green moss" | "carpets the wet hollows" | "#9dbb45"
-  hummock | "Red moss" | "builds hummocks and ridges" | "#b23645"
-  heath | "Heather" | "takes over drying peat" | "#96669a"
-  gain | "Green specks" | "carbon being stored" | "#b9ff6b"
-  loss | "Orange specks" | "carbon being released" | "#ff7f27"
+table Sight | label: Str      | note: Str                    | color: Literal {
+  pool      | "Pools"         | "rain that the bog holds up" | "#3d7896"
+  sedge     | "Sedge"         | "fills ponds and wet edges"  | "#9aa55a"
+  lawn      | "Green moss"    | "carpets the wet hollows"    | "#9dbb45"
+  hummock   | "Red moss"      | "builds hummocks and ridges" | "#b23645"
+  heath     | "Heather"       | "takes over drying peat"     | "#96669a"
+  gain      | "Green specks"  | "carbon being stored"        | "#b9ff6b"
+  loss      | "Orange specks" | "carbon being released"      | "#ff7f27"
 }
 
 // This fills the tray until there's a core to put in it.

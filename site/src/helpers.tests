@@ -78,10 +78,19 @@ pub fn slice_color(tab: BrowserTab, x: F64, share_down: F64) -> TestColor {
 }
 
 // The colors at `count` even steps across part of the slice.
-pub fn slice_colors(tab: BrowserTab, from: F64, to: F64, share_down: F64, count: Size) -> List<TestColor> {
+pub fn slice_colors(
+  tab: BrowserTab,
+  from: F64,
+  to: F64,
+  share_down: F64,
+  count: Size,
+) -> List<TestColor> {
   (left, right) = (on_map(tab, from, 0.0).0, on_map(tab, to, 0.0).0)
   top = tab.bounding_box(css("#slice")).height * share_down
-  List.filled_by(count, k => tab.color_at(css("#slice"), left + (right - left) * F64(k) / F64(count), top))
+  List.filled_by(
+    count,
+    k => tab.color_at(css("#slice"), left + (right - left) * F64(k) / F64(count), top),
+  )
 }
 
 pub fn core_color(tab: BrowserTab, share_down: F64) -> TestColor {
@@ -94,8 +103,8 @@ pub fn is_purple(c: TestColor) -> Bool { c.r > c.b > c.g }
 pub fn is_timber(c: TestColor) -> Bool { c.r > 170 and c.r > c.g > c.b > 90 }
 pub fn is_pine(c: TestColor) -> Bool { c.g > c.b and Int(c.b) > Int(c.r) + 20 }
 
-// A sunlit birch is as green as a speck, but has less blue in it.
-pub fn is_lime(c: TestColor) -> Bool { c.g > 215 and c.b > 120 and Int(c.g) > Int(c.r) + 20 }
+// A speck is brighter than the sunniest birch.
+pub fn is_lime(c: TestColor) -> Bool { c.g > 235 and Int(c.g) > Int(c.r) + 20 }
 pub fn is_orange(c: TestColor) -> Bool { c.r > 215 and Int(c.r) > Int(c.g) + 25 }
 pub fn is_pale(c: TestColor) -> Bool { min(c.r, min(c.g, c.b)) > 130 }
 pub fn is_green(c: TestColor) -> Bool { c.g > c.r and Int(c.g) > Int(c.b) + 15 }

@@ -6,7 +6,7 @@ import ./rules/weather { Rainfall }
 pub table Chapter | title: Str             | text: Str {
   meadow          | "A dry meadow."        | "Rain soaks straight through it. Drag to dig a wallow that will hold water."
   cramped         | "A small wallow."      | "It drains too easily to hold up a dome. Dig it wider."
-  pond            | "A muddy hollow."      | "Rain is filling it. Dead plants can't rot under the water, so they pile up as peat."
+  pond            | "A muddy hollow."      | "Rain is filling it. Dead plants hardly rot under water, so they pile up as peat."
   fen             | "The pond is closing." | "Sedge has built the peat up to the brim, and bog moss is moving in."
   rising          | "The bog rises."       | "Peat holds the rain like a sponge, so the water climbs with it. Click to pull up a core."
   dome            | "A raised bog."        | "Its pools now stand meters above the meadow. What would a ditch do? Cut one and see."

@@ -66,7 +66,7 @@ pub fn World.advance(edit self, seconds: F64, speed: Speed, rainfall: Rainfall) 
   downpour = saturate(F32(rainfall) / 100 * (0.15 + weather.wetness(@bog.year) * 0.7))
   @shower = mix(downpour, @shower, exp(F32(-seconds)))
 
-  @years_due = min(@years_due + seconds * speed.years_per_second, most_years_per_frame)
+  @years_due = min(@years_due + seconds * @pace(speed), most_years_per_frame)
   while @years_due >= 1.0 {
     @years_due -= 1.0
     @bog.pass_year(rainfall)
@@ -76,6 +76,12 @@ pub fn World.advance(edit self, seconds: F64, speed: Speed, rainfall: Rainfall) 
       @revision += 1
     }
   }
+}
+
+// The first century starts slowly, or the mud would be gone before anyone had seen it.
+fn World.pace(self, speed: Speed) -> F64 {
+  speed.years_per_second
+    * if speed == :steady { min(0.12 + F64(@bog.year) / 110.0, 1.0) } else { 1.0 }
 }
 
 pub fn World.ledger(self) -> Ledger { Ledger.of(@bog.columns) }

@@ -42,3 +42,9 @@ test "a core doesn't change after it's pulled, and starting over clears it" {
   world.start_over(Bog(2))
   expect world.core is none and world.bog.year == 0
 }
+
+test "the first years pass slowly" {
+  var world = World(Bog(1))
+  for _ in 0..20 { world.advance(0.1, :steady, 100) }
+  expect 5 <= world.bog.year <= 8
+}

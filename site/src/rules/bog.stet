@@ -124,7 +124,7 @@ fn Bog.dig_cell(edit self, cell: Cell, offset: F32) {
   @water.lower_floor(cell, @meadow[cell] - in_micrometers(depth))
 
   // The deepest spots strike water.
-  @water.pour(cell, in_micrometers(depth - 0.55 - in_meters(@water.depths[cell])))
+  @water.pour(cell, in_micrometers(depth - 0.45 - in_meters(@water.depths[cell])))
   @covers[cell] = plants.bare_mud
 }
 
@@ -189,7 +189,7 @@ fn Bog.rain(edit self, amount: Height) {
   var resistances: List<Resistance> = List.filled(cell_count, meadow_resistance)
   for cell in 0..cell_count {
     if @is_dry_meadow(cell) { continue }
-    @water.pour(cell, amount)
+    @water.pour(cell, amount + @runoff(cell, amount))
     @water.drain_to(cell, @water.depths[cell] - weather.evaporation - @seepage(cell))
     resistances[cell] = @covers[cell].resistance(@dryness(cell))
   }
@@ -199,6 +199,11 @@ fn Bog.rain(edit self, amount: Height) {
     @water.flow(resistances)
     @empty_ditches()
   }
+}
+
+// Rain runs off the meadow into a wallow, and the emptier that is, the more it gets.
+fn Bog.runoff(self, cell: Cell, rain: Height) -> Int {
+  rain * max(@meadow[cell] - @water.level(cell), 0) / (200 * millimeter)
 }
 
 // Undug ground drinks more than the wettest year brings.

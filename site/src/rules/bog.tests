@@ -13,6 +13,11 @@ test "the hollow first fills with water, and lays down sedge peat" {
   expect bog.columns[summit].layers.map(layer => layer.plant) == [:sedge, :sedge, :sedge, :sedge]
 }
 
+test "the young pond lies nearly level" {
+  bog = aged(40)
+  expect (bog.water.level(summit) - bog.water.level(cell_at(30, 36))).abs() < 150 * millimeter
+}
+
 test "even a young, flat bog turns to heath if the rain stops" {
   var bog = aged(300)
   run(edit bog, 400, rainfall: 0)
@@ -59,4 +64,12 @@ test "a ditch dries and shrinks the dome, and dams revive it" {
   expect stored(neglected) < drained and stored(bog) > drained * 11 / 10
   expect bog.rise(bank) > neglected.rise(bank) + 1.5 and heath(bog) < 50
   expect bog.ditches.reaches.size < 5 and neglected.ditches.reaches.size == 69
+}
+
+test "the pattern keeps shifting on a grown dome" {
+  set_time_limit(120s)
+  var bog = aged(1500)
+  before = copy bog.covers
+  run(edit bog, 1000)
+  expect count_cells(cell => (bog.covers[cell].hummock - before[cell].hummock).abs() > 0.5) > 300
 }

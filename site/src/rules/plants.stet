@@ -11,7 +11,7 @@ pub data Site {
   slope: F32,          // How far the water falls from one cell to the next.
   hummocks_near: F32,  // The share of the adjoining ground that's hummock.
   hummocks_far: F32,   // The same a few cells away, mostly uphill and downhill.
-  luck: F32,           // From -1 to 1, and fixed for each cell, so that no two bogs are alike.
+  luck: F32,           // From about -1 to 1. It stands for all the accidents that favor a spot.
 }
 
 // Each share runs from 0 to 1. Sedge fills in wherever the ground is green and has no moss.

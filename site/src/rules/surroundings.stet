@@ -1,7 +1,7 @@
 // How a cell's plants find their surroundings.
-import shading { Vec2, vec2 }
+import shading { Vec2, direction, vec2 }
 import ./bog { Bog }
-import ./grid { Cell, beside, in_meters }
+import ./grid { Cell, beside, cell_count, in_meters }
 import ./plants { Site }
 
 const adjoining: [(i16, i16); _] = [(0, 0), (1, 0), (-1, 0), (0, 1), (0, -1)]
@@ -26,7 +26,7 @@ pub fn site_at(bog: Bog, cell: Cell, hummocks: [F32]) -> Site {
     slope: slope.length(),
     hummocks_near: near / F32(adjoining.size),
     hummocks_far: far / weights,
-    luck: bog.luck[cell],
+    luck: luck_at(bog, cell),
   }
 }
 
@@ -36,4 +36,11 @@ fn slope_at(bog: Bog, cell: Cell) -> Vec2 {
     in_meters(bog.water.level(beside(cell, 3, 0)) - bog.water.level(beside(cell, -3, 0))),
     in_meters(bog.water.level(beside(cell, 0, 3)) - bog.water.level(beside(cell, 0, -3))),
   ) / 6
+}
+
+// A cell's luck turns slowly, by trading with its opposite's. So pools and hummocks keep shifting,
+// even on a bog that has stopped rising.
+fn luck_at(bog: Bog, cell: Cell) -> F32 {
+  turn = direction(F32(bog.year) / 450)
+  bog.luck[cell] * turn.x + bog.luck[cell_count - 1 - cell] * turn.y
 }

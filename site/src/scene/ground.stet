@@ -14,7 +14,11 @@ pub fn color_at(place: Vec2, land: Land, view: View) -> Rgb {
   // Tussocks of sedge stand in the shallows, and cushions of moss crowd in on the pools.
   clump = cushion_at(place)
   tussock = clump.luck.x * smoothstep(0.45, 0.1, clump.offset.length()) * patch.green
-  depth = -patch.dryness - 0.035 - tussock * mix(0.4, 0.06, patch.moss)
+
+  // Fresh mud is churned into ruts, so a film of water shows only as puddles.
+  ruts = (1 - patch.green) * (1 - patch.moss)
+    * smoothstep(0.2, 0.7, billows(place * vec2(0.3, 0.55) + 5))
+  depth = -patch.dryness - 0.035 - ruts * 0.2 - tussock * mix(0.4, 0.06, patch.moss)
   shore = plants.mix(palette.green_moss * 0.8, smoothstep(-0.05, 0, depth) * patch.moss * 0.8)
   flood = smoothstep(0, 0.015, depth)
   sunlit(shore, patch.light).mix(open_water(place, depth, patch, view), flood)

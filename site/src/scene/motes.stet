@@ -15,8 +15,10 @@ const mote_count = 2600
 const stored_color = srgb(0xb9ff6b)
 const released_color = srgb(0xff7f27)
 
-// Every mote over a cell shows if it's gaining or losing this many millimeters a year.
-const busiest: F32 = 14
+// Every mote over a cell shows if it's gaining or losing this many millimeters a year. Losses are
+// made more of, since they're usually over a small area.
+const busiest_gain: F32 = 28
+const busiest_loss: F32 = 12
 
 // Each mote is just a number from 0 to 1, and the rest follows from that and the time.
 pub type Motes { seeds: gpu.Buffer<F32> }
@@ -37,6 +39,7 @@ fn trip_of(seed: F32, view: View) -> Trip {
 fn Trip.quad(self, ground: Vec2, gain: F32) -> Quad {
   height = (if gain > 0 { 1 - @age } else { @age }) * 5
   sway = sin(height * 1.1 + @luck * 90) * 0.35 + height * 0.15
+  busiest = if gain > 0 { busiest_gain } else { busiest_loss }
   radius: F32 = if abs(gain) > 0.5 + @luck * busiest { 0.6 } else { 0 }
   Quad.square(ground + vec2(sway, -height), radius)
 }

@@ -29,7 +29,7 @@ pub fn streaks(at: Vec2, amount: F32, view: View) -> F32 {
   luck = scatter(vec2(floor(across), floor(down)))
   line =
     coverage(abs(fract(across) - mix(0.2, 0.8, luck.y)) - view.pixel_size * 0.2, view.pixel_size)
-  line * smoothstep(0.78, 1, fract(down)) * step(luck.x, amount * amount * 0.9)
+  line * smoothstep(0.78, 1, fract(down)) * step(luck.x + 0.01, amount * amount * 0.9)
 }
 
 // How bright the rings from raindrops are, at this spot on a pool.
