@@ -155,6 +155,16 @@ test "green specks fall on growing peat, and orange ones rise from drying peat" 
   expect drying.any(is_orange) and not drying.any(is_lime)
 }
 
+test "cranes fly over" {
+  set_time_limit(10m)
+  tab = open_exhibit()
+  wait(10s)
+  look(tab)
+
+  // By now the leader is about 39 cells short of the middle.
+  expect map_colors(tab, (22.0, 28.0), (28.0, 28.0), 15).any(is_pale)
+}
+
 test "the clock runs at the chosen speed, and the bog outlives its GPU" {
   set_time_limit(10m)
   tab = open_exhibit()

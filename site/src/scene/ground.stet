@@ -65,7 +65,9 @@ fn mire(place: Vec2, patch: Patch) -> Rgb {
   sedge =
     palette.sedge.mix(palette.straw, billows(place * 0.3) * reeds * 1.6) * (0.75 + reeds * 0.35)
   tuft = smoothstep(0.85, 1, clump.luck.y) * smoothstep(0.55, 0.1, clump.offset.length())
-  living = sedge.mix(moss(place, patch, clump), edge(patch.moss, place, 0.3))
+  living = sedge
+    .mix(moss(place, patch, clump), edge(patch.moss, place, 0.3))
+    .mix(white, cotton_grass(place, patch))
   mud.mix(heath(living, place, patch, clump), edge(patch.green + tuft, place, 0.15))
 }
 
@@ -82,6 +84,13 @@ fn moss(place: Vec2, patch: Patch, clump: Clump) -> Rgb {
   cushion = palette.red_moss.mix(palette.rusty_moss, rust) * mix(0.9, clump.light(), 0.7)
   blush.mix(cushion, smoothstep(radius, radius - 0.12, clump.offset.length()))
     * (0.8 + noise(place * 6.5) * 0.4)
+}
+
+// White heads of cotton grass stand in drifts on the level moss.
+fn cotton_grass(place: Vec2, patch: Patch) -> F32 {
+  head = clump_at(place * 1.7)
+  drift = noise(place * 0.17 + 21) * patch.moss * (1 - patch.hummock)
+  smoothstep(0.2, 0.08, head.offset.length()) * smoothstep(0.6, 0.65, drift - head.luck.x * 0.3)
 }
 
 // Drying moss bleaches, and then heather closes over it, bush by bush.

@@ -3,6 +3,7 @@ import browser
 import graphics { Frame }
 import shading { Camera2d, Vec2, black, vec2 }
 import ../world { World }
+import ./cranes
 import ./earthworks
 import ./ground
 import ./land { Land }
@@ -71,6 +72,7 @@ pub fn Painter.draw_map(self, canvas: HTMLCanvasElement, world: World, brush: Br
     pass.fill(pixel => ground.color_at(pixel.position_2d(), @land, view))
     earthworks.draw_on_map(edit pass, world.bog.ditches, @land, view)
     @woods.draw_on_map(edit pass, view)
+    cranes.draw(edit pass, view)
     rain.draw_on_map(edit pass, view)
     @motes.draw_on_map(edit pass, @land, view)
     marks.draw_on_map(edit pass, world, brush, view)
