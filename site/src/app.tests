@@ -1,8 +1,8 @@
 import test_tabs { css, open_tab, wait }
 import ./helpers {
-  is_blue, is_brown, is_green, is_pale, core_color, is_yellow, stroke, is_lime, is_orange,
-  slice_colors, is_pine, tonnes, is_purple, is_timber, is_red, slice_color, look, map_color,
-  map_colors, open_exhibit, run_for,
+  is_blue, is_brown, is_green, is_pale, core_color, is_yellow, stroke, is_water_line, is_lime,
+  is_orange, slice_colors, is_pine, tonnes, is_purple, is_timber, is_red, slice_color, look,
+  map_color, map_colors, open_exhibit, run_for,
 }
 
 with test_tabs
@@ -52,6 +52,12 @@ test "a click pulls up a striped core, with its oldest layers at the bottom" {
   expect stripes.all(color => color.r > 45 and Int(color.r) > Int(color.b) + 20)
   expect Set.of(stripes.map(color => color.r / 16)).size >= 3
   expect is_yellow(map_color(tab, 64.2, 27.7))
+
+  // The slice has moved to the core's row, and shows the water held high in the peat.
+  expect map_colors(tab, (10.0, 30.5), (14.0, 30.5), 12).any(color => color.b > 115)
+  expect not map_colors(tab, (10.0, 36.5), (14.0, 36.5), 12).any(color => color.b > 115)
+  cut = List.filled_by(60, k => slice_color(tab, 64.0, 0.25 + F64(k) * 0.005))
+  expect cut.any(is_yellow) and cut.any(is_water_line)
 
   stroke(tab, [(8.0, 10.0)])
   expect tab.texts(css(".caption")) == ["There's no peat here."]

@@ -106,6 +106,7 @@ pub fn is_pine(c: TestColor) -> Bool { c.g > c.b and Int(c.b) > Int(c.r) + 20 }
 // A speck is brighter than the sunniest birch.
 pub fn is_lime(c: TestColor) -> Bool { c.g > 235 and Int(c.g) > Int(c.r) + 20 }
 pub fn is_orange(c: TestColor) -> Bool { c.r > 215 and Int(c.r) > Int(c.g) + 25 }
+pub fn is_water_line(c: TestColor) -> Bool { c.b > 200 and Int(c.b) > Int(c.r) + 70 }
 pub fn is_pale(c: TestColor) -> Bool { min(c.r, min(c.g, c.b)) > 130 }
 pub fn is_green(c: TestColor) -> Bool { c.g > c.r and Int(c.g) > Int(c.b) + 15 }
 pub fn is_blue(c: TestColor) -> Bool { Int(c.b) > Int(c.r) + 20 and c.b >= c.g }

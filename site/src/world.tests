@@ -48,3 +48,30 @@ test "the first years pass slowly" {
   for _ in 0..20 { world.advance(0.1, :steady, 100) }
   expect 5 <= world.bog.year <= 8
 }
+
+// A place is given as a share of a span that's wider than the map, so that some are off it.
+type Move = press(Tool, x: u8, y: u8) | drag(x: u8, y: u8) | lift | wait(Rainfall)
+
+fn place_at(x: u8, y: u8) -> Vec2 { vec2(F32(x) * 0.6 - 10, F32(y) * 0.35 - 10) }
+
+test "whatever a visitor does, no carbon is lost or dated after today" (moves: [Move; 8]) {
+  set_time_limit(5m)
+  var world = World(aged(10))
+  for move in moves {
+    before = world.ledger()
+    match move {
+      :press(tool, x, y) => world.touch(:press(tool, place_at(x, y)))
+      :drag(x, y) => world.touch(:drag(place_at(x, y)))
+      :lift => world.touch(:lift)
+      :wait(rainfall) => world.advance(0.05, :fast, rainfall)
+    }
+
+    after = world.ledger()
+    expect after.taken >= before.taken and after.released >= before.released
+    expect move is :wait(_) or after.taken == before.taken
+  }
+
+  expect world.bog.columns.all(
+    column => column.layers.all(layer => layer.last_year <= world.bog.year)
+  )
+}

@@ -73,3 +73,12 @@ test "the pattern keeps shifting on a grown dome" {
   run(edit bog, 1000)
   expect count_cells(cell => (bog.covers[cell].hummock - before[cell].hummock).abs() > 0.5) > 300
 }
+
+test "the widest wallow in the heaviest rain makes a higher dome, and doesn't flood the map" {
+  set_time_limit(4m)
+  var bog = Bog(1)
+  bog.dig(grid.size / 2, 300)
+  run(edit bog, 2000, rainfall: 200)
+  expect 6 < bog.summit() < 15
+  expect bog.dryness(cell_at(64, 0)) > -0.3 and bog.dryness(cell_at(0, 36)) > -0.3
+}
