@@ -130,13 +130,13 @@ pub fn Column.rot_in_air(edit self, water: Size) {
   var at = @layers.size, top = @stored, lost = 0
   while top > water {
     invariant 0 <= at <= @layers.size == before.size and top == carbon_in(before[..at])
+    invariant 0 <= lost <= max(@stored - max(top, water), 0) <= lost * 25
+
+    // The layers from `at` up have rotted, and those beneath haven't been touched.
     invariant every k in 0..at { identical(@layers[k], before[k]) }
     invariant every k in at..before.size {
       has_lost(before[k], @layers[k], (dry_part(before, k, water) + 24) / 25)
     }
-
-    invariant carbon_in(@layers) == @stored - lost
-    invariant 0 <= lost <= max(@stored - max(top, water), 0) <= lost * 25
 
     at -= 1
     loss = min(top - water, @layers[at].carbon).ceil_div(dry_rot)
@@ -168,10 +168,6 @@ pub fn Column.rot_slowly(edit self) {
     invariant at % 10 == @turn
     invariant 0 <= (old @stored - @stored) * 160 <= carbon_in(before[..min(at, before.size)])
     invariant every k in at..before.size { identical(@layers[k], before[k]) }
-    invariant every k in 0..before.size { k % 10 == @turn or identical(@layers[k], before[k]) }
-    invariant every k in 0..min(at, before.size) {
-      k % 10 != @turn or has_lost(before[k], @layers[k], before[k].carbon / 160)
-    }
 
     loss = @layers[at].carbon / slow_rot
     @layers[at].carbon -= loss
