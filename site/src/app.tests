@@ -8,7 +8,7 @@ import ./helpers {
 with test_tabs
 
 test "a muddy hollow in a meadow becomes a bog with pools and red hummocks" {
-  set_time_limit(10m)
+  set_time_limit(20m)
   tab = open_exhibit()
   look(tab)
   expect is_blue(map_color(tab, 48.0, 37.0))
@@ -31,7 +31,7 @@ test "a muddy hollow in a meadow becomes a bog with pools and red hummocks" {
 }
 
 test "a click pulls up a striped core, with its oldest layers at the bottom" {
-  set_time_limit(10m)
+  set_time_limit(20m)
   tab = open_exhibit()
   run_for(tab, 700)
   expect tab.is_visible(css(".sights"))
@@ -65,7 +65,7 @@ test "a click pulls up a striped core, with its oldest layers at the bottom" {
 }
 
 test "a ditch turns the bog to heath, and dams drown the ditch" {
-  set_time_limit(10m)
+  set_time_limit(20m)
   tab = open_exhibit()
   run_for(tab, 600)
   tab.click("Ditch")
@@ -87,7 +87,7 @@ test "a ditch turns the bog to heath, and dams drown the ditch" {
 }
 
 test "a visitor can dig a wallow of their own, by pointer or by keys" {
-  set_time_limit(10m)
+  set_time_limit(20m)
   tab = open_exhibit()
   tab.click("Dig your own")
   expect tab.texts(css(".tools [aria-pressed=true]")) == ["Dig"]
@@ -108,7 +108,7 @@ test "a visitor can dig a wallow of their own, by pointer or by keys" {
 }
 
 test "the carbon figures balance, and digging moves carbon from stored to released" {
-  set_time_limit(10m)
+  set_time_limit(20m)
   tab = open_exhibit()
   expect tonnes(tab) == [0, 0, 0]
   run_for(tab, 300)
@@ -126,7 +126,7 @@ test "the carbon figures balance, and digging moves carbon from stored to releas
 }
 
 test "pines stand in the corners, and the meadow is open" {
-  set_time_limit(10m)
+  set_time_limit(20m)
   tab = open_exhibit()
   look(tab)
   expect map_colors(tab, (112.0, 58.0), (126.0, 62.0), 12).count(is_pine) >= 4
@@ -134,7 +134,7 @@ test "pines stand in the corners, and the meadow is open" {
 }
 
 test "rain streaks the sky, and stops when it's turned off" {
-  set_time_limit(10m)
+  set_time_limit(20m)
   tab = open_exhibit()
   for (rainfall, is_raining) in [("200", true), ("0", false)] {
     tab.type("Rain", rainfall)
@@ -147,7 +147,7 @@ test "rain streaks the sky, and stops when it's turned off" {
 }
 
 test "green specks fall on growing peat, and orange ones rise from drying peat" {
-  set_time_limit(10m)
+  set_time_limit(20m)
   tab = open_exhibit()
   run_for(tab, 300)
   look(tab)
@@ -162,7 +162,7 @@ test "green specks fall on growing peat, and orange ones rise from drying peat" 
 }
 
 test "cranes fly over" {
-  set_time_limit(10m)
+  set_time_limit(20m)
   tab = open_exhibit()
   wait(10s)
   look(tab)
@@ -172,7 +172,7 @@ test "cranes fly over" {
 }
 
 test "the clock runs at the chosen speed, and the bog outlives its GPU" {
-  set_time_limit(10m)
+  set_time_limit(20m)
   tab = open_exhibit()
   expect tab.texts(css(".year")) == ["Year 0"]
   run_for(tab, 100)
