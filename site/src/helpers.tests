@@ -1,5 +1,32 @@
-// Steps and questions for the tests that open the page.
+// Steps and questions for the tests that play with a world, or open the page.
+import shading { Vec2 }
 import test_tabs { BrowserTab, TestColor, css, open_blank_tab, wait }
+import ./rules/bog { Bog }
+import ./rules/weather { Rainfall }
+import ./world { Tool, Touch, World }
+
+pub fn use_tool(edit world: World, tool: Tool, from: Vec2, to: Vec2) {
+  for touch in [Touch.press(tool, from), :drag(to), :lift] { world.touch(touch) }
+}
+
+// Runs the world on, and returns the title of each chapter that the guide tells meanwhile.
+pub fn titles_over(edit world: World, years: Int, rainfall: Rainfall = 100) -> List<Text> {
+  var titles = List<Text>()
+  for _ in 0..years {
+    world.advance(0.01, :fast, rainfall)
+    title = world.story.chapter(world.bog, rainfall).title
+    if titles.last() != title { titles.push(title) }
+  }
+
+  titles
+}
+
+// The opening hollow, after this many years of the usual rain.
+pub fn grown(years: Int) -> World {
+  var world = World(Bog.with_hollow(1))
+  for _ in 0..years { world.advance(0.01, :fast, 100) }
+  world
+}
 
 // The GPU is drawn in software, so the window is small and is drawn only when a test looks.
 pub fn open_exhibit() -> BrowserTab {

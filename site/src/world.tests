@@ -1,10 +1,7 @@
 import shading { vec2 }
+import ./helpers as visitor { use_tool }
 import ./rules/grid { cell_at, cell_count }
 import ./rules/helpers { aged, count_cells, summit }
-
-fn use_tool(edit world: World, tool: Tool, from: Vec2, to: Vec2) {
-  for touch in [Touch.press(tool, from), :drag(to), :lift] { world.touch(touch) }
-}
 
 test "a ditch that stops in the middle of the bog is carried on to dry ground" {
   var world = World(aged(100))
