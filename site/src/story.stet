@@ -1,6 +1,6 @@
 // What the guide tells the visitor, which depends on how the bog is doing.
 import ./rules/bog { Bog }
-import ./rules/grid { cell_count }
+import ./rules/grid { cell_count, meter }
 import ./rules/weather { Rainfall }
 
 pub table Chapter | title: Str             | text: Str {
@@ -34,6 +34,14 @@ pub fn Story.follow(edit self, bog: Bog) {
 }
 
 pub fn Story.chapter(self, bog: Bog, rainfall: Rainfall) -> Chapter {
+  // A bog is called raised only while open water stands at least 2 m above the meadow.
+  claim if result == :dome {
+    any cell in 0..cell_count {
+      bog.water.level(cell) > bog.surface(cell)
+        and bog.water.level(cell) >= bog.meadow[cell] + 2 * meter
+    }
+  }
+
   var wallow = 0
   for cell in 0..cell_count {
     if bog.is_dug(cell) { wallow += 1 }

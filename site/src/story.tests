@@ -1,6 +1,7 @@
-import shading { vec2 }
+import random
+import shading { Vec2, vec2 }
 import ./helpers as visitor { grown, titles_over, use_tool }
-import ./rules/helpers { run }
+import ./rules/helpers { count_cells, run }
 import ./world { World }
 
 // Runs the bog on, and returns each chapter that begins.
@@ -64,4 +65,96 @@ test "a dome that still stands in scant rain has lost its pools" {
   expect titles_over(edit world, 100, rainfall: 60).last() == "The high pools have gone."
   expect world.bog.summit() > 3
   expect titles_over(edit world, 200).last() == "A raised bog."
+}
+
+test "a small wallow that heavy rain has raised isn't called too small" {
+  set_time_limit(3m)
+  var world = World(Bog(1))
+  use_tool(edit world, :dig, vec2(52, 36), vec2(76, 36))
+  titles = titles_over(edit world, 1500, rainfall: 200)
+  expect titles[0] == "A small wallow." and sees_high_pools(world.bog)
+  expect titles.last() != "A small wallow."
+}
+
+// ## Checking every line against the bog
+
+// Someone who has watched the bog all along, and doesn't take the guide's word for anything.
+data Witness { highest: F32 = 0, has_seen_high_pools: Bool = false, is_peat_growing: Bool = false }
+
+fn sees_high_pools(bog: Bog) -> Bool {
+  count_cells(cell => bog.dryness(cell) < -0.05 and bog.rise(cell) - bog.dryness(cell) >= 2) > 0
+}
+
+fn Witness.watch_step(edit self, edit world: World, rainfall: Rainfall) {
+  before = world.ledger().stored
+  world.advance(0.05, :fast, rainfall)
+  @is_peat_growing = world.ledger().stored > before
+  @highest = max(@highest, world.bog.summit())
+  @has_seen_high_pools = @has_seen_high_pools or sees_high_pools(world.bog)
+}
+
+// Every chapter has an arm, so a new one has to say what makes it true.
+fn Witness.agrees(self, chapter: Chapter, bog: Bog, rainfall: Rainfall) -> Bool {
+  (height, has_high_pools) = (bog.summit(), sees_high_pools(bog))
+  is_draining = bog.ditches.reaches.any((cell, reach) => bog.is_dug(cell) and reach.is_running())
+  has_lost_pools = @has_seen_high_pools and not has_high_pools
+  match chapter {
+    :meadow => count_cells(cell => bog.is_dug(cell)) == 0
+    :cramped => @highest < 2.5 and not has_lost_pools
+    :pond => @highest < 1.5 and height < 0.5
+    :fen => @highest < 1.5 and height > 0.2 and @is_peat_growing
+    :rising => @is_peat_growing and height > @highest / 2 and not has_lost_pools
+    :dome => has_high_pools
+    :parched => rainfall < 60
+    :drained => is_draining and height > 1
+    :leaking => is_draining and not bog.ditches.dams.is_empty()
+    :mending =>
+      bog.ditches.reaches.any((cell, reach) => bog.is_dug(cell) and not reach.is_running())
+    :mended => not has_lost_pools
+  }
+}
+
+const rainfalls: [Rainfall; _] = [0, 60, 100, 100, 100, 200]
+
+fn some_place(edit rng: random.Rng) -> Vec2 { vec2(F32(rng.below(128)), F32(rng.below(72))) }
+
+// Uses the tools and the rain at random, and has the witness check each line that the guide says.
+fn wander(edit world: World, seed: Int, edit heard: Set<Chapter>, edit untrue: Set<Chapter>) {
+  var rng = random.new(seed), witness = Witness {}, line = (vec2(64, 36), vec2(64, 70))
+  for _ in 0..20 {
+    match rng.below(10) {
+      0 | 1 => {
+        line = (some_place(edit rng), some_place(edit rng))
+        use_tool(edit world, :ditch, line.0, line.1)
+      }
+      2 | 3 => for _, reach in copy world.bog.ditches.reaches {
+        use_tool(edit world, :dam, reach.at, reach.at)
+      }
+      4 => use_tool(edit world, :dam, line.0, line.0.mix(line.1, 0.5))
+      5 => use_tool(edit world, :dig, line.0, line.1)
+      else => {}
+    }
+
+    rainfall = rainfalls[rng.below(rainfalls.size)]
+    for _ in 0..10 + rng.below(70) {
+      chapter = world.story.chapter(world.bog, rainfall)
+      heard.add(chapter)
+      if not witness.agrees(chapter, world.bog, rainfall) { untrue.add(chapter) }
+      witness.watch_step(edit world, rainfall)
+    }
+  }
+}
+
+test "whatever a visitor does, what the guide says is true of the bog as it stands" {
+  set_time_limit(10m)
+  var heard = Set<Chapter>(), untrue = Set<Chapter>()
+  for seed in 0..9 {
+    var bog = if seed % 3 == 0 { Bog(1) } else { Bog.with_hollow(u16(seed)) }
+    if seed is 3 | 6 { bog.dig(vec2(64, 36), 14.5) }
+    var world = World(bog)
+    wander(edit world, seed, edit heard, edit untrue)
+  }
+
+  expect Chapter.all.filter(chapter => untrue.has(chapter)) == []
+  expect Chapter.all.filter(chapter => not heard.has(chapter)) == []
 }
