@@ -20,6 +20,19 @@ shows its layers and its water level. It's written in Stet, and needs a browser 
 
 With the map in focus, the arrow keys move the pointer and Enter uses the tool.
 
+## What the guide says
+
+Whatever the guide says is true of the bog as it stands now. A running ditch, a drought and a dam
+come first. Otherwise:
+
+- **"A raised bog."** needs a summit that has reached 3.3 m, and a high pool: open water over 5 cm
+  deep that stands at least 2 m above the meadow.
+- **"The dome is lost."** is for a bog with no high pool that once rose 1.2 m, and is now under both
+  two thirds of its greatest height and 2.5 m. If it's taller than that and has had high pools, then
+  **"The high pools have gone."** Both say that rain can bring them back.
+- A pond is closing, or a bog rising, only while it gains peat. If not, **"The bog has stalled."**
+- A wallow is called small until it has held up a high pool.
+
 ## The rules that it keeps
 
 These are proved, for all inputs:

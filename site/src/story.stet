@@ -3,18 +3,22 @@ import ./rules/bog { Bog }
 import ./rules/grid { cell_count, meter }
 import ./rules/weather { Rainfall }
 
-pub table Chapter | title: Str             | text: Str {
-  meadow          | "A dry meadow."        | "Rain soaks straight through it. Drag to dig a wallow that will hold water."
-  cramped         | "A small wallow."      | "It drains too easily to hold up a dome. Dig it wider."
-  pond            | "A muddy hollow."      | "Rain is filling it. Dead plants hardly rot under water, so they pile up as peat."
-  fen             | "The pond is closing." | "Sedge has built the peat up to the brim, and bog moss is moving in."
-  rising          | "The bog rises."       | "Peat holds the rain like a sponge, so the water climbs with it. Click to pull up a core."
-  dome            | "A raised bog."        | "Its pools now stand meters above the meadow. What would a ditch do? Cut one and see."
-  parched         | "Drought."             | "A bog lives on rain alone. As the water sinks, the peat above it rots."
-  drained         | "Drained."             | "Peat above the water rots back into the air, and the dome slumps. Drag Dam along the ditch."
-  leaking         | "Still leaking."       | "Water is running out past your dams. Dam the ditch wherever it glints."
-  mending         | "Dammed."              | "The water is coming back, and moss will follow it. Mending takes centuries."
-  mended          | "Mended."              | "Moss has buried the ditch. Pull a core there, and look for the missing years."
+pub table Chapter | title: Str                  | text: Str {
+  meadow          | "A dry meadow."             | "Rain soaks straight through it. Drag to dig a wallow that will hold water."
+  cramped         | "A small wallow."           | "It drains too easily to hold up a dome. Dig it wider."
+  pond            | "A muddy hollow."           | "Rain is filling it. Dead plants hardly rot under water, so they pile up as peat."
+  fen             | "The pond is closing."      | "Sedge has built the peat up to the brim, and bog moss is moving in."
+  rising          | "The bog rises."            | "Peat holds the rain like a sponge, so the water climbs with it. Click to pull up a core."
+  dome            | "A raised bog."             | "Its pools now stand meters above the meadow. What would a ditch do? Cut one and see."
+  stalled         | "The bog has stalled."      | "For now its peat rots as fast as it grows. More rain would lift it, and so would a wider wallow."
+  lost_dome       | "The dome is lost."         | "Its peat has rotted or been dug away. Given centuries, rain can bring back the dome and its pools."
+  lost_pools      | "The high pools have gone." | "The dome no longer holds open water high above the meadow. Enough rain can bring its pools back."
+  parched         | "Drought."                  | "A bog lives on rain alone. As the water sinks, the peat above it rots."
+  drained         | "Drained."                  | "Peat above the water rots back into the air, and the dome slumps. Drag Dam along the ditch."
+  drained_low     | "Drained."                  | "Water is running out of the wallow, and peat can't build up without it. Drag Dam along the ditch."
+  leaking         | "Still leaking."            | "Water is running out past your dams. Dam the ditch wherever it glints."
+  mending         | "Dammed."                   | "The water is coming back, and moss will follow it. Mending takes centuries."
+  mended          | "Mended."                   | "Moss has buried the ditch. Pull a core there, and look for the missing years."
 }
 
 // A wallow of fewer cells than this never grows much of a dome.
@@ -23,13 +27,20 @@ const least_wallow = 700
 // A few cells of ditch below the last dam do little harm.
 const least_drain = 6
 
-// What has happened so far. `peak` is the highest that the bog has ever risen, in meters.
-pub type Story { peak: F32 = 0, was_dammed: Bool = false }
+// The bog's summit passes these heights, in meters, as it becomes a fen, a low dome and a full one.
+const fen_height: F32 = 0.3
+const low_dome_height: F32 = 1.2
+const full_dome_height: F32 = 3.3
+
+// What has happened so far, which tells a bog that has lost something from one that never had it.
+// `peak` is the highest that it has ever risen, in meters.
+pub type Story { peak: F32 = 0, had_high_pools: Bool = false, was_dammed: Bool = false }
 
 pub fn Story.new() -> Story { Story {} }
 
 pub fn Story.follow(edit self, bog: Bog) {
   @peak = max(@peak, bog.summit())
+  @had_high_pools = @had_high_pools or bog.has_high_pools()
   @was_dammed = @was_dammed or not bog.ditches.dams.is_empty()
 }
 
@@ -49,16 +60,28 @@ pub fn Story.chapter(self, bog: Bog, rainfall: Rainfall) -> Chapter {
 
   draining = bog.ditches.reaches.count((_, reach) => reach.is_in_wallow and reach.is_running())
   has_dams = bog.ditches.dams.any((cell, _) => bog.is_dug(cell))
+  summit = bog.summit()
   if wallow == 0 { return :meadow }
   if draining >= least_drain {
-    return if has_dams { :leaking } else { :drained }
+    if has_dams { return :leaking }
+    return if summit < low_dome_height { :drained_low } else { :drained }
   }
 
   if rainfall <= 50 { return :parched }
-  if wallow < least_wallow { return :cramped }
+  if wallow < least_wallow and not @had_high_pools { return :cramped }
   if has_dams { return :mending }
+
+  has_high_pools = bog.has_high_pools()
+  if not has_high_pools and @has_lost_dome(summit) { return :lost_dome }
+  if not has_high_pools and @had_high_pools { return :lost_pools }
   if @was_dammed { return :mended }
-  if @peak < 0.3 { return :pond }
-  if @peak < 1.2 { return :fen }
-  if @peak < 3.3 { :rising } else { :dome }
+  if has_high_pools and @peak >= full_dome_height { return :dome }
+  if summit < fen_height { return :pond }
+  if bog.gains.sum() <= 0 { return :stalled }
+  if @peak < low_dome_height { :fen } else { :rising }
+}
+
+// Dry spells take a little off any dome, and a tall one can lose half and still be a dome.
+fn Story.has_lost_dome(self, summit: F32) -> Bool {
+  @peak >= low_dome_height and summit < min(@peak * 2 / 3, 2.5)
 }

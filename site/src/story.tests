@@ -61,7 +61,7 @@ test "a dome that has been dug away is lost" {
 
 test "a dome that still stands in scant rain has lost its pools" {
   set_time_limit(3m)
-  var world = grown(900)
+  var world = grown(1500)
   expect titles_over(edit world, 100, rainfall: 60).last() == "The high pools have gone."
   expect world.bog.summit() > 3
   expect titles_over(edit world, 200).last() == "A raised bog."
@@ -105,8 +105,12 @@ fn Witness.agrees(self, chapter: Chapter, bog: Bog, rainfall: Rainfall) -> Bool 
     :fen => @highest < 1.5 and height > 0.2 and @is_peat_growing
     :rising => @is_peat_growing and height > @highest / 2 and not has_lost_pools
     :dome => has_high_pools
+    :stalled => not @is_peat_growing and not has_lost_pools
+    :lost_dome => @highest > 1 and height < @highest * 0.7 and not has_high_pools
+    :lost_pools => has_lost_pools and height > 1
     :parched => rainfall < 60
     :drained => is_draining and height > 1
+    :drained_low => is_draining
     :leaking => is_draining and not bog.ditches.dams.is_empty()
     :mending =>
       bog.ditches.reaches.any((cell, reach) => bog.is_dug(cell) and not reach.is_running())

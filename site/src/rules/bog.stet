@@ -16,6 +16,9 @@ const dam_resistance = 500
 pub const meadow_level: F32 = 1.5
 const wallow_depth: F32 = 0.7
 
+// Less water than this is only a film on the moss, and hardly shows on the map.
+const shallowest_pool = 50 * millimeter
+
 // A ditch is cut down to this far below the meadow.
 const ditch_fall = 300 * millimeter
 
@@ -90,6 +93,16 @@ pub fn Bog.summit(self) -> F32 {
   var highest = 0
   for cell in 0..cell_count { highest = max(highest, @surface(cell) - @meadow[cell]) }
   in_meters(highest)
+}
+
+// Whether some pool stands at least 2 m above the meadow.
+pub fn Bog.has_high_pools(self) -> Bool {
+  for cell in 0..cell_count {
+    level = @water.level(cell)
+    if level > @surface(cell) + shallowest_pool and level >= @meadow[cell] + 2 * meter { return true }
+  }
+
+  false
 }
 
 // Digging puddles the ground, which then holds water. Everywhere else it leaks.
