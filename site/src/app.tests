@@ -107,6 +107,19 @@ test "a visitor can dig a wallow of their own, by pointer or by keys" {
   expect is_pale(map_color(tab, 50.0, 52.0))
 }
 
+test "the guide follows the Rain slider, even while the clock is paused" {
+  set_time_limit(20m)
+  tab = open_exhibit()
+  for rainfall in [0, 100, 50, 60, 10, 200] {
+    tab.type("Rain", "{rainfall}")
+    wait(200ms)
+    expect tab.texts(css(".guide b"))
+      == [if rainfall <= 50 { "Drought." } else { "A muddy hollow." }]
+  }
+
+  expect tab.texts(css(".year")) == ["Year 0"]
+}
+
 test "the carbon figures balance, and digging moves carbon from stored to released" {
   set_time_limit(20m)
   tab = open_exhibit()
