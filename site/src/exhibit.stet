@@ -83,18 +83,26 @@ task play {
 fn play_until_gpu_is_lost(edit world: World) {
   losses = @gpu_losses
   var painter = Painter(world), last_frame = await Window.next_frame()
+  var last_rainfall: Rainfall? = none
   loop {
     now = await Window.next_frame()
     if @gpu_losses != losses { return }
     seconds = min((now - last_frame) / 1000.0, longest_frame_seconds)
     last_frame = now
 
-    revision = world.revision
+    (revision, last_year) = (world.revision, world.bog.year)
     take_input(edit world)
     world.advance(seconds, @speed, @rainfall)
     painter.follow(world, F32(seconds))
     @year = world.bog.year
     if world.revision != revision { publish(world, painter) }
+
+    // Water moves between the steps that are drawn, and the rain can be changed during a pause.
+    if world.revision != revision or world.bog.year != last_year or last_rainfall != @rainfall {
+      @chapter = world.story.chapter(world.bog, @rainfall)
+      last_rainfall = @rainfall
+    }
+
     draw(painter, world)
   }
 }
@@ -106,7 +114,6 @@ fn take_input(edit world: World) {
 
 fn publish(world: World, painter: Painter) {
   (@ledger, @history, @gauge) = (world.ledger(), world.history, painter.gauge())
-  @chapter = world.story.chapter(world.bog, @rainfall)
   if @latest_core != world.core { @latest_core = world.core }
 }
 
