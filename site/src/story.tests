@@ -2,7 +2,7 @@ import random
 import shading { Vec2, vec2 }
 import ./helpers as visitor { grown, titles_over, use_tool }
 import ./rules/helpers { count_cells, run }
-import ./world { World }
+import ./world { Tool, World }
 
 // Runs the bog on, and returns each chapter that begins.
 fn read_on(edit story: Story, edit bog: Bog, years: Int) -> List<Chapter> {
@@ -74,6 +74,53 @@ test "a small wallow that heavy rain has raised isn't called too small" {
   titles = titles_over(edit world, 1500, rainfall: 200)
   expect titles[0] == "A small wallow." and sees_high_pools(world.bog)
   expect titles.last() != "A small wallow."
+}
+
+// ## Mending
+
+fn cut_south(edit world: World) {
+  use_tool(edit world, :ditch, vec2(64.5, 36.5), vec2(64.5, 50.5))
+}
+
+fn drag_south(edit world: World, tool: Tool) {
+  use_tool(edit world, tool, vec2(64.5, 34.5), vec2(64.5, 68.5))
+}
+
+test "a ditch and a dam on the grass leave the story as it would have been" {
+  set_time_limit(3m)
+  var world = grown(0)
+  for tool in [Tool.ditch, :dam] { use_tool(edit world, tool, vec2(8, 10), vec2(8, 20)) }
+  expect titles_over(edit world, 1510)
+    == ["A muddy hollow.", "The pond is closing.", "The bog rises.", "A raised bog."]
+}
+
+test "a dammed ditch that's dug away is never mended" {
+  set_time_limit(3m)
+  var world = grown(1500)
+  cut_south(edit world)
+  drag_south(edit world, :dam)
+  expect titles_over(edit world, 10) == ["Dammed."]
+  drag_south(edit world, :dig)
+  expect title_of(world) != "Mended." and not titles_over(edit world, 400).has("Mended.")
+}
+
+test "a ditch is mended for as long as some of the peat that buried it is left" {
+  set_time_limit(5m)
+  var world = grown(1500)
+  cut_south(edit world)
+  expect titles_over(edit world, 250) == ["Drained."]
+  drag_south(edit world, :dam)
+  expect titles_over(edit world, 760) == ["Dammed.", "Mended."]
+  tonnes = world.ledger().in_tonnes()
+  expect (tonnes.taken, tonnes.stored, tonnes.released) == (24_374, 11_156, 13_218)
+
+  var dug = copy world
+  drag_south(edit dug, :dig)
+  expect title_of(dug) != "Mended."
+
+  while world.ledger().stored > 0 { world.advance(0.1, :fast, 0) }
+  expect title_of(world) == "The dome is lost."
+  expect titles_over(edit world, 1000) == ["The dome is lost.", "A raised bog."]
 }
 
 // ## Checking every line against the bog
