@@ -1,6 +1,7 @@
 import random
 import shading { Vec2, vec2 }
 import ./helpers as visitor { grown, titles_over, use_tool }
+import ./rules/grid { Cell }
 import ./rules/helpers { count_cells, run }
 import ./world { Tool, World }
 
@@ -126,18 +127,47 @@ test "a ditch is mended for as long as some of the peat that buried it is left" 
 // ## Checking every line against the bog
 
 // Someone who has watched the bog all along, and doesn't take the guide's word for anything.
-data Witness { highest: F32 = 0, has_seen_high_pools: Bool = false, is_peat_growing: Bool = false }
+// `dammed` has the year since which each cell of the wallow's ditches has lain still behind dams,
+// and `buried` has the years over which such a cell went by itself.
+data Witness {
+  highest: F32 = 0,
+  has_seen_high_pools: Bool = false,
+  is_peat_growing: Bool = false,
+  dammed: Map<Cell, Int> = Map(),
+  buried: Map<Cell, (Int, Int)> = Map(),
+}
 
 fn sees_high_pools(bog: Bog) -> Bool {
   count_cells(cell => bog.dryness(cell) < -0.05 and bog.rise(cell) - bog.dryness(cell) >= 2) > 0
 }
 
 fn Witness.watch_step(edit self, edit world: World, rainfall: Rainfall) {
+  @note_dammed(world.bog)
   before = world.ledger().stored
   world.advance(0.05, :fast, rainfall)
+  for cell, since in @dammed {
+    if not world.bog.ditches.reaches.has(cell) { @buried[cell] = (since, world.bog.year) }
+  }
+
   @is_peat_growing = world.ledger().stored > before
   @highest = max(@highest, world.bog.summit())
   @has_seen_high_pools = @has_seen_high_pools or sees_high_pools(world.bog)
+}
+
+fn Witness.note_dammed(edit self, bog: Bog) {
+  @dammed.retain((cell, _) => bog.ditches.reaches.has(cell) and not bog.ditches.is_running(cell))
+  if not bog.ditches.dams.any((cell, _) => bog.is_dug(cell)) { return }
+  for cell, reach in bog.ditches.reaches {
+    if bog.is_dug(cell) and not reach.is_running() { _ = @dammed.get_or_insert(cell, bog.year) }
+  }
+}
+
+fn Witness.sees_mending(self, bog: Bog) -> Bool {
+  @buried.any((cell, years) => {
+    peat = bog.columns[cell].layers.filter(layer => layer.carbon > 0 and layer.last_year > years.0)
+    peat.any(layer => layer.first_year <= years.1)
+      and peat.any(layer => layer.plant is :green_moss | :red_moss)
+  })
 }
 
 // Every chapter has an arm, so a new one has to say what makes it true.
@@ -161,7 +191,7 @@ fn Witness.agrees(self, chapter: Chapter, bog: Bog, rainfall: Rainfall) -> Bool 
     :leaking => is_draining and not bog.ditches.dams.is_empty()
     :mending =>
       bog.ditches.reaches.any((cell, reach) => bog.is_dug(cell) and not reach.is_running())
-    :mended => not has_lost_pools
+    :mended => @sees_mending(bog) and not has_lost_pools
   }
 }
 
@@ -183,6 +213,7 @@ fn wander(edit world: World, seed: Int, edit heard: Set<Chapter>, edit untrue: S
       }
       4 => use_tool(edit world, :dam, line.0, line.0.mix(line.1, 0.5))
       5 => use_tool(edit world, :dig, line.0, line.1)
+      6 => for tool in [Tool.ditch, :dam] { use_tool(edit world, tool, vec2(1, 1), vec2(1, 9)) }
       else => {}
     }
 
