@@ -30,6 +30,10 @@ come first. Otherwise:
 - **"The dome is lost."** is for a bog with no high pool that once rose 1.2 m, and is now under both
   two thirds of its greatest height and 2.5 m. If it's taller than that and has had high pools, then
   **"The high pools have gone."** Both say that rain can bring them back.
+- **"Mended."** needs moss that has grown over a dammed ditch in the wallow, some of the peat that
+  buried it, and no other ditch to speak of. It takes the place of "A raised bog.", and gives way
+  to a lost dome or lost pools. Ditches and dams that never touch the wallow don't count, even a dam
+  on the grass that stops the wallow's ditch.
 - A pond is closing, or a bog rising, only while it gains peat. If not, **"The bog has stalled."**
 - A wallow is called small until it has held up a high pool.
 

@@ -34,14 +34,13 @@ const full_dome_height: F32 = 3.3
 
 // What has happened so far, which tells a bog that has lost something from one that never had it.
 // `peak` is the highest that it has ever risen, in meters.
-pub type Story { peak: F32 = 0, had_high_pools: Bool = false, was_dammed: Bool = false }
+pub type Story { peak: F32 = 0, had_high_pools: Bool = false }
 
 pub fn Story.new() -> Story { Story {} }
 
 pub fn Story.follow(edit self, bog: Bog) {
   @peak = max(@peak, bog.summit())
   @had_high_pools = @had_high_pools or bog.has_high_pools()
-  @was_dammed = @was_dammed or not bog.ditches.dams.is_empty()
 }
 
 pub fn Story.chapter(self, bog: Bog, rainfall: Rainfall) -> Chapter {
@@ -59,22 +58,21 @@ pub fn Story.chapter(self, bog: Bog, rainfall: Rainfall) -> Chapter {
   }
 
   draining = bog.ditches.reaches.count((_, reach) => reach.is_in_wallow and reach.is_running())
-  has_dams = bog.ditches.dams.any((cell, _) => bog.is_dug(cell))
   summit = bog.summit()
   if wallow == 0 { return :meadow }
   if draining >= least_drain {
-    if has_dams { return :leaking }
+    if bog.ditches.dams.any((cell, _) => bog.is_dug(cell)) { return :leaking }
     return if summit < low_dome_height { :drained_low } else { :drained }
   }
 
   if rainfall <= 50 { return :parched }
   if wallow < least_wallow and not @had_high_pools { return :cramped }
-  if has_dams { return :mending }
+  if bog.ditches.reaches.any((_, reach) => reach.is_dammed) { return :mending }
 
   has_high_pools = bog.has_high_pools()
   if not has_high_pools and @has_lost_dome(summit) { return :lost_dome }
   if not has_high_pools and @had_high_pools { return :lost_pools }
-  if @was_dammed { return :mended }
+  if is_mended(bog) { return :mended }
   if has_high_pools and @peak >= full_dome_height { return :dome }
   if summit < fen_height { return :pond }
   if bog.gains.sum() <= 0 { return :stalled }
@@ -84,4 +82,10 @@ pub fn Story.chapter(self, bog: Bog, rainfall: Rainfall) -> Chapter {
 // Dry spells take a little off any dome, and a tall one can lose half and still be a dome.
 fn Story.has_lost_dome(self, summit: F32) -> Bool {
   @peak >= low_dome_height and summit < min(@peak * 2 / 3, 2.5)
+}
+
+// An old scar doesn't count while a newer ditch lies open.
+fn is_mended(bog: Bog) -> Bool {
+  bog.ditches.reaches.count((_, reach) => reach.is_in_wallow) < least_drain
+    and bog.ditches.scars.any((cell, _) => bog.is_mended(cell))
 }

@@ -124,6 +124,25 @@ test "a ditch is mended for as long as some of the peat that buried it is left" 
   expect titles_over(edit world, 1000) == ["The dome is lost.", "A raised bog."]
 }
 
+test "a ditch behind a single dam isn't mended until all of it is buried" {
+  set_time_limit(3m)
+  var world = grown(1500)
+  cut_south(edit world)
+  use_tool(edit world, :dam, vec2(65.5, 61.5), vec2(65.5, 61.5))
+  expect titles_over(edit world, 200) == ["Dammed."]
+  expect world.bog.ditches.dams.is_empty() and world.bog.ditches.reaches.size > 6
+  expect titles_over(edit world, 400) == ["Dammed.", "Mended."]
+}
+
+test "a dammed ditch that dries up in a drought isn't mended" {
+  var world = grown(200)
+  _ = titles_over(edit world, 300, rainfall: 0)
+  cut_south(edit world)
+  drag_south(edit world, :dam)
+  _ = titles_over(edit world, 160, rainfall: 0)
+  expect world.bog.ditches.reaches.is_empty() and title_of(world) != "Mended."
+}
+
 // ## Checking every line against the bog
 
 // Someone who has watched the bog all along, and doesn't take the guide's word for anything.

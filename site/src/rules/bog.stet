@@ -99,7 +99,9 @@ pub fn Bog.summit(self) -> F32 {
 pub fn Bog.has_high_pools(self) -> Bool {
   for cell in 0..cell_count {
     level = @water.level(cell)
-    if level > @surface(cell) + shallowest_pool and level >= @meadow[cell] + 2 * meter { return true }
+    if level > @surface(cell) + shallowest_pool and level >= @meadow[cell] + 2 * meter {
+      return true
+    }
   }
 
   false
@@ -180,10 +182,20 @@ fn Bog.empty_ditches(edit self) {
 // A still ditch is mended once its moss has nearly reached the top of the water.
 fn Bog.mend_ditches(edit self) {
   @ditches.age(years_per_step)
-  @ditches.forget((cell, reach) => {
+  @ditches.bury(@year, (cell, reach) => {
     depth = @water.depths[cell] - @columns[cell].stored
     reach.idle_years >= years_to_mend and depth < 400 * millimeter
   })
+}
+
+// Whether moss has grown over a dammed ditch here, and some of the peat that buried it is left.
+// A ditch also goes if a drought dries it up, and sedge may fill one long before any moss comes.
+pub fn Bog.is_mended(self, cell: Cell) -> Bool {
+  scar = @ditches.scars.get(cell) else return false
+  since =
+    @columns[cell].layers.filter(layer => layer.carbon > 0 and layer.first_year > scar.from_year)
+  since.any(layer => layer.first_year <= scar.to_year)
+    and since.any(layer => layer.plant is :green_moss | :red_moss)
 }
 
 // ## Passing time

@@ -13,15 +13,21 @@ pub data Reach {
   // While water runs here, this falls by one with each cell downstream.
   course: Int? = none,
   idle_years: Int = 0,
+  // It's in the wallow, and lies still behind a dam there.
+  is_dammed: Bool = false,
 }
 
 pub fn Reach.is_running(self) -> Bool { @course is not none }
 
 pub data Dam { at: Vec2, along: Vec2 }
 
+// Where a dammed reach grew over. It lay still after `from_year`, and was gone in `to_year`.
+pub data Scar { from_year: Int, to_year: Int }
+
 pub type Ditches {
   pub readonly reaches: Map<Cell, Reach> = Map(),
   pub readonly dams: Map<Cell, Dam> = Map(),
+  pub readonly scars: Map<Cell, Scar> = Map(),
 }
 
 pub fn Ditches.new() -> Ditches { Ditches {} }
@@ -32,7 +38,7 @@ pub fn Ditches.leads_outside(self, cell: Cell) -> Bool {
   @distances(reach => not reach.is_in_wallow).has(cell)
 }
 
-// Cuts a straight ditch, which breaks any dam in its way.
+// Cuts a straight ditch, which breaks any dam or scar in its way.
 pub fn Ditches.cut(edit self, from: Vec2, to: Vec2, is_in_wallow: fn(Cell) -> Bool) {
   along = (to - from).normalize() else shading.vec2(0, 1)
   steps = ((to - from).length() * 2).ceil().to_int_clamped(1, 1000)
@@ -41,6 +47,7 @@ pub fn Ditches.cut(edit self, from: Vec2, to: Vec2, is_in_wallow: fn(Cell) -> Bo
     cell = cell_under(at)
     @reaches[cell] = Reach { at, along, is_in_wallow: is_in_wallow(cell) }
     @dams.retain((dammed, _) => not around(cell).has(dammed))
+    for near in around(cell) { _ = @scars.swap_remove(near) }
   }
 
   @trace_water()
@@ -63,6 +70,17 @@ pub fn Ditches.age(edit self, years: Int) {
   }
 }
 
+// Forgets each reach that has grown over, and keeps a scar for those that were dammed.
+pub fn Ditches.bury(edit self, year: Int, is_buried: fn(Cell, Reach) -> Bool) {
+  for cell, reach in @reaches {
+    if reach.is_dammed and is_buried(cell, reach) {
+      @scars[cell] = Scar { from_year: year - reach.idle_years, to_year: year }
+    }
+  }
+
+  @forget(is_buried)
+}
+
 // Forgets each reach that has gone, and each dam that no longer has any ditch beside it.
 pub fn Ditches.forget(edit self, is_gone: fn(Cell, Reach) -> Bool) {
   before = @reaches.size
@@ -82,17 +100,39 @@ fn Ditches.trace_water(edit self) {
       else => none
     }
   }
+
+  @trace_dams()
+}
+
+// A dam in the wallow holds back all the still ditch that's joined to it. The shallows by a dam
+// often grow over first, and then their scar holds back the rest.
+fn Ditches.trace_dams(edit self) {
+  held = @distances_through(
+    cell => @reaches.has(cell) and not @is_running(cell),
+    reach => reach.is_in_wallow
+      and around(cell_under(reach.at)).any(near => @dams.has(near) or @scars.has(near)),
+  )
+
+  for cell, edit reach in @reaches { reach.is_dammed = reach.is_in_wallow and held.has(cell) }
 }
 
 // How many cells of open ditch lie between each reach and the nearest start, if any joins them.
 fn Ditches.distances(self, is_start: fn(Reach) -> Bool) -> Map<Cell, Int> {
+  @distances_through(cell => @is_open(cell), is_start)
+}
+
+fn Ditches.distances_through(
+  self,
+  can_pass: fn(Cell) -> Bool,
+  is_start: fn(Reach) -> Bool,
+) -> Map<Cell, Int> {
   var distances = Map<Cell, Int>(), waiting = Deque<(Cell, Int)>()
   for cell, reach in @reaches {
     if is_start(reach) { waiting.push_back((cell, 0)) }
   }
 
   while waiting.pop_front() is some((cell, distance)) {
-    if distances.has(cell) or not @is_open(cell) { continue }
+    if distances.has(cell) or not can_pass(cell) { continue }
     distances[cell] = distance
     for near in around(cell) { waiting.push_back((near, distance + 1)) }
   }

@@ -51,3 +51,21 @@ test "a dam is forgotten with the last of its ditch" {
   ditches.forget((_, reach) => not reach.is_running())
   expect ditches.dams.is_empty() and running_along(ditches, [22]) == [true]
 }
+
+test "only a ditch that a dam in the wallow held back leaves a scar" {
+  var ditches = Ditches()
+  cut(edit ditches, vec2(10, 10), vec2(40, 10))
+  cut(edit ditches, vec2(10, 20), vec2(40, 20))
+  cut(edit ditches, vec2(30, 30), vec2(40, 30))
+  ditches.dam(vec2(21, 10), 1)
+  ditches.dam(vec2(14, 20), 1)
+  ditches.age(150)
+  ditches.bury(400, (_, reach) => not reach.is_running())
+  expect ditches.scars.keys().sorted() == List.filled_by(21, k => cell_at(20 + k, 10))
+  expect ditches.scars.all((_, scar) => scar == Scar { from_year: 250, to_year: 400 })
+
+  // A new ditch along the scar opens it again, and has no dam.
+  cut(edit ditches, vec2(22, 10), vec2(40, 10))
+  expect ditches.scars.keys() == [cell_at(20, 10)]
+  expect not ditches.reaches.any((_, reach) => reach.is_dammed)
+}
