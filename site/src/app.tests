@@ -86,6 +86,33 @@ test "a ditch turns the bog to heath, and dams drown the ditch" {
   expect map_colors(tab, (68.0, 20.0), (68.0, 50.0), 30).count(is_purple) == 0
 }
 
+test "a core from a mended ditch marks its missing years, and an unbroken one has no mark" {
+  set_time_limit(20m)
+  tab = open_exhibit()
+  run_for(tab, 1500)
+  stroke(tab, [(67.5, 36.5)])
+  expect tab.texts(css(".caption")) == ["4.92 m of peat, pulled in year 1,500"]
+  expect tab.texts(css(".tray li")) == [
+    "Year 1,500 green moss", "Year 1,100 green moss", "Year 850 green moss", "Year 600 green moss",
+    "Year 450 green moss", "Year 300 green moss", "Year 150 sedge", "Year 5 sedge",
+  ]
+
+  tab.click("Ditch")
+  stroke(tab, [(64.5, 36.5), (64.5, 50.5)])
+  run_for(tab, 250)
+  tab.click("Dam")
+  stroke(tab, [(64.5, 34.5), (64.5, 68.5)])
+  run_for(tab, 760)
+  expect tab.texts(css(".guide"))
+    == ["Mended. Moss has buried the ditch. Pull a core there, and look for the missing years."]
+  expect tonnes(tab) == [24_374, 11_156, 13_218]
+
+  tab.click("Core")
+  stroke(tab, [(64.5, 40.5)])
+  expect tab.texts(css(".caption")) == ["5.29 m of peat, pulled in year 2,510"]
+  expect tab.texts(css(".tray li")).last() == "Years missing between 145 and 1,755"
+}
+
 test "a visitor can dig a wallow of their own, by pointer or by keys" {
   set_time_limit(20m)
   tab = open_exhibit()
