@@ -1,7 +1,7 @@
 // A sample of one cell's peat, as it was in the year that it was pulled up.
 import ./bog { Bog }
 import ./grid { Cell, meter }
-import ./peat { Column, Layer, Plant }
+import ./peat { Column, Gap, Layer, Plant }
 
 // A shorter core than this doesn't fill its tray.
 const shortest_tray = 2 * meter
@@ -47,6 +47,42 @@ pub fn Core.stripes(self) -> List<Stripe> {
 // the peat for its plants, and below it for some clay.
 pub fn Core.share_down(self, depth: Int) -> F32 {
   0.05 + 0.88 * F32(depth) / F32(max(@column.stored, shortest_tray))
+}
+
+// Where years are missing, and the micrometers of peat that lie above them.
+pub data Seam { gap: Gap, depth: Int }
+
+// The seam that the tray marks. A layer that has rotted away to nothing is among the missing.
+pub fn Core.seam(self) -> Seam? {
+  longest_seam(@stripes().filter(stripe => stripe.layer.carbon > 0))
+}
+
+// The seam at the top of a stripe, however few years it spans.
+spec fn seam_over(stripes: [Stripe], at: Int) -> Seam {
+  require 1 <= at < stripes.size
+
+  Seam {
+    gap: Gap { from_year: stripes[at].layer.last_year, to_year: stripes[at - 1].layer.first_year },
+    depth: stripes[at].depth,
+  }
+}
+
+fn longest_seam(stripes: [Stripe]) -> Seam? {
+  // Wherever a century or more is missing there's a mark, on a gap that's at least as long.
+  claim every at in 1..stripes.size {
+    gap = seam_over(stripes, at).gap
+    if gap.to_year - gap.from_year >= 100 {
+      result is some(seam) and seam.gap.to_year - seam.gap.from_year >= gap.to_year - gap.from_year
+    }
+  }
+
+  // Nothing else is marked.
+  claim if result is some(seam) {
+    seam.gap.to_year - seam.gap.from_year >= 100
+      and any at in 1..stripes.size { seam == seam_over(stripes, at) }
+  }
+
+  none
 }
 
 pub data Label { share_down: F32, layer: Layer }

@@ -18,3 +18,43 @@ test "a layer that's too close to the last label gets none" {
 }
 
 expect core_of([]).labels().is_empty()
+
+// Growth comes up to five half centuries after the last, so that gaps are common and often equal.
+type Pause = Int where 1 <= it <= 5
+type Event = grow(pause: Pause, centimeters: u8) | dry_out(centimeters: u8) | cut(centimeters: u8)
+type Events = List<Event> where it.size <= 30
+
+fn core_after(events: [Event]) -> Core {
+  var column = Column(), year = 0
+  for event in events {
+    match event {
+      :grow(pause, centimeters) => {
+        year += pause * 50
+        column.grow(year, :sedge, Int(centimeters) * 10_000)
+      }
+      :dry_out(centimeters) => {
+        water = max(column.stored - Int(centimeters) * 10_000, 0)
+        while column.stored > water { column.rot_in_air(water) }
+      }
+      :cut(centimeters) => column.cut_to(max(column.stored - Int(centimeters) * 10_000, 0))
+    }
+  }
+
+  Core { cell: 0, year, column }
+}
+
+test "the mark is on the longest gap of a century or more, and the uppermost of equals" (
+  events: Events,
+) {
+  sample = core_after(events)
+  peat = sample.column.layers.filter(layer => layer.carbon > 0)
+  var expected: Seam? = none, longest = 100
+  for upper in 1..peat.size {
+    gap = Gap { from_year: peat[upper - 1].last_year, to_year: peat[upper].first_year }
+    if gap.to_year - gap.from_year < longest { continue }
+    longest = gap.to_year - gap.from_year
+    expected = Seam { gap, depth: peat[upper..].sum(layer => layer.carbon) }
+  }
+
+  expect sample.seam() == expected
+}

@@ -20,6 +20,9 @@ type Turn = Int where 0 <= it < turns
 
 pub type Plant = sedge | green_moss | red_moss | heather
 
+// There's peat from each of these years, and none from between them.
+pub data Gap { from_year: Int, to_year: Int }
+
 // `laid` is all the carbon that the layer was ever given, and `carbon` is what's left of it.
 pub data Layer { first_year: Int, last_year: Int, plant: Plant, laid: Grams, carbon: Grams }
   where first_year <= last_year
