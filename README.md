@@ -11,6 +11,9 @@ shows its layers and its water level. It's written in Stet, and needs a browser 
 
 - **Run centuries of rain.** A dome takes about a minute. You can pause, hurry, or change the rain.
 - **Core.** Click to pull up a striped, dated core. The slice moves to wherever you click.
+  Where 100 years or more lie between one layer and the next, the tray marks the seam and gives both
+  years. Of several it marks the longest, and of equals the uppermost. A layer that has rotted away
+  to nothing counts among the missing years. Other dates give way to the mark.
 - **Ditch.** Drag across the bog. It dries, turns to heather and birch, and slumps. A ditch that
   has no way out is carried on to the nearest dry ground.
 - **Dam.** Drag along the ditch. The water comes back and moss buries the scar, which stays in the

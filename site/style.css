@@ -72,11 +72,14 @@ h2 small { font: 0.85rem var(--font-sans); color: var(--muted-foreground); }
 .sights li { margin: 0; font-size: 0.9rem; }
 .sights i { display: inline-block; width: 1.1rem; height: 1.1rem; margin-right: 0.6rem; border-radius: 50%; vertical-align: middle; }
 .sights .speck { scale: 0.45; }
-.tray { position: relative; flex: 1; }
+.tray { position: relative; flex: 1; margin-top: 0.4rem; }
 .tray canvas { left: 0.5rem; width: 4rem; }
 .tray ol { margin: 0; padding: 0; list-style: none; }
-.tray li { position: absolute; left: 4.6rem; margin: 0; font-size: 0.9rem; white-space: nowrap; translate: 0 -50%; }
+.tray li { position: absolute; left: 4.6rem; margin: 0; font-size: 0.9rem; line-height: 1.1; white-space: nowrap; translate: 0 -50%; }
 .tray li::before { content: ""; display: inline-block; width: 1.3rem; margin-right: 0.5rem; border-top: 1px solid #8a7a66; vertical-align: middle; }
+.tray .seam { left: 0; padding-left: 6.4rem; font-weight: 600; color: var(--gold); }
+.tray .seam::before { position: absolute; top: calc(50% - 1px); left: 0; width: 5.9rem; border-top: 2px dashed; }
+.tray .seam small { display: block; font-weight: 400; color: inherit; }
 
 .start-over { display: grid; grid-template-columns: 1fr 1fr; gap: 0.5rem; }
 

@@ -2,7 +2,7 @@ import test_tabs { css, open_tab, wait }
 import ./helpers {
   is_blue, is_brown, is_green, is_pale, core_color, is_yellow, stroke, is_water_line, is_lime,
   is_orange, slice_colors, is_pine, tonnes, is_purple, is_timber, is_red, slice_color, look,
-  map_color, map_colors, open_exhibit, run_for,
+  map_color, map_colors, open_exhibit, run_for, is_tray_tidy,
 }
 
 with test_tabs
@@ -111,6 +111,31 @@ test "a core from a mended ditch marks its missing years, and an unbroken one ha
   stroke(tab, [(64.5, 40.5)])
   expect tab.texts(css(".caption")) == ["5.29 m of peat, pulled in year 2,510"]
   expect tab.texts(css(".tray li")).last() == "Years missing between 145 and 1,755"
+
+  // The mark is 43 cm above the foot of the peat, which fills from 5% to 93% of the tray.
+  (tray, mark) = (tab.bounding_box(css("#core")), tab.bounding_box(css(".seam")))
+  down = (mark.y + mark.height / 2.0 - tray.y) / tray.height
+  expect ((0.93 - down) / 0.88 * 5.29 - 0.43).abs() < 0.01
+}
+
+test "no text in the tray overlaps as the mark sinks through it, on any screen" {
+  set_time_limit(20m)
+  tab = open_exhibit()
+  run_for(tab, 500)
+  tab.click("Ditch")
+  stroke(tab, [(64.5, 36.5), (64.5, 50.5)])
+  run_for(tab, 100)
+  tab.click("Dam")
+  stroke(tab, [(64.5, 34.5), (64.5, 68.5)])
+  tab.click("Core")
+  for years in [10, 40, 50, 200] {
+    run_for(tab, years)
+    stroke(tab, [(64.5, 40.5)])
+    for (width, height) in [(320, 600), (390, 800), (1400, 900), (960, 400), (960, 600)] {
+      tab.resize(width, height)
+      expect tab.count(css(".seam")) == 1 and is_tray_tidy(tab)
+    }
+  }
 }
 
 test "a visitor can dig a wallow of their own, by pointer or by keys" {

@@ -1,7 +1,7 @@
 // The latest core, with the dates of its layers.
 import browser
 import ./exhibit
-import ./rules/core { Core }
+import ./rules/core { Core, Label }
 import ./rules/grid
 import ./rules/peat { Plant }
 
@@ -30,20 +30,42 @@ pub view CorePanel() {
           aria-label="A striped core of peat"
           on.mount={exhibit.show_core_on(element)}
         ></canvas>
-        <ol>
-          for k, label in sample.labels() key k {
-            <li style.top="{label.share_down * 100}%">
-              "Year {label.layer.first_year.with_commas()} "
-              <small>{name_of(label.layer.plant)}</small>
-            </li>
-          }
-        </ol>
+        <Dates sample={sample}/>
       </div>
     } else {
       <p class="caption">"Click the bog to pull one up, and read its layers."</p>
       <FieldGuide/>
     }
   </section>
+}
+
+// The seam's mark takes its place among the dates, so that they also read aloud in order.
+view Dates(sample: Core) {
+  <ol>
+    labels = sample.labels()
+    if sample.seam() is some(seam) {
+      down = sample.share_down(seam.depth)
+      <DateItems labels={labels.filter(label => label.share_down < down)}/>
+      <li class="seam" style.top="{down * 100}%">
+        "Years missing "
+        <small>
+          "between {seam.gap.from_year.with_commas()} and {seam.gap.to_year.with_commas()}"
+        </small>
+      </li>
+      <DateItems labels={labels.filter(label => label.share_down > down)}/>
+    } else {
+      <DateItems labels={labels}/>
+    }
+  </ol>
+}
+
+view DateItems(labels: List<Label>) {
+  for k, label in labels key k {
+    <li style.top="{label.share_down * 100}%">
+      "Year {label.layer.first_year.with_commas()} "
+      <small>{name_of(label.layer.plant)}</small>
+    </li>
+  }
 }
 
 table Sight | label: Str      | note: Str                    | color: Literal {

@@ -125,6 +125,16 @@ pub fn core_color(tab: BrowserTab, share_down: F64) -> TestColor {
   tab.color_at(css("#core"), box.width * 0.55, box.height * share_down)
 }
 
+// Whether each line of the core's panel is clear of the next, and none runs off the side.
+pub fn is_tray_tidy(tab: BrowserTab) -> Bool {
+  boxes = tab.bounding_boxes(css(".caption, .tray li, .start-over"))
+  panel = tab.bounding_box(css("aside"))
+  List
+      .filled_by(boxes.size - 1, k => boxes[k].y + boxes[k].height <= boxes[k + 1].y)
+      .all(is_clear => is_clear)
+    and boxes.all(box => box.x + box.width <= panel.x + panel.width)
+}
+
 pub fn is_yellow(c: TestColor) -> Bool { c.r > 240 and c.g > 180 and c.b < 100 }
 pub fn is_purple(c: TestColor) -> Bool { c.r > c.b > c.g }
 pub fn is_timber(c: TestColor) -> Bool { c.r > 170 and c.r > c.g > c.b > 90 }

@@ -6,6 +6,10 @@ import ./peat { Column, Gap, Layer, Plant }
 // A shorter core than this doesn't fill its tray.
 const shortest_tray = 2 * meter
 
+// The share of the tray that's kept clear beside a date, and beside the two lines of a seam's mark.
+const date_room: F32 = 0.11
+const seam_room: F32 = 0.14
+
 pub data Core { cell: Cell, year: Int, column: Column, living: Plant = :sedge }
 
 pub fn Core.pull(bog: Bog, cell: Cell) -> Core {
@@ -82,18 +86,29 @@ fn longest_seam(stripes: [Stripe]) -> Seam? {
       and any at in 1..stripes.size { seam == seam_over(stripes, at) }
   }
 
-  none
+  // Of equals, the uppermost is kept.
+  var longest: Seam? = none
+  for at in 1..stripes.size {
+    gap = peat.gap_between(stripes[at].layer, stripes[at - 1].layer) else continue
+    if gap.years() > (longest?.gap.years() else 0) {
+      longest = Seam { gap, depth: stripes[at].depth }
+    }
+  }
+
+  longest
 }
 
 pub data Label { share_down: F32, layer: Layer }
 
-// As many of the layers as there's room to name.
+// As many of the layers as there's room to name. They give way to the seam.
 pub fn Core.labels(self) -> List<Label> {
+  seam_down = @seam().map(seam => @share_down(seam.depth))
   var labels = List<Label>()
   for stripe in @stripes() {
     share_down = @share_down(stripe.depth + stripe.layer.carbon / 2)
-    has_room = labels.last().map(above => share_down - above.share_down > 0.11) else true
-    if has_room and stripe.layer.carbon > 0 {
+    has_room = labels.last().map(above => share_down - above.share_down > date_room) else true
+    is_clear = seam_down.map(down => (share_down - down).abs() > seam_room) else true
+    if has_room and is_clear and stripe.layer.carbon > 0 {
       labels.push(Label { share_down, layer: stripe.layer })
     }
   }

@@ -1,19 +1,19 @@
-// A core with a layer for each of these thicknesses, oldest first and a century apart.
+// A core with a layer for each of these thicknesses, oldest first and fifty years apart.
 fn core_of(millimeters: [Int]) -> Core {
   var column = Column()
-  for k, thickness in millimeters { column.grow(k * 100, :sedge, thickness * 1000) }
+  for k, thickness in millimeters { column.grow(k * 50, :sedge, thickness * 1000) }
   Core { cell: 0, year: 1000, column }
 }
 
 test "the stripes run from the youngest down" {
   stripes = core_of([300, 200, 100]).stripes()
   expect stripes.map(stripe => (stripe.layer.first_year, stripe.depth))
-    == [(200, 0), (100, 100_000), (0, 300_000)]
+    == [(100, 0), (50, 100_000), (0, 300_000)]
 }
 
 test "a layer that's too close to the last label gets none" {
   labels = core_of([1000, 20, 20, 960]).labels()
-  expect labels.map(label => label.layer.first_year) == [300, 200, 0]
+  expect labels.map(label => label.layer.first_year) == [150, 100, 0]
   expect (labels[2].share_down - 0.71).abs() < 0.001
 }
 
@@ -57,4 +57,27 @@ test "the mark is on the longest gap of a century or more, and the uppermost of 
   }
 
   expect sample.seam() == expected
+}
+
+test "dates keep clear of the mark, and get older all the way down" (events: Events) {
+  sample = core_after(events)
+  var lines = sample.labels().map(label => (label.share_down, label.layer.first_year))
+  if sample.seam() is some(seam) {
+    down = sample.share_down(seam.depth)
+    expect lines.all(line => (line.0 - down).abs() > 0.14)
+    lines.insert(lines.count(line => line.0 < down), (down, seam.gap.to_year))
+    lines.insert(lines.count(line => line.0 <= down), (down, seam.gap.from_year))
+  }
+
+  years = lines.map(line => line.1)
+  expect years == years.sorted().reversed()
+}
+
+test "a gap of a century is marked, and one of 95 years isn't" {
+  var column = Column()
+  for year in [45, 140] { column.grow(year, :sedge, 1000) }
+  expect Core { cell: 0, year: 140, column }.seam() is none
+  column.grow(240, :sedge, 500)
+  expect Core { cell: 0, year: 240, column }.seam()
+    == Seam { gap: Gap { from_year: 140, to_year: 240 }, depth: 500 }
 }

@@ -10,6 +10,9 @@ pub const years_per_step = 5
 pub const years_per_layer = 50
 pub const max_layers = 64
 
+// A shorter break in the peat than this isn't worth telling.
+const least_gap_years = 100
+
 // Dry peat loses one part in `dry_rot` at each step. Any peat loses one part in `slow_rot` over
 // `turns` steps, which is 64 times slower.
 const dry_rot = 25
@@ -23,9 +26,16 @@ pub type Plant = sedge | green_moss | red_moss | heather
 // There's peat from each of these years, and none from between them.
 pub data Gap { from_year: Int, to_year: Int }
 
+pub fn Gap.years(self) -> Int { @to_year - @from_year }
+
 // `laid` is all the carbon that the layer was ever given, and `carbon` is what's left of it.
 pub data Layer { first_year: Int, last_year: Int, plant: Plant, laid: Grams, carbon: Grams }
   where first_year <= last_year
+
+pub fn gap_between(lower: Layer, upper: Layer) -> Gap? {
+  gap = Gap { from_year: lower.last_year, to_year: upper.first_year }
+  if gap.years() >= least_gap_years { gap } else { none }
+}
 
 // The layers run from the bottom up.
 pub type Column {
