@@ -81,3 +81,18 @@ test "a gap of a century is marked, and one of 95 years isn't" {
   expect Core { cell: 0, year: 240, column }.seam()
     == Seam { gap: Gap { from_year: 140, to_year: 240 }, depth: 500 }
 }
+
+// Grows a layer in each half century, as the bog does, so that it leaves no new gap.
+fn grow_on(edit sample: Core, centimeters: [Int]) {
+  for thickness in centimeters {
+    sample.year += 50
+    sample.column.grow(sample.year, :green_moss, thickness * 10_000)
+  }
+}
+
+test "a seam between thin layers is still marked after they've been joined" {
+  var sample = core_after([:grow(1, 50), :grow(1, 1), :grow(5, 1)])
+  grow_on(edit sample, List.filled(100, 5))
+  expect sample.column.layers[1].first_year == 100 and sample.column.layers[1].last_year >= 350
+  expect sample.seam()?.gap == Gap { from_year: 100, to_year: 350 }
+}
