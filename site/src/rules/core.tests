@@ -59,18 +59,25 @@ test "the mark is on the longest gap of a century or more, and the uppermost of 
   expect sample.seam() == expected
 }
 
-test "dates keep clear of the mark, and get older all the way down" (events: Events) {
-  sample = core_after(events)
+fn are_dates_in_order(sample: Core) -> Bool {
   var lines = sample.labels().map(label => (label.share_down, label.layer.first_year))
   if sample.seam() is some(seam) {
     down = sample.share_down(seam.depth)
-    expect lines.all(line => (line.0 - down).abs() > 0.14)
     lines.insert(lines.count(line => line.0 < down), (down, seam.gap.to_year))
     lines.insert(lines.count(line => line.0 <= down), (down, seam.gap.from_year))
   }
 
   years = lines.map(line => line.1)
-  expect years == years.sorted().reversed()
+  years == years.sorted().reversed()
+}
+
+test "dates keep clear of the mark, and get older all the way down" (events: Events) {
+  sample = core_after(events)
+  expect are_dates_in_order(sample)
+  if sample.seam() is some(seam) {
+    down = sample.share_down(seam.depth)
+    expect sample.labels().all(label => (label.share_down - down).abs() > 0.14)
+  }
 }
 
 test "a gap of a century is marked, and one of 95 years isn't" {
@@ -95,4 +102,23 @@ test "a seam between thin layers is still marked after they've been joined" {
   grow_on(edit sample, List.filled(100, 5))
   expect sample.column.layers[1].first_year == 100 and sample.column.layers[1].last_year >= 350
   expect sample.seam()?.gap == Gap { from_year: 100, to_year: 350 }
+}
+
+type Thickness = Int where 1 <= it <= 20
+
+test "no amount of later growth changes which years are marked, or disorders the dates" (
+  events: Events,
+  centimeters: [Thickness; 120],
+) {
+  var sample = core_after(events)
+  grow_on(edit sample, [1])
+  before = sample.seam()
+  beneath = sample.column.stored - (before?.depth else 0)
+  grow_on(edit sample, centimeters.map(thickness => Int(thickness)))
+  expect sample.seam()?.gap == before?.gap and are_dates_in_order(sample)
+
+  // A mark inside a joined layer is shown at its middle, and such layers are thin.
+  if sample.seam() is some(seam) {
+    expect (sample.column.stored - seam.depth - beneath).abs() <= sample.column.stored / 62
+  }
 }
