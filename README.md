@@ -65,7 +65,8 @@ These are only tested:
 
 It's a toy, and not a forecast. Peat grows several times faster here than in a real bog, the slice
 stretches heights, and the trees and cranes are scenery that holds no carbon. A cell keeps at most
-64 layers, and then joins its two thinnest neighbors. It has been run only on a software GPU.
+64 layers, and then joins its two thinnest neighbors. A gap between them is remembered, and marked at
+the middle of the joined layer. It has been run only on a software GPU.
 
 ## The code
 

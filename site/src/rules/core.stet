@@ -80,22 +80,37 @@ fn longest_seam(stripes: [Stripe]) -> Seam? {
     }
   }
 
-  // Nothing else is marked.
-  claim if result is some(seam) {
-    seam.gap.to_year - seam.gap.from_year >= 100
-      and any at in 1..stripes.size { seam == seam_over(stripes, at) }
-  }
-
-  // Of equals, the uppermost is kept.
-  var longest: Seam? = none
-  for at in 1..stripes.size {
-    gap = peat.gap_between(stripes[at].layer, stripes[at - 1].layer) else continue
-    if gap.years() > (longest?.gap.years() else 0) {
-      longest = Seam { gap, depth: stripes[at].depth }
+  // That goes for the gap inside a joined layer too.
+  claim every stripe in stripes {
+    if stripe.layer.gap is some(gap) and gap.to_year - gap.from_year >= 100 {
+      result is some(seam) and seam.gap.to_year - seam.gap.from_year >= gap.to_year - gap.from_year
     }
   }
 
+  // Nothing else is marked.
+  claim if result is some(seam) {
+    stripes.any(stripe => stripe.layer.gap == seam.gap)
+      or (seam.gap.to_year - seam.gap.from_year >= 100
+        and any at in 1..stripes.size { seam == seam_over(stripes, at) })
+  }
+
+  var longest: Seam? = none
+  for at, stripe in stripes {
+    if at > 0 {
+      keep_longer(edit longest, peat.gap_between(stripe.layer, stripes[at - 1].layer), stripe.depth)
+    }
+
+    // Only thin layers are joined, so the middle is near enough.
+    keep_longer(edit longest, stripe.layer.gap, stripe.depth + stripe.layer.carbon / 2)
+  }
+
   longest
+}
+
+// Of equals, the first is kept.
+fn keep_longer(edit longest: Seam?, found: Gap?, depth: Int) {
+  gap = found else return
+  if gap.years() > (longest?.gap.years() else 0) { longest = Seam { gap, depth } }
 }
 
 pub data Label { share_down: F32, layer: Layer }

@@ -28,9 +28,16 @@ pub data Gap { from_year: Int, to_year: Int }
 
 pub fn Gap.years(self) -> Int { @to_year - @from_year }
 
-// `laid` is all the carbon that the layer was ever given, and `carbon` is what's left of it.
-pub data Layer { first_year: Int, last_year: Int, plant: Plant, laid: Grams, carbon: Grams }
-  where first_year <= last_year
+// `laid` is all the carbon that the layer was ever given, and `carbon` is what's left of it. If
+// it was made by joining others, `gap` is the longest that lay between them.
+pub data Layer {
+  first_year: Int,
+  last_year: Int,
+  plant: Plant,
+  laid: Grams,
+  carbon: Grams,
+  gap: Gap? = none,
+} where first_year <= last_year
 
 pub fn gap_between(lower: Layer, upper: Layer) -> Gap? {
   gap = Gap { from_year: lower.last_year, to_year: upper.first_year }
@@ -98,6 +105,8 @@ fn join_thinnest(edit layers: List<Layer>) {
   claim layers.size == old layers.size - 1 and is_oldest_first(layers)
   claim carbon_in(layers) == carbon_in(old layers)
   claim layers[layers.size - 1].last_year == (old layers)[layers.size].last_year
+    or ((old layers)[layers.size].carbon == 0
+      and identical(layers[..], (old layers)[..layers.size]))
 
   var thinnest = 0
   for at in 1..layers.size - 1 {
@@ -105,7 +114,23 @@ fn join_thinnest(edit layers: List<Layer>) {
   }
 
   upper = layers.remove(thinnest + 1)
-  layers[thinnest] = joined(layers[thinnest], upper)
+  layers[thinnest] = joined_with_gap(layers[thinnest], upper)
+}
+
+// Joining mustn't hide missing years. So a layer that has rotted away takes its dates with it, and
+// a gap between the two is remembered.
+fn joined_with_gap(lower: Layer, upper: Layer) -> Layer {
+  if upper.carbon == 0 { return lower }
+  if lower.carbon == 0 { return upper }
+  Layer {
+    ..joined(lower, upper),
+    gap: longer(longer(lower.gap, gap_between(lower, upper)), upper.gap),
+  }
+}
+
+// Of equals, this is the upper.
+fn longer(lower: Gap?, upper: Gap?) -> Gap? {
+  if (lower?.years() else 0) > (upper?.years() else 0) { lower } else { upper }
 }
 
 fn pair_at(layers: [Layer], at: Int) -> Int { layers[at].carbon + layers[at + 1].carbon }
