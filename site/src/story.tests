@@ -1,6 +1,7 @@
 import random
 import shading { Vec2, vec2 }
 import ./helpers as visitor { grown, titles_over, use_tool }
+import ./rules/core { Core }
 import ./rules/grid { Cell }
 import ./rules/helpers { count_cells, run }
 import ./world { Tool, World }
@@ -141,6 +142,16 @@ test "a dammed ditch that dries up in a drought isn't mended" {
   drag_south(edit world, :dam)
   _ = titles_over(edit world, 160, rainfall: 0)
   expect world.bog.ditches.reaches.is_empty() and title_of(world) != "Mended."
+}
+
+test "a ditch that cost the bog no years is mended without sending anyone to look for them" {
+  set_time_limit(3m)
+  var world = grown(0)
+  cut_south(edit world)
+  drag_south(edit world, :dam)
+  expect titles_over(edit world, 300) == ["Dammed.", "Mended."]
+  expect world.bog.ditches.scars.all((cell, _) => Core.pull(world.bog, cell).seam() is none)
+  expect not world.story.chapter(world.bog, 100).text.contains("missing years")
 }
 
 // ## Checking every line against the bog
