@@ -200,6 +200,10 @@ fn Witness.sees_mending(self, bog: Bog) -> Bool {
   })
 }
 
+fn Witness.finds_missing_years(self, bog: Bog) -> Bool {
+  @buried.any((cell, _) => Core.pull(bog, cell).seam() is not none)
+}
+
 // Every chapter has an arm, so a new one has to say what makes it true.
 fn Witness.agrees(self, chapter: Chapter, bog: Bog, rainfall: Rainfall) -> Bool {
   (height, has_high_pools) = (bog.summit(), sees_high_pools(bog))
@@ -221,7 +225,7 @@ fn Witness.agrees(self, chapter: Chapter, bog: Bog, rainfall: Rainfall) -> Bool 
     :leaking => is_draining and not bog.ditches.dams.is_empty()
     :mending =>
       bog.ditches.reaches.any((cell, reach) => bog.is_dug(cell) and not reach.is_running())
-    :mended => @sees_mending(bog) and not has_lost_pools
+    :mended => @sees_mending(bog) and not has_lost_pools and @finds_missing_years(bog)
   }
 }
 
