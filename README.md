@@ -36,7 +36,8 @@ come first. Otherwise:
 - **"Mended."** needs moss that has grown over a dammed ditch in the wallow, some of the peat that
   buried it, and no other ditch to speak of. It takes the place of "A raised bog.", and gives way
   to a lost dome or lost pools. Ditches and dams that never touch the wallow don't count, even a dam
-  on the grass that stops the wallow's ditch.
+  on the grass that stops the wallow's ditch. It sends you to look for missing years only if a core
+  along the ditch marks some.
 - A pond is closing, or a bog rising, only while it gains peat. If not, **"The bog has stalled."**
 - A wallow is called small until it has held up a high pool.
 

@@ -1,5 +1,6 @@
 // What the guide tells the visitor, which depends on how the bog is doing.
 import ./rules/bog { Bog }
+import ./rules/core { Core }
 import ./rules/grid { cell_count, meter }
 import ./rules/weather { Rainfall }
 
@@ -10,15 +11,16 @@ pub table Chapter | title: Str                  | text: Str {
   fen             | "The pond is closing."      | "Sedge has built the peat up to the brim, and bog moss is moving in."
   rising          | "The bog rises."            | "Peat holds the rain like a sponge, so the water climbs with it. Click to pull up a core."
   dome            | "A raised bog."             | "Its pools now stand meters above the meadow. What would a ditch do? Cut one and see."
-  stalled         | "The bog has stalled."      | "For now its peat rots as fast as it grows. More rain would lift it, and so would a wider wallow."
-  lost_dome       | "The dome is lost."         | "Its peat has rotted or been dug away. Given centuries, rain can bring back the dome and its pools."
-  lost_pools      | "The high pools have gone." | "The dome no longer holds open water high above the meadow. Enough rain can bring its pools back."
+  stalled         | "The bog has stalled."      | "For now its peat rots as fast as it grows. More rain or a wider wallow would lift it."
+  lost_dome       | "The dome is lost."         | "Its peat has rotted or been dug away. In time, rain can bring it back, pools and all."
+  lost_pools      | "The high pools have gone." | "None now stands 2 m above the meadow. Enough rain can bring them back."
   parched         | "Drought."                  | "A bog lives on rain alone. As the water sinks, the peat above it rots."
   drained         | "Drained."                  | "Peat above the water rots back into the air, and the dome slumps. Drag Dam along the ditch."
   drained_low     | "Drained."                  | "Water is running out of the wallow, and peat can't build up without it. Drag Dam along the ditch."
   leaking         | "Still leaking."            | "Water is running out past your dams. Dam the ditch wherever it glints."
   mending         | "Dammed."                   | "The water is coming back, and moss will follow it. Mending takes centuries."
   mended          | "Mended."                   | "Moss has buried the ditch. Pull a core there, and look for the missing years."
+  mended_whole    | "Mended."                   | "Moss has buried the ditch. Pull a core there, and read its layers."
 }
 
 // A wallow of fewer cells than this never grows much of a dome.
@@ -52,6 +54,19 @@ pub fn Story.chapter(self, bog: Bog, rainfall: Rainfall) -> Chapter {
     }
   }
 
+  // It's called mended only while a scar has peat from the years when it grew over, and moss.
+  claim if result is :mended | :mended_whole {
+    any cell, scar in bog.ditches.scars {
+      layers = bog.columns[cell].layers
+      layers.any(layer => layer.carbon > 0 and scar.from_year < layer.first_year <= scar.to_year)
+        and layers.any(
+          layer => layer.carbon > 0
+            and layer.first_year > scar.from_year
+            and layer.plant is :green_moss | :red_moss
+        )
+    }
+  }
+
   var wallow = 0
   for cell in 0..cell_count {
     if bog.is_dug(cell) { wallow += 1 }
@@ -72,7 +87,10 @@ pub fn Story.chapter(self, bog: Bog, rainfall: Rainfall) -> Chapter {
   has_high_pools = bog.has_high_pools()
   if not has_high_pools and @has_lost_dome(summit) { return :lost_dome }
   if not has_high_pools and @had_high_pools { return :lost_pools }
-  if is_mended(bog) { return :mended }
+  if is_mended(bog) {
+    return if shows_missing_years(bog) { :mended } else { :mended_whole }
+  }
+
   if has_high_pools and @peak >= full_dome_height { return :dome }
   if summit < fen_height { return :pond }
   if bog.gains.sum() <= 0 { return :stalled }
@@ -88,4 +106,11 @@ fn Story.has_lost_dome(self, summit: F32) -> Bool {
 fn is_mended(bog: Bog) -> Bool {
   bog.ditches.reaches.count((_, reach) => reach.is_in_wallow) < least_drain
     and bog.ditches.scars.any((cell, _) => bog.is_mended(cell))
+}
+
+// A ditch through a young pond may have cost no peat. A later break isn't the ditch's doing.
+fn shows_missing_years(bog: Bog) -> Bool {
+  bog.ditches.scars.any((cell, scar) => {
+    Core.pull(bog, cell).seam() is some(seam) and seam.gap.from_year <= scar.from_year
+  })
 }

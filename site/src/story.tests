@@ -226,6 +226,7 @@ fn Witness.agrees(self, chapter: Chapter, bog: Bog, rainfall: Rainfall) -> Bool 
     :mending =>
       bog.ditches.reaches.any((cell, reach) => bog.is_dug(cell) and not reach.is_running())
     :mended => @sees_mending(bog) and not has_lost_pools and @finds_missing_years(bog)
+    :mended_whole => @sees_mending(bog) and not has_lost_pools
   }
 }
 
