@@ -55,12 +55,21 @@ These are proved, for all inputs:
   whatever is grown, rotted or cut.
 - **Passing water sideways neither makes nor loses any,** and between two cells it runs only
   downhill. Rain, evaporation, seepage, digging and ditches do add and remove water.
+- **The guide never chooses "A raised bog." without open water 2 m above the meadow,** nor "Mended."
+  without a scar that holds both moss and peat from the years when it grew over. That scars are left
+  by dammed ditches alone, and that these lines do come when they should, is only tested.
+- **If a century or more lies between two of a core's layers, a gap at least that long is chosen for
+  the mark.** The mark is always on such a seam, or on one that a joined layer remembers. Leaving out
+  the layers that have rotted away, choosing among equals, and remembering are only tested.
 
 These are only tested:
 
 - That a step comes every five years, and that layers carry the dates when they grew.
 - That a dome rises with pools and hummocks, that a ditch or a drought shrinks it, that no water
   runs down a ditch past a dam, and that dams revive it.
+- The rest of what the guide says. A witness checks each line against the bog while a random visitor
+  uses the tools and the rain.
+- That a core's dates keep clear of its mark and stay in order, on a phone too.
 - Everything on the screen. The page's tests read its text, and look in its pictures for mud, pools,
   moss, heather, layers, the water level, ditches, dams, cores, pines, rain, specks and cranes.
 
@@ -74,7 +83,7 @@ the middle of the joined layer. It has been run only on a software GPU.
 It's all in site/src.
 
 - rules/ is the bog, which runs on the CPU. Start with bog.stet. peat.stet, carbon.stet, core.stet
-  and water.stet keep whole numbers, and have nearly all of the claims.
+  and water.stet keep whole numbers, and have most of the claims.
 - world.stet adds the clock and the visitor's tools, and story.stet chooses what the guide says.
 - scene/ draws it. Start with painter.stet. There are no images, since shaders make every shape.
 - exhibit.stet runs the frames, and app.stet lays out the page.
