@@ -200,8 +200,30 @@ pub fn Bog.is_mended(self, cell: Cell) -> Bool {
 
 // ## Passing time
 
+// Whether a column has released just what one step's rot takes, with this depth of water in it.
+spec fn has_rotted(before: Column, after: Column, water: Int) -> Bool {
+  lost = after.released - before.released
+  dry = max(before.stored - water, 0)
+
+  // What stands above the water loses at least a twenty-fifth, and what's beneath at most a 160th.
+  lost == peat.rot_due(before, water)
+    and lost * 25 >= dry
+    and (lost - dry) * 160 <= before.stored - dry
+    and after.taken >= before.taken
+}
+
 // Water moves every year. Plants and peat are slower, and take a step every few years.
 pub fn Bog.pass_year(edit self, rainfall: Rainfall) {
+  claim @year == old @year + 1
+
+  // A step comes every five years. Each cell then rots once, by the water that it's left with.
+  claim if @year % 5 != 0 { identical(@columns, old @columns) }
+  claim if @year % 5 == 0 {
+    every cell in 0..cell_count {
+      has_rotted((old @columns)[cell], @columns[cell], @water.depths[cell])
+    }
+  }
+
   @rain(weather.rain_in(@year, rainfall))
   @year += 1
   if @year % years_per_step == 0 {
@@ -237,13 +259,18 @@ fn Bog.seepage(self, cell: Cell) -> Int {
 }
 
 fn Bog.grow_and_rot(edit self) {
+  claim @year == old @year and identical(@water, old @water)
+  claim every cell in 0..cell_count {
+    has_rotted((old @columns)[cell], @columns[cell], @water.depths[cell])
+  }
+
   // Every cell sees its neighbors as they were before the step.
   hummocks = @covers.map(cover => cover.hummock)
   for cell in 0..cell_count {
     before = @columns[cell].stored
     if not @is_dry_meadow(cell) {
       site = surroundings.site_at(self, cell, hummocks)
-      @rot(cell)
+      @columns[cell].rot(@water.depths[cell])
       @grow(cell, site)
     }
 
@@ -258,18 +285,4 @@ fn Bog.grow(edit self, cell: Cell, site: Site) {
   @covers[cell].adapt(site)
   growth = in_micrometers(@covers[cell].growth(site) * F32(years))
   @columns[cell].grow(@year, @covers[cell].main_plant(), growth)
-}
-
-fn Bog.rot(edit self, cell: Cell) {
-  spec before = old @columns[cell].stored
-  spec dry = max(old @surface(cell) - old @water.level(cell), 0)
-
-  // Whatever stands above the water level here loses at least a twenty-fifth.
-  claim (before - @columns[cell].stored) * 25 >= dry
-
-  // What lies beneath it is touched by nothing but the slow rot.
-  claim @columns[cell].stored * 160 >= (before - dry) * 159
-
-  @columns[cell].rot_in_air(@water.depths[cell])
-  @columns[cell].rot_slowly()
 }

@@ -150,7 +150,42 @@ spec fn dry_part(layers: [Layer], at: Int, water: Int) -> Int {
   min(max(carbon_in(layers[..at + 1]) - water, 0), layers[at].carbon)
 }
 
-// The quick rot of one step. The water stands `water` micrometers above the column's foot.
+// What a layer loses in one step: a twenty-fifth of its dry part, and a 160th of the rest if its
+// turn has come.
+spec fn loss_of(column: Column, at: Int, water: Int) -> Int {
+  require 0 <= at < column.layers.size
+
+  quick = (dry_part(column.layers, at, water) + 24) / 25
+  quick + if at % 10 == column.turn { (column.layers[at].carbon - quick) / 160 } else { 0 }
+}
+
+// All that a column loses in one step.
+pub spec fn rot_due(column: Column, water: Int) -> Int {
+  range_list(0, column.layers.size).sum(at => loss_of(column, at, water))
+}
+
+// The rot of one step. The water stands `water` micrometers above the column's foot.
+pub fn Column.rot(edit self, water: Size) {
+  spec before = old self
+  spec dry = max(before.stored - water, 0)
+
+  claim @taken == before.taken and @released == before.released + rot_due(before, water)
+  claim @layers.size == before.layers.size
+  claim every k in 0..@layers.size {
+    has_lost(before.layers[k], @layers[k], loss_of(before, k, water))
+  }
+
+  // Whatever stands above the water loses at least a twenty-fifth.
+  claim (before.stored - @stored) * 25 >= dry
+
+  // What lies beneath it is touched by nothing but the slow rot.
+  claim @stored * 160 >= (before.stored - dry) * 159
+
+  @rot_in_air(water)
+  @rot_slowly()
+}
+
+// The quick rot of one step.
 pub fn Column.rot_in_air(edit self, water: Size) {
   spec before = old @layers
 
