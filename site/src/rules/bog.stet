@@ -45,6 +45,8 @@ pub type Bog {
     and covers.size == cell_count
     and luck.size == cell_count
     and gains.size == cell_count
+  // No peat is dated in the future.
+  claim every column in @columns { peat.last_year_in(column.layers) <= @year }
 
 // A dry meadow, where nothing will happen until someone digs.
 pub fn Bog.new(seed: u16) -> Bog {
@@ -209,7 +211,12 @@ spec fn has_rotted(before: Column, after: Column, water: Int) -> Bool {
   lost == peat.rot_due(before, water)
     and lost * 25 >= dry
     and (lost - dry) * 160 <= before.stored - dry
-    and after.taken >= before.taken
+}
+
+// Whether any peat that a column has gained is on top, with this date.
+spec fn has_grown(before: Column, after: Column, year: Int) -> Bool {
+  after.taken == before.taken
+    or (after.taken > before.taken and peat.last_year_in(after.layers) == year)
 }
 
 // Water moves every year. Plants and peat are slower, and take a step every few years.
@@ -221,6 +228,7 @@ pub fn Bog.pass_year(edit self, rainfall: Rainfall) {
   claim if @year % 5 == 0 {
     every cell in 0..cell_count {
       has_rotted((old @columns)[cell], @columns[cell], @water.depths[cell])
+        and has_grown((old @columns)[cell], @columns[cell], @year)
     }
   }
 
@@ -262,6 +270,7 @@ fn Bog.grow_and_rot(edit self) {
   claim @year == old @year and identical(@water, old @water)
   claim every cell in 0..cell_count {
     has_rotted((old @columns)[cell], @columns[cell], @water.depths[cell])
+      and has_grown((old @columns)[cell], @columns[cell], @year)
   }
 
   // Every cell sees its neighbors as they were before the step.

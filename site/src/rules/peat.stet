@@ -69,12 +69,21 @@ pub spec fn is_oldest_first(layers: [Layer]) -> Bool {
 
 pub fn Column.new() -> Column { Column {} }
 
+// The date of the youngest peat, or 0 if there's none.
+pub spec fn last_year_in(layers: [Layer]) -> Int { layers.last()?.last_year else 0 }
+
 // ## Growing
 
 // Lays a step's dead plants on top, with carbon that they took from the air.
 pub fn Column.grow(edit self, year: Size, plant: Plant, carbon: Grams) {
   claim @taken == old @taken + carbon and @released == old @released
+  claim if carbon == 0 { identical(self, old self) }
+
+  // The new peat lies on top, and carries its date.
   claim if carbon > 0 { @layers[@layers.size - 1].last_year >= year }
+  claim if carbon > 0 and last_year_in(old @layers) <= year {
+    last_year_in(@layers) == year and @layers[@layers.size - 1].carbon >= carbon
+  }
 
   if carbon == 0 { return }
   @taken += carbon
@@ -256,6 +265,13 @@ pub fn Column.rot_slowly(edit self) {
 // Digs peat off the top until only `keep` is left. What's dug out dries and returns to the air.
 pub fn Column.cut_to(edit self, keep: Grams) {
   claim @stored == min(old @stored, keep) and @taken == old @taken
+
+  // What's left is the oldest peat. Only its top layer may be thinner than it was.
+  claim @layers.size <= old @layers.size
+  claim every k, layer in @layers {
+    was = (old @layers)[k]
+    has_lost(was, layer, if k == @layers.size - 1 { max(was.carbon - layer.carbon, 0) } else { 0 })
+  }
 
   while @stored > keep {
     top = @layers.size - 1
