@@ -5,6 +5,7 @@ import ./core_panel { CorePanel }
 import ./pictures { MapPicture, SlicePicture }
 import ./rules/bog { Bog }
 import ./rules/peat { Column }
+import ./rules/water { Water }
 
 // Whatever the visitor does, peat grows and rots only as a year passes, and only a spade cuts it.
 claim never uses Column.grow except [Bog.pass_year]
@@ -12,6 +13,10 @@ claim never uses Column.rot except [Bog.pass_year]
 claim never uses Column.rot_in_air except [Column.rot]
 claim never uses Column.rot_slowly except [Column.rot]
 claim never uses Column.cut_to except [Bog.dig_cell, Bog.cut_ditch]
+
+// Water comes and goes only by the weather, a ditch or a spade.
+claim never uses Water.pour except [Bog.rain_on, Bog.dig_cell]
+claim never uses Water.drain_to except [Bog.rain_on, Bog.empty_ditches, Bog.dig_cell]
 
 view Page() {
   <main class="dark">

@@ -174,11 +174,38 @@ pub fn Bog.has_outfall(self, place: Vec2) -> Bool { @ditches.leads_outside(grid.
 
 pub fn Bog.dam(edit self, place: Vec2, radius: F32) { @ditches.dam(place, radius) }
 
-fn Bog.empty_ditches(edit self) {
-  for cell, reach in @ditches.reaches {
-    bed = @meadow[cell] - ditch_fall
-    if reach.is_running() { @water.drain_to(cell, bed - @water.floors[cell]) }
+// How deep a cell's water is once it has sunk to the bed of a ditch.
+spec fn emptied(bog: Bog, cell: Cell) -> Int {
+  min(bog.water.depths[cell], max(bog.meadow[cell] - 300 * millimeter - bog.water.floors[cell], 0))
+}
+
+// Returns how much water the ditches carried off.
+fn Bog.empty_ditches(edit self) -> Int {
+  claim identical(self, Bog { ..old self, water: @water })
+  claim identical(@water.floors, old @water.floors)
+  claim result == old @water.depths.sum() - @water.depths.sum() and result >= 0
+  claim if not @ditches.reaches.any((_, reach) => reach.is_running()) { result == 0 }
+
+  // A running ditch is emptied down to its bed, and no other cell loses any water.
+  claim every cell in 0..cell_count {
+    @water.depths[cell]
+      == if @ditches.is_running(cell) { emptied(old self, cell) } else { (old @water.depths)[cell] }
   }
+
+  var carried_off = 0
+  for cell, reach in @ditches.reaches {
+    invariant every k in 0..cell_count {
+      is_emptied = @ditches.is_running(k) and not _rest.has(k)
+      @water.depths[k] == if is_emptied { emptied(old self, k) } else { (old @water.depths)[k] }
+    }
+
+    if not reach.is_running() { continue }
+    before = @water.depths[cell]
+    @water.drain_to(cell, @meadow[cell] - ditch_fall - @water.floors[cell])
+    carried_off += before - @water.depths[cell]
+  }
+
+  carried_off
 }
 
 // A still ditch is mended once its moss has nearly reached the top of the water.
@@ -219,9 +246,37 @@ spec fn has_grown(before: Column, after: Column, year: Int) -> Bool {
     or (after.taken > before.taken and peat.last_year_in(after.layers) == year)
 }
 
+// How deep a cell's water is after a year's weather, and before any has moved sideways.
+spec fn weathered(bog: Bog, cell: Cell, rain: Int) -> Int {
+  (depth, is_dug) = (bog.water.depths[cell], bog.water.floors[cell] < bog.meadow[cell])
+  if depth == 0 and not is_dug and bog.columns[cell].stored == 0 { return 0 }
+  runoff = rain * max(bog.meadow[cell] - bog.water.floors[cell] - depth, 0) / (200 * millimeter)
+  wet = depth + rain + runoff
+  seepage = if is_dug { 0 } else { 23 * millimeter + wet / 30 }
+  max(wet - 4 * millimeter - seepage, 0)
+}
+
+spec fn all_weathered(bog: Bog, rain: Int) -> Int {
+  claim if rain == 0 { result <= bog.water.depths.sum() }
+
+  range_list(0, cell_count).sum(cell => weathered(bog, cell, rain))
+}
+
+spec fn carried_off() -> Int { Bog.empty_ditches.calls.sum(call => call.result else 0) }
+
 // Water moves every year. Plants and peat are slower, and take a step every few years.
 pub fn Bog.pass_year(edit self, rainfall: Rainfall) {
-  claim @year == old @year + 1
+  spec rain = weather.rain_in(old @year, rainfall)
+
+  claim @year == old @year + 1 and identical(@water.floors, old @water.floors)
+
+  // The land holds just the water that the weather left it, less what ditches carried off.
+  claim @water.depths.sum() == all_weathered(old self, rain) - carried_off()
+  claim carried_off() >= 0
+  claim if not old @ditches.reaches.any((_, reach) => reach.is_running()) { carried_off() == 0 }
+
+  // So it never gains any in a year without rain.
+  claim if rainfall == 0 { @water.depths.sum() <= old @water.depths.sum() }
 
   // A step comes every five years. Each cell then rots once, by the water that it's left with.
   claim if @year % 5 != 0 { identical(@columns, old @columns) }
@@ -241,19 +296,35 @@ pub fn Bog.pass_year(edit self, rainfall: Rainfall) {
 }
 
 fn Bog.rain(edit self, amount: Height) {
+  claim identical(self, Bog { ..old self, water: @water })
+  claim identical(@water.floors, old @water.floors)
+  claim @water.depths.sum() == all_weathered(old self, amount) - carried_off()
+  claim carried_off() >= 0
+  claim if not @ditches.reaches.any((_, reach) => reach.is_running()) { carried_off() == 0 }
+
   var resistances: List<Resistance> = List.filled(cell_count, meadow_resistance)
   for cell in 0..cell_count {
+    invariant identical(self, Bog { ..old self, water: @water })
+    invariant identical(@water.floors, old @water.floors)
+    invariant every k in cell..cell_count { @water.depths[k] == (old @water.depths)[k] }
+    invariant every k in 0..cell { @water.depths[k] == weathered(old self, k, amount) }
+
     if @is_dry_meadow(cell) { continue }
-    @water.pour(cell, amount + @runoff(cell, amount))
-    @water.drain_to(cell, @water.depths[cell] - weather.evaporation - @seepage(cell))
+    @rain_on(cell, amount)
     resistances[cell] = @covers[cell].resistance(@dryness(cell))
   }
 
+  prove @water.depths.sum() == all_weathered(old self, amount)
   for cell, _ in @ditches.dams { resistances[cell] = dam_resistance }
   for _ in 0..flows_per_year {
     @water.flow(resistances)
-    @empty_ditches()
+    _ = @empty_ditches()
   }
+}
+
+fn Bog.rain_on(edit self, cell: Cell, amount: Height) {
+  @water.pour(cell, amount + @runoff(cell, amount))
+  @water.drain_to(cell, @water.depths[cell] - weather.evaporation - @seepage(cell))
 }
 
 // Rain runs off the meadow into a wallow, and the emptier that is, the more it gets.

@@ -82,3 +82,19 @@ test "the widest wallow in the heaviest rain makes a higher dome, and doesn't fl
   expect 6 < bog.summit() < 15
   expect bog.dryness(cell_at(64, 0)) > -0.3 and bog.dryness(cell_at(0, 36)) > -0.3
 }
+
+test "in any year, a full pond gains the rain less what evaporates, and a dry meadow gains none" {
+  year = each([0, 4, 2999, 3499, 1_000_004])
+  var pond = Bog.with_hollow(1)
+  pond.year = year
+  for cell in 0..cell_count { pond.water.lower_floor(cell, meter) }
+  for cell in 0..cell_count { pond.water.pour(cell, meter) }
+  before = pond.water.depths.sum()
+  pond.pass_year(150)
+  gain = weather.rain_in(year, 150) - 4 * millimeter
+  expect gain > 0 and pond.water.depths.sum() == before + gain * cell_count
+
+  var meadow = Bog { ..Bog(1), year }
+  meadow.pass_year(200)
+  expect meadow.water.depths.sum() == 0
+}

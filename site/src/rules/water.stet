@@ -35,7 +35,7 @@ pub fn Water.flow(edit self, resistances: [Resistance]) {
   require resistances.size == cell_count
 
   // Passing water sideways neither makes any nor loses any.
-  claim @depths.sum() == old @depths.sum()
+  claim @depths.sum() == old @depths.sum() and identical(@floors, old @floors)
 
   for first in 0..2 {
     for y in 0..height {

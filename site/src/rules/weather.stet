@@ -14,6 +14,8 @@ pub type Rainfall = Int where 0 <= it <= 200
 pub fn wetness(year: Size) -> F32 { noise(vec2(F32(year % 1_000_000) / 90, 3.5)) }
 
 pub fn rain_in(year: Size, rainfall: Rainfall) -> Height {
+  claim if rainfall == 0 { result == 0 }
+
   (F32(usual_rain * rainfall / 100) * (0.78 + 0.44 * wetness(year))).to_int_clamped(
     0,
     3 * usual_rain,
