@@ -148,6 +148,12 @@ fn Bog.dig_cell(edit self, cell: Cell, offset: F32) {
 // ## Ditching and damming
 
 pub fn Bog.cut_ditch(edit self, from: Vec2, to: Vec2) {
+  // It takes peat only from where there's a ditch, and leaves the water to run out by itself.
+  claim identical(@water, old @water) and @year == old @year
+  claim every cell in 0..cell_count {
+    @ditches.reaches.has(cell) or identical(@columns[cell], (old @columns)[cell])
+  }
+
   @ditches.cut(from, to, cell => @water.floors[cell] < @meadow[cell])
 
   // The new stretch is dug out, and so is any old one that it has set running again.
@@ -172,7 +178,11 @@ pub fn Bog.nearest_outfall(self, place: Vec2) -> Vec2 {
 // Whether a ditch here has a way out, or would only fill up.
 pub fn Bog.has_outfall(self, place: Vec2) -> Bool { @ditches.leads_outside(grid.cell_under(place)) }
 
-pub fn Bog.dam(edit self, place: Vec2, radius: F32) { @ditches.dam(place, radius) }
+pub fn Bog.dam(edit self, place: Vec2, radius: F32) {
+  claim identical(self, Bog { ..old self, ditches: @ditches })
+
+  @ditches.dam(place, radius)
+}
 
 // How deep a cell's water is once it has sunk to the bed of a ditch.
 spec fn emptied(bog: Bog, cell: Cell) -> Int {

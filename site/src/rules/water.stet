@@ -1,5 +1,5 @@
 // The water that each cell holds, and how cells pass it sideways.
-import ./grid { Cell, Height, cell_count, height, width }
+import ./grid { Cell, Height, cell_count, height, meter, width }
 
 // How hard it is for water to cross a cell. Two cells with the least come level in one exchange.
 pub type Resistance = Int where least_resistance <= it <= 10_000
@@ -29,6 +29,11 @@ pub fn Water.lower_floor(edit self, cell: Cell, floor: Height) {
   @floors[cell] = min(@floors[cell], floor)
 }
 
+// Whether no water stands higher than this.
+spec fn Water.is_below(self, top: Int) -> Bool {
+  every cell in 0..cell_count { @depths[cell] == 0 or @level(cell) <= top }
+}
+
 // Every cell exchanges water with each of its four neighbors. The pairs take turns like the bricks
 // in a wall, since a plain sweep would carry water farther one way than the other.
 pub fn Water.flow(edit self, resistances: [Resistance]) {
@@ -36,6 +41,11 @@ pub fn Water.flow(edit self, resistances: [Resistance]) {
 
   // Passing water sideways neither makes any nor loses any.
   claim @depths.sum() == old @depths.sum() and identical(@floors, old @floors)
+
+  // However many cells it crosses, it never climbs above the highest water that there was.
+  claim every top in 0..=2000 * meter {
+    if (old self).is_below(top) { @is_below(top) }
+  }
 
   for first in 0..2 {
     for y in 0..height {
@@ -49,10 +59,16 @@ pub fn Water.flow(edit self, resistances: [Resistance]) {
 }
 
 fn Water.exchange(edit self, a: Cell, b: Cell, resistances: [Resistance]) {
-  proved require a != b and resistances.size == cell_count
+  proved require resistances.size == cell_count
+
+  // The two cells are side by side, or one is just north of the other.
+  proved require (b == a + 1 and b % width != 0) or b == a + width
   spec fall = old @level(a) - old @level(b)
 
-  claim @depths.sum() == old @depths.sum()
+  claim @depths.sum() == old @depths.sum() and identical(@floors, old @floors)
+  claim every cell in 0..cell_count {
+    cell == a or cell == b or @depths[cell] == (old @depths)[cell]
+  }
 
   // Water runs only downhill, and never so far that the slope is reversed.
   claim min(fall, 0) <= @level(a) - @level(b) <= max(fall, 0)
