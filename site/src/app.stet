@@ -4,8 +4,10 @@ import ./controls { StartOver, TimeControls, Toolbar }
 import ./core_panel { CorePanel }
 import ./pictures { MapPicture, SlicePicture }
 import ./rules/bog { Bog }
+import ./rules/carbon { History }
 import ./rules/peat { Column }
 import ./rules/water { Water }
+import ./world { World }
 
 // Whatever the visitor does, peat grows and rots only as a year passes, and only a spade cuts it.
 claim never uses Column.grow except [Bog.pass_year]
@@ -17,6 +19,10 @@ claim never uses Column.cut_to except [Bog.dig_cell, Bog.cut_ditch]
 // Water comes and goes only by the weather, a ditch or a spade.
 claim never uses Water.pour except [Bog.rain_on, Bog.dig_cell]
 claim never uses Water.drain_to except [Bog.rain_on, Bog.empty_ditches, Bog.dig_cell]
+
+// Every year goes by the chart, and nothing else writes on it.
+claim never uses Bog.pass_year except [World.pass_year]
+claim never uses History.note except [World.pass_year]
 
 view Page() {
   <main class="dark">

@@ -2,7 +2,7 @@ import test_tabs { css, open_tab, wait }
 import ./helpers {
   is_blue, is_brown, is_green, is_pale, core_color, is_yellow, stroke, is_water_line, is_lime,
   is_orange, slice_colors, is_pine, tonnes, is_purple, is_timber, is_red, slice_color, look,
-  map_color, map_colors, open_exhibit, run_for, is_tray_tidy,
+  map_color, map_colors, open_exhibit, run_for, is_tray_tidy, charted_tonnes,
 }
 
 with test_tabs
@@ -188,6 +188,26 @@ test "the carbon figures balance, and digging moves carbon from stored to releas
   tab.click("New hollow")
   wait(200ms)
   expect tonnes(tab) == [0, 0, 0]
+}
+
+test "the chart follows the carbon that's stored, down as well as up" {
+  set_time_limit(20m)
+  tab = open_exhibit()
+
+  // The rain stops before the chart has to squeeze up.
+  var stored: List<Int> = [0]
+  for rainfall in ["100", "0", "0", "0"] {
+    tab.type("Rain", rainfall)
+    run_for(tab, 100)
+    stored.push(tonnes(tab)[1])
+  }
+
+  // A point is placed to a tenth of a unit, which is 7 t.
+  charted = charted_tonnes(tab)
+  expect charted.size == 41 and stored[4] < stored[3] - 100
+  for k, figure in stored {
+    expect F64(figure) - 5.0 < charted[k * 10] < F64(figure) + 5.0
+  }
 }
 
 test "pines stand in the corners, and the meadow is open" {

@@ -24,6 +24,9 @@ fn outline(readings: [Int], interval: Int) -> List<(F64, F64)> {
 
 expect outline([0, 3_000_000_000], 500) == [(0.0, 44.0), (140.0, 1.0), (140.0, 44.0)]
 
+expect outline([0, 8_000_000_000, 4_000_000_000], 1000)
+  == [(0.0, 44.0), (140.0, 1.0), (280.0, 22.5), (280.0, 44.0)]
+
 pub view CarbonPanel() {
   live tonnes = exhibit.ledger.in_tonnes()
   live points = outline(exhibit.history.readings, exhibit.history.interval)

@@ -61,6 +61,14 @@ pub fn tonnes(tab: BrowserTab) -> List<Int> {
   tab.texts(css(".carbon dd")).filter_map(figure => figure.replace(",", "").to_int())
 }
 
+// The height of each point of the chart's line, in tonnes while the chart is 3,000 t high.
+pub fn charted_tonnes(tab: BrowserTab) -> List<F64> {
+  points = (tab.attribute(css("polygon"), "points") else "").split(' ').list()
+  points[..points.size - 1]
+    .filter_map(point => point.cut(',').1?.to_float())
+    .map(y => (44.0 - y) / 43.0 * 3000.0)
+}
+
 // A point of the map's canvas, from a place that's measured in cells.
 pub fn on_map(tab: BrowserTab, x: F64, y: F64) -> (F64, F64) {
   box = tab.bounding_box(css("#map"))

@@ -53,6 +53,9 @@ pub type World {
 pub fn World.new(take bog: Bog) -> World { World { bog } }
 
 pub fn World.start_over(edit self, take bog: Bog) {
+  // Nothing of the old bog is left in the chart, the guide or the tray.
+  claim @history == History() and @story == Story() and @core is none
+
   self = World { bog, revision: @revision + 1, seconds: @seconds }
 }
 
@@ -69,14 +72,25 @@ pub fn World.advance(edit self, seconds: F64, speed: Speed, rainfall: Rainfall) 
   @years_due = min(@years_due + seconds * @pace(speed), most_years_per_frame)
   while @years_due >= 1.0 {
     @years_due -= 1.0
-    @bog.pass_year(rainfall)
-    if @bog.year % years_per_step == 0 {
-      @history.note(@bog.year, @ledger().stored)
-      @story.follow(@bog)
-      @revision += 1
-    }
+    @pass_year(rainfall)
   }
 }
+
+fn World.pass_year(edit self, rainfall: Rainfall) {
+  claim @bog.year == old @bog.year + 1
+
+  // When the chart is due a reading, it gets the carbon that's then in the layers.
+  claim @history.has_noted(old @history, @bog.year, carbon_in(@bog))
+
+  @bog.pass_year(rainfall)
+  if @bog.year % years_per_step == 0 {
+    @history.note(@bog.year, @ledger().stored)
+    @story.follow(@bog)
+    @revision += 1
+  }
+}
+
+spec fn carbon_in(bog: Bog) -> Int { bog.columns.sum(column => peat.carbon_in(column.layers)) }
 
 // The first century starts slowly, or the mud would be gone before anyone had seen it.
 fn World.pace(self, speed: Speed) -> F64 {
@@ -84,7 +98,12 @@ fn World.pace(self, speed: Speed) -> F64 {
     * if speed == :steady { min(0.12 + F64(@bog.year) / 110.0, 1.0) } else { 1.0 }
 }
 
-pub fn World.ledger(self) -> Ledger { Ledger.of(@bog.columns) }
+pub fn World.ledger(self) -> Ledger {
+  claim result.stored == carbon_in(@bog)
+  claim result.taken == @bog.columns.sum(column => column.taken)
+
+  Ledger.of(@bog.columns)
+}
 
 // The seconds since the core was pulled up.
 pub fn World.core_age(self) -> F32 { F32(@seconds - @core_seconds) }

@@ -40,6 +40,18 @@ test "a core doesn't change after it's pulled, and starting over clears it" {
   expect world.core is none and world.bog.year == 0
 }
 
+test "the chart has what was stored in every tenth year, and falls when the peat does" {
+  var world = World(Bog.with_hollow(1)), stored: List<Int> = [0]
+  for year in 1..=400 {
+    if year == 305 { use_tool(edit world, :dig, vec2(40, 36), vec2(90, 36)) }
+    world.advance(0.01, :fast, 100)
+    if year % 10 == 0 { stored.push(world.bog.columns.sum(column => column.stored)) }
+  }
+
+  expect world.history.readings == stored and world.history.interval == 10
+  expect stored[31] < stored[30]
+}
+
 test "the first years pass slowly" {
   var world = World(Bog(1))
   for _ in 0..20 { world.advance(0.1, :steady, 100) }

@@ -45,13 +45,28 @@ const most_readings = 240
 // readings, every other one is dropped.
 pub type History { pub readonly readings: List<Int> = [0], pub readonly interval: Int = 10 }
   where interval > 0
+  claim 1 <= @readings.size <= most_readings and @interval % 10 == 0
 
 pub fn History.new() -> History { History {} }
 
+// Whether this is `before`, brought up to a year when so much was stored. Every reading keeps its
+// date, and none is left out.
+pub spec fn History.has_noted(self, before: History, year: Int, stored: Int) -> Bool {
+  if year != before.readings.size * before.interval { return identical(self, before) }
+  (@readings.size - 1) * @interval == year
+    and @readings[@readings.size - 1] == stored
+    and every k in 0..@readings.size - 1 {
+      @interval == before.interval and before.readings.get(k) == @readings[k]
+        or @interval == 2 * before.interval and before.readings.get(2 * k) == @readings[k]
+    }
+}
+
 pub fn History.note(edit self, year: Int, stored: Int) {
+  claim @has_noted(old self, year, stored)
+
   if year != @readings.size * @interval { return }
   @readings.push(stored)
   if @readings.size <= most_readings { return }
-  @readings = @readings.chunks(2).map(pair => pair[0])
+  @readings = List.filled_by(most_readings / 2 + 1, k => @readings[2 * k])
   @interval *= 2
 }
