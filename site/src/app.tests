@@ -64,6 +64,19 @@ test "a click pulls up a striped core, with its oldest layers at the bottom" {
   expect tab.count(css(".tray li")) == 0
 }
 
+test "a core names the plant that the map shows, such as red moss on a hummock" {
+  set_time_limit(20m)
+  tab = open_exhibit()
+  run_for(tab, 900)
+  look(tab)
+  reds = List.filled_by(40, k => 45.5 + F64(k)).filter(x => is_red(map_color(tab, x, 33.5)))
+  expect reds.size >= 3
+  for x in reds {
+    stroke(tab, [(x, 33.5)])
+    expect tab.texts(css(".tray li")).first() == "Year 900 red moss"
+  }
+}
+
 test "a ditch turns the bog to heath, and dams drown the ditch" {
   set_time_limit(20m)
   tab = open_exhibit()

@@ -85,6 +85,11 @@ pub fn Column.grow(edit self, year: Size, plant: Plant, carbon: Grams) {
     last_year_in(@layers) == year and @layers[@layers.size - 1].carbon >= carbon
   }
 
+  // If it starts a new layer, that's named for its plant.
+  claim if carbon > 0 and last_year_in(old @layers) / 50 < year / 50 {
+    @layers.last() == Layer { first_year: year, last_year: year, plant, laid: carbon, carbon }
+  }
+
   if carbon == 0 { return }
   @taken += carbon
   @stored += carbon
