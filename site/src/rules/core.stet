@@ -13,6 +13,8 @@ const seam_room: F32 = 0.14
 pub data Core { cell: Cell, year: Int, column: Column, living: Plant = :sedge }
 
 pub fn Core.pull(bog: Bog, cell: Cell) -> Core {
+  claim identical(result.column, bog.columns[cell]) and result.year == bog.year
+
   Core { cell, year: bog.year, column: bog.columns[cell], living: bog.covers[cell].main_plant() }
 }
 
@@ -56,8 +58,49 @@ pub fn Core.share_down(self, depth: Int) -> F32 {
 // Where years are missing, and the micrometers of peat that lie above them.
 pub data Seam { gap: Gap, depth: Int }
 
+// Whether two layers still hold peat, and any between them have rotted away.
+spec fn are_touching(layers: [Layer], lower: Int, upper: Int) -> Bool {
+  require 0 <= lower < upper < layers.size
+
+  layers[lower].carbon > 0
+    and layers[upper].carbon > 0
+    and every k in lower + 1..upper { layers[k].carbon == 0 }
+}
+
+// The longer gap is the one to mark, and of equals the later, which lies uppermost.
+spec fn is_no_worse(gap: Gap, other: Gap) -> Bool {
+  (years, other_years) = (gap.to_year - gap.from_year, other.to_year - other.from_year)
+  years > other_years or (years == other_years and gap.from_year >= other.from_year)
+}
+
 // The seam that the tray marks. A layer that has rotted away to nothing is among the missing.
 pub fn Core.seam(self) -> Seam? {
+  spec layers = @column.layers
+
+  // A century with no peat is marked, unless another gap comes first.
+  claim every upper in 0..layers.size {
+    every lower in 0..upper {
+      gap = Gap { from_year: layers[lower].last_year, to_year: layers[upper].first_year }
+      if are_touching(layers, lower, upper) and gap.to_year - gap.from_year >= 100 {
+        result is some(seam) and is_no_worse(seam.gap, gap)
+      }
+    }
+  }
+
+  // So is one that a joined layer remembers.
+  claim every layer in layers {
+    if layer.carbon > 0 and layer.gap is some(gap) {
+      result is some(seam) and is_no_worse(seam.gap, gap)
+    }
+  }
+
+  // A mark spans a century or more, and no peat in the core is dated inside it.
+  claim if result is some(seam) {
+    seam.gap.to_year - seam.gap.from_year >= 100 and every layer in layers {
+      layer.carbon == 0 or not seam.gap.from_year < layer.first_year < seam.gap.to_year
+    }
+  }
+
   longest_seam(@stripes().filter(stripe => stripe.layer.carbon > 0))
 }
 
@@ -72,18 +115,23 @@ spec fn seam_over(stripes: [Stripe], at: Int) -> Seam {
 }
 
 fn longest_seam(stripes: [Stripe]) -> Seam? {
+  proved require stripes.all(stripe => peat.has_true_gap(stripe.layer))
+  proved require every lower in 0..stripes.size {
+    every upper in 0..lower {
+      stripes[lower].layer.last_year < stripes[upper].layer.first_year
+    }
+  }
+
   // Wherever a century or more is missing there's a mark, on a gap that's at least as long.
   claim every at in 1..stripes.size {
     gap = seam_over(stripes, at).gap
-    if gap.to_year - gap.from_year >= 100 {
-      result is some(seam) and seam.gap.to_year - seam.gap.from_year >= gap.to_year - gap.from_year
-    }
+    if gap.to_year - gap.from_year >= 100 { result is some(seam) and is_no_worse(seam.gap, gap) }
   }
 
   // That goes for the gap inside a joined layer too.
   claim every stripe in stripes {
     if stripe.layer.gap is some(gap) and gap.to_year - gap.from_year >= 100 {
-      result is some(seam) and seam.gap.to_year - seam.gap.from_year >= gap.to_year - gap.from_year
+      result is some(seam) and is_no_worse(seam.gap, gap)
     }
   }
 
@@ -117,6 +165,10 @@ pub data Label { share_down: F32, layer: Layer }
 
 // As many of the layers as there's room to name. They give way to the seam.
 pub fn Core.labels(self) -> List<Label> {
+  // Each date is that of some peat in the core, and they get older all the way down.
+  claim every label in result { label.layer.carbon > 0 and @column.layers.has(label.layer) }
+  claim every k in 1..result.size { result[k].layer.last_year < result[k - 1].layer.first_year }
+
   seam_down = @seam().map(seam => @share_down(seam.depth))
   var labels = List<Label>()
   for stripe in @stripes() {

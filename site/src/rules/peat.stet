@@ -58,6 +58,8 @@ pub type Column {
   // Older layers lie beneath younger ones.
   claim is_oldest_first(@layers)
   claim @layers.size <= max_layers
+  // A gap that a layer remembers is a century or more of its own years.
+  claim @layers.all(has_true_gap)
 
 pub spec fn carbon_in(layers: [Layer]) -> Int { layers.sum(layer => layer.carbon) }
 
@@ -65,6 +67,11 @@ pub spec fn is_oldest_first(layers: [Layer]) -> Bool {
   every upper in 0..layers.size {
     every lower in 0..upper { layers[lower].last_year < layers[upper].first_year }
   }
+}
+
+pub spec fn has_true_gap(layer: Layer) -> Bool {
+  gap = layer.gap else return true
+  layer.first_year <= gap.from_year and gap.from_year + 100 <= gap.to_year <= layer.last_year
 }
 
 pub fn Column.new() -> Column { Column {} }
@@ -118,6 +125,7 @@ fn join_thinnest(edit layers: List<Layer>) {
   proved require layers.size >= 2 and is_oldest_first(layers)
   claim layers.size == old layers.size - 1 and is_oldest_first(layers)
   claim carbon_in(layers) == carbon_in(old layers)
+  claim if (old layers).all(has_true_gap) { layers.all(has_true_gap) }
   claim layers[layers.size - 1].last_year == (old layers)[layers.size].last_year
     or ((old layers)[layers.size].carbon == 0
       and identical(layers[..], (old layers)[..layers.size]))
@@ -131,9 +139,23 @@ fn join_thinnest(edit layers: List<Layer>) {
   layers[thinnest] = joined_with_gap(layers[thinnest], upper)
 }
 
+// The length of the gap that a layer remembers, in years.
+spec fn remembered(layer: Layer) -> Int {
+  if layer.gap is some(gap) { max(gap.to_year - gap.from_year, 0) } else { 0 }
+}
+
 // Joining mustn't hide missing years. So a layer that has rotted away takes its dates with it, and
 // a gap between the two is remembered.
 fn joined_with_gap(lower: Layer, upper: Layer) -> Layer {
+  spec between = upper.first_year - lower.last_year
+
+  claim if lower.carbon == 0 or upper.carbon == 0 {
+    result == if upper.carbon == 0 { lower } else { upper }
+  } else {
+    remembered(result)
+      == max(max(remembered(lower), remembered(upper)), if between >= 100 { between } else { 0 })
+  }
+
   if upper.carbon == 0 { return lower }
   if lower.carbon == 0 { return upper }
   Layer {
