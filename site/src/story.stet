@@ -81,8 +81,8 @@ pub fn Story.chapter(self, bog: Bog, rainfall: Rainfall) -> Chapter {
   }
 
   if rainfall <= 50 { return :parched }
-  if wallow < least_wallow and not @had_high_pools { return :cramped }
   if bog.ditches.reaches.any((_, reach) => reach.is_dammed) { return :mending }
+  if wallow < least_wallow and not @had_high_pools { return :cramped }
 
   has_high_pools = bog.has_high_pools()
   if not has_high_pools and @has_lost_dome(summit) { return :lost_dome }

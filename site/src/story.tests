@@ -78,6 +78,19 @@ test "a small wallow that heavy rain has raised isn't called too small" {
   expect titles.last() != "A small wallow."
 }
 
+test "a wallow stops being small in the very year when it first holds up a high pool" {
+  set_time_limit(3m)
+  half_length = each([10, 12, 14])
+  var world = World(Bog(1))
+  use_tool(edit world, :dig, vec2(64 - F32(half_length), 36), vec2(64 + F32(half_length), 36))
+  while not sees_high_pools(world.bog) {
+    expect title_of(world) == "A small wallow." and world.bog.year < 3000
+    world.advance(0.01, :fast, 200)
+  }
+
+  expect title_of(world) != "A small wallow."
+}
+
 // ## Mending
 
 fn cut_south(edit world: World) {
@@ -94,6 +107,15 @@ test "a ditch and a dam on the grass leave the story as it would have been" {
   for tool in [Tool.ditch, :dam] { use_tool(edit world, tool, vec2(8, 10), vec2(8, 20)) }
   expect titles_over(edit world, 1510)
     == ["A muddy hollow.", "The pond is closing.", "The bog rises.", "A raised bog."]
+}
+
+test "a dam comes first in a small wallow too" {
+  var world = World(Bog(1))
+  use_tool(edit world, :dig, vec2(64, 36), vec2(64, 36))
+  cut_south(edit world)
+  expect title_of(world) == "Drained."
+  drag_south(edit world, :dam)
+  expect titles_over(edit world, 400) == ["Dammed.", "A small wallow."]
 }
 
 test "a dammed ditch that's dug away is never mended" {
@@ -174,14 +196,17 @@ fn sees_high_pools(bog: Bog) -> Bool {
 fn Witness.watch_step(edit self, edit world: World, rainfall: Rainfall) {
   @note_dammed(world.bog)
   before = world.ledger().stored
-  world.advance(0.05, :fast, rainfall)
+  for _ in 0..5 {
+    world.advance(0.01, :fast, rainfall)
+    @has_seen_high_pools = @has_seen_high_pools or sees_high_pools(world.bog)
+  }
+
   for cell, since in @dammed {
     if not world.bog.ditches.reaches.has(cell) { @buried[cell] = (since, world.bog.year) }
   }
 
   @is_peat_growing = world.ledger().stored > before
   @highest = max(@highest, world.bog.summit())
-  @has_seen_high_pools = @has_seen_high_pools or sees_high_pools(world.bog)
 }
 
 fn Witness.note_dammed(edit self, bog: Bog) {

@@ -83,9 +83,11 @@ fn World.pass_year(edit self, rainfall: Rainfall) {
   claim @history.has_noted(old @history, @bog.year, carbon_in(@bog))
 
   @bog.pass_year(rainfall)
+
+  // A pool can come and go between two steps.
+  @story.follow(@bog)
   if @bog.year % years_per_step == 0 {
     @history.note(@bog.year, @ledger().stored)
-    @story.follow(@bog)
     @revision += 1
   }
 }
