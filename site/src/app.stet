@@ -7,6 +7,7 @@ import ./rules/bog { Bog }
 import ./rules/carbon { History }
 import ./rules/peat { Column }
 import ./rules/water { Water }
+import ./story { Story }
 import ./world { World }
 
 // Whatever the visitor does, peat grows and rots only as a year passes, and only a spade cuts it.
@@ -20,9 +21,10 @@ claim never uses Column.cut_to except [Bog.dig_cell, Bog.cut_ditch]
 claim never uses Water.pour except [Bog.rain_on, Bog.dig_cell]
 claim never uses Water.drain_to except [Bog.rain_on, Bog.empty_ditches, Bog.dig_cell]
 
-// Every year goes by the chart, and nothing else writes on it.
+// The chart and the guide see every year, and nothing else.
 claim never uses Bog.pass_year except [World.pass_year]
 claim never uses History.note except [World.pass_year]
+claim never uses Story.follow except [World.pass_year]
 
 view Page() {
   <main class="dark">

@@ -1,7 +1,7 @@
 // What the guide tells the visitor, which depends on how the bog is doing.
 import ./rules/bog { Bog }
 import ./rules/core { Core }
-import ./rules/grid { cell_count, meter }
+import ./rules/grid { cell_count, meter, millimeter }
 import ./rules/weather { Rainfall }
 
 pub table Chapter | title: Str                  | text: Str {
@@ -29,19 +29,19 @@ const least_wallow = 700
 // A few cells of ditch below the last dam do little harm.
 const least_drain = 6
 
-// The bog's summit passes these heights, in meters, as it becomes a fen, a low dome and a full one.
-const fen_height: F32 = 0.3
-const low_dome_height: F32 = 1.2
-const full_dome_height: F32 = 3.3
+// The bog's summit passes these heights as it becomes a fen, a low dome and a full one.
+const fen_height = 300 * millimeter
+const low_dome_height = 1200 * millimeter
+const full_dome_height = 3300 * millimeter
 
 // What has happened so far, which tells a bog that has lost something from one that never had it.
-// `peak` is the highest that it has ever risen, in meters.
-pub type Story { peak: F32 = 0, had_high_pools: Bool = false }
+// `peak` is the highest that it has ever risen, in micrometers.
+pub type Story { pub readonly peak: Int = 0, pub readonly had_high_pools: Bool = false }
 
 pub fn Story.new() -> Story { Story {} }
 
 pub fn Story.follow(edit self, bog: Bog) {
-  @peak = max(@peak, bog.summit())
+  @peak = max(@peak, bog.height())
   @had_high_pools = @had_high_pools or bog.has_high_pools()
 }
 
@@ -73,7 +73,7 @@ pub fn Story.chapter(self, bog: Bog, rainfall: Rainfall) -> Chapter {
   }
 
   draining = bog.ditches.reaches.count((_, reach) => reach.is_in_wallow and reach.is_running())
-  summit = bog.summit()
+  summit = bog.height()
   if wallow == 0 { return :meadow }
   if draining >= least_drain {
     if bog.ditches.dams.any((cell, _) => bog.is_dug(cell)) { return :leaking }
@@ -98,8 +98,8 @@ pub fn Story.chapter(self, bog: Bog, rainfall: Rainfall) -> Chapter {
 }
 
 // Dry spells take a little off any dome, and a tall one can lose half and still be a dome.
-fn Story.has_lost_dome(self, summit: F32) -> Bool {
-  @peak >= low_dome_height and summit < min(@peak * 2 / 3, 2.5)
+fn Story.has_lost_dome(self, summit: Int) -> Bool {
+  @peak >= low_dome_height and summit * 3 < @peak * 2 and summit < 2500 * millimeter
 }
 
 // An old scar doesn't count while a newer ditch lies open.

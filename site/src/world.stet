@@ -82,6 +82,10 @@ fn World.pass_year(edit self, rainfall: Rainfall) {
   // When the chart is due a reading, it gets the carbon that's then in the layers.
   claim @history.has_noted(old @history, @bog.year, carbon_in(@bog))
 
+  // The guide remembers every year.
+  claim @story.peak == max(old @story.peak, @bog.height())
+  claim @story.had_high_pools == (old @story.had_high_pools or @bog.has_high_pools())
+
   @bog.pass_year(rainfall)
 
   // A pool can come and go between two steps.

@@ -90,15 +90,30 @@ pub fn Bog.dryness(self, cell: Cell) -> F32 { in_meters(@surface(cell) - @water.
 // How far the surface is above the old meadow, in meters.
 pub fn Bog.rise(self, cell: Cell) -> F32 { in_meters(@surface(cell) - @meadow[cell]) }
 
-// The greatest rise anywhere.
-pub fn Bog.summit(self) -> F32 {
+// The greatest rise anywhere, in micrometers.
+pub fn Bog.height(self) -> Int {
+  claim result >= 0 and every cell in 0..cell_count { result >= rise_at(self, cell) }
+  claim result == 0 or any cell in 0..cell_count { result == rise_at(self, cell) }
+
   var highest = 0
   for cell in 0..cell_count { highest = max(highest, @surface(cell) - @meadow[cell]) }
-  in_meters(highest)
+  highest
 }
 
-// Whether some pool stands at least 2 m above the meadow.
+spec fn rise_at(bog: Bog, cell: Cell) -> Int {
+  bog.water.floors[cell] + peat.carbon_in(bog.columns[cell].layers) - bog.meadow[cell]
+}
+
+// The same in meters.
+pub fn Bog.summit(self) -> F32 { in_meters(@height()) }
+
+// Whether some open water over 5 cm deep stands at least 2 m above the meadow.
 pub fn Bog.has_high_pools(self) -> Bool {
+  claim result == any cell in 0..cell_count {
+    open_water = @water.depths[cell] - peat.carbon_in(@columns[cell].layers)
+    open_water > 50_000 and rise_at(self, cell) + open_water >= 2_000_000
+  }
+
   for cell in 0..cell_count {
     level = @water.level(cell)
     if level > @surface(cell) + shallowest_pool and level >= @meadow[cell] + 2 * meter {
@@ -289,11 +304,15 @@ pub fn Bog.pass_year(edit self, rainfall: Rainfall) {
   claim if rainfall == 0 { @water.depths.sum() <= old @water.depths.sum() }
 
   // A step comes every five years. Each cell then rots once, by the water that it's left with.
-  claim if @year % 5 != 0 { identical(@columns, old @columns) }
+  claim if @year % 5 != 0 {
+    identical(@columns, old @columns) and identical(@gains, old @gains)
+  }
+
   claim if @year % 5 == 0 {
     every cell in 0..cell_count {
       has_rotted((old @columns)[cell], @columns[cell], @water.depths[cell])
         and has_grown((old @columns)[cell], @columns[cell], @year)
+        and @gains[cell] == @columns[cell].stored - (old @columns)[cell].stored
     }
   }
 
@@ -352,6 +371,10 @@ fn Bog.grow_and_rot(edit self) {
   claim every cell in 0..cell_count {
     has_rotted((old @columns)[cell], @columns[cell], @water.depths[cell])
       and has_grown((old @columns)[cell], @columns[cell], @year)
+  }
+
+  claim every cell in 0..cell_count {
+    @gains[cell] == @columns[cell].stored - (old @columns)[cell].stored
   }
 
   // Every cell sees its neighbors as they were before the step.
