@@ -45,8 +45,70 @@ pub fn Story.follow(edit self, bog: Bog) {
   @had_high_pools = @had_high_pools or bog.has_high_pools()
 }
 
+// Whether a scar has peat from the years when it grew over, and moss.
+spec fn has_buried_ditch(bog: Bog) -> Bool {
+  any cell, scar in bog.ditches.scars {
+    layers = bog.columns[cell].layers
+    layers.any(layer => layer.carbon > 0 and scar.from_year < layer.first_year <= scar.to_year)
+      and layers.any(
+        layer => layer.carbon > 0
+          and layer.first_year > scar.from_year
+          and layer.plant is :green_moss | :red_moss
+      )
+  }
+}
+
+// The claims are the README's rules, with its own numbers.
 pub fn Story.chapter(self, bog: Bog, rainfall: Rainfall) -> Chapter {
-  // A bog is called raised only while open water stands at least 2 m above the meadow.
+  spec height = bog.height()
+  spec has_pool = bog.has_high_pools()
+  spec reaches = bog.ditches.reaches
+  spec dug = range_list(0, cell_count).count(cell => bog.water.floors[cell] < bog.meadow[cell])
+  spec is_draining =
+    reaches.count((_, reach) => reach.is_in_wallow and reach.course is not none) >= 6
+  spec is_dammed = reaches.any((_, reach) => reach.is_dammed)
+  spec is_left_alone = dug > 0 and not is_draining and rainfall > 50 and not is_dammed
+  spec has_room = is_left_alone and (dug >= 700 or @had_high_pools)
+  spec has_shrunk = @peak >= 1_200_000 and height * 3 < @peak * 2 and height < 2_500_000
+  spec is_whole = has_room and (has_pool or not (has_shrunk or @had_high_pools))
+  spec is_healed = has_buried_ditch(bog) and reaches.count((_, reach) => reach.is_in_wallow) < 6
+
+  // A bare meadow, a running ditch, a drought and a dam come first, and then a small wallow.
+  claim (result == :meadow) == (dug == 0)
+  claim (result is :drained | :drained_low | :leaking) == (dug > 0 and is_draining)
+  claim (result == :parched) == (dug > 0 and not is_draining and rainfall <= 50)
+  claim (result == :mending) == (dug > 0 and not is_draining and rainfall > 50 and is_dammed)
+  claim (result == :cramped) == (is_left_alone and not has_room)
+
+  // Dams are said to leak only if there's one in the wallow, and only a dome is said to slump.
+  claim if dug > 0 and is_draining {
+    has_dam = any cell, _ in bog.ditches.dams { bog.water.floors[cell] < bog.meadow[cell] }
+    (result == :leaking) == has_dam
+      and (result == :drained) == (not has_dam and height >= 1_200_000)
+  }
+
+  // Next comes what it has lost, and then a mended ditch, which takes the place of a raised bog.
+  claim (result == :lost_dome) == (has_room and not has_pool and has_shrunk)
+  claim (result == :lost_pools)
+    == (has_room and not has_pool and not has_shrunk and @had_high_pools)
+  claim (result is :mended | :mended_whole) == (is_whole and is_healed)
+  claim (result == :dome) == (is_whole and not is_healed and has_pool and @peak >= 3_300_000)
+
+  // A pond is closing, or a bog rising, only while it gains peat.
+  claim if result is :fen | :rising {
+    bog.gains.sum() > 0 and (result == :fen) == (@peak < 1_200_000)
+  }
+
+  claim if result == :stalled { bog.gains.sum() <= 0 }
+  claim if result is :pond | :fen | :rising | :stalled { (result == :pond) == (height < 300_000) }
+
+  // Nobody is sent to look for missing years unless a core from a scar marks some.
+  claim if result == :mended {
+    any cell, _ in bog.ditches.scars { Core.pull(bog, cell).seam() is not none }
+  }
+
+  // Whatever the rules say, a bog is called raised only while open water stands 2 m above the
+  // meadow, and a dome that stands 2.5 m high anywhere is never called lost.
   claim if result == :dome {
     any cell in 0..cell_count {
       bog.water.level(cell) > bog.surface(cell)
@@ -54,17 +116,8 @@ pub fn Story.chapter(self, bog: Bog, rainfall: Rainfall) -> Chapter {
     }
   }
 
-  // It's called mended only while a scar has peat from the years when it grew over, and moss.
-  claim if result is :mended | :mended_whole {
-    any cell, scar in bog.ditches.scars {
-      layers = bog.columns[cell].layers
-      layers.any(layer => layer.carbon > 0 and scar.from_year < layer.first_year <= scar.to_year)
-        and layers.any(
-          layer => layer.carbon > 0
-            and layer.first_year > scar.from_year
-            and layer.plant is :green_moss | :red_moss
-        )
-    }
+  claim if result == :lost_dome {
+    every cell in 0..cell_count { bog.surface(cell) < bog.meadow[cell] + 2500 * millimeter }
   }
 
   var wallow = 0

@@ -69,6 +69,19 @@ test "a dome that still stands in scant rain has lost its pools" {
   expect titles_over(edit world, 200).last() == "A raised bog."
 }
 
+test "a tall dome that has lost a third of its height isn't lost until it's under 2.5 m" {
+  set_time_limit(3m)
+  var world = grown(1500)
+  while world.bog.height() * 3 >= world.story.peak * 2 { world.advance(0.05, :fast, 0) }
+  expect world.bog.summit() > 3
+  while world.bog.summit() >= 2.5 {
+    expect title_of(world) == "The high pools have gone."
+    world.advance(0.05, :fast, 0)
+  }
+
+  expect title_of(world) == "The dome is lost."
+}
+
 test "a small wallow that heavy rain has raised isn't called too small" {
   set_time_limit(3m)
   var world = World(Bog(1))
@@ -89,6 +102,17 @@ test "a wallow stops being small in the very year when it first holds up a high 
   }
 
   expect title_of(world) != "A small wallow."
+}
+
+test "a young bog that gets too little rain has stalled, and rises again with more" {
+  var world = grown(300)
+  expect titles_over(edit world, 600, rainfall: 60).has("The bog has stalled.")
+  expect titles_over(edit world, 100, rainfall: 150).last() == "The bog rises."
+}
+
+test "the guide says that rain can bring back what's lost" {
+  expect Chapter.lost_dome.text.contains("rain can bring it back")
+  expect Chapter.lost_pools.text.contains("rain can bring them back")
 }
 
 // ## Mending
@@ -164,6 +188,21 @@ test "a dammed ditch that dries up in a drought isn't mended" {
   drag_south(edit world, :dam)
   _ = titles_over(edit world, 160, rainfall: 0)
   expect world.bog.ditches.reaches.is_empty() and title_of(world) != "Mended."
+}
+
+test "a mended ditch doesn't count while six cells of another lie open" {
+  set_time_limit(3m)
+  var world = grown(0)
+  cut_south(edit world)
+  drag_south(edit world, :dam)
+  expect titles_over(edit world, 400).last() == "Mended." and world.bog.ditches.reaches.is_empty()
+
+  // This one has no way out and no dam, since the visitor is still dragging.
+  world.touch(:press(:ditch, vec2(40.5, 36.5)))
+  world.touch(:drag(vec2(44.5, 36.5)))
+  expect world.bog.ditches.reaches.size < 6 and title_of(world) == "Mended."
+  world.touch(:drag(vec2(45.5, 36.5)))
+  expect world.bog.ditches.reaches.size == 6 and title_of(world) == "The bog rises."
 }
 
 test "a ditch that cost the bog no years is mended without sending anyone to look for them" {
