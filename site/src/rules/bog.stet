@@ -47,6 +47,8 @@ pub type Bog {
     and gains.size == cell_count
   // No peat is dated in the future.
   claim every column in @columns { peat.last_year_in(column.layers) <= @year }
+  // No ditch runs past a dam.
+  claim @ditches.are_dams_tight()
 
 // A dry meadow, where nothing will happen until someone digs.
 pub fn Bog.new(seed: u16) -> Bog {

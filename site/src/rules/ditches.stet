@@ -34,12 +34,21 @@ pub fn Ditches.new() -> Ditches { Ditches {} }
 
 pub fn Ditches.is_running(self, cell: Cell) -> Bool { @reaches.get(cell)?.course is not none }
 
+// Whether water runs nowhere at a dam or beside one.
+pub spec fn Ditches.are_dams_tight(self) -> Bool {
+  every cell, reach in @reaches {
+    reach.course is none or every near in around(cell) { not @dams.has(near) }
+  }
+}
+
 pub fn Ditches.leads_outside(self, cell: Cell) -> Bool {
   @distances(reach => not reach.is_in_wallow).has(cell)
 }
 
 // Cuts a straight ditch, which breaks any dam or scar in its way.
 pub fn Ditches.cut(edit self, from: Vec2, to: Vec2, is_in_wallow: fn(Cell) -> Bool) {
+  claim @are_dams_tight()
+
   along = (to - from).normalize() else shading.vec2(0, 1)
   steps = ((to - from).length() * 2).ceil().to_int_clamped(1, 1000)
   for step in 0..=steps {
@@ -55,6 +64,8 @@ pub fn Ditches.cut(edit self, from: Vec2, to: Vec2, is_in_wallow: fn(Cell) -> Bo
 
 // Dams whatever ditch lies within `radius`, starting with the nearest.
 pub fn Ditches.dam(edit self, place: Vec2, radius: F32) {
+  claim @are_dams_tight()
+
   nearby = @reaches.values().filter(reach => (reach.at - place).length() < radius)
   for reach in nearby.sorted_by(reach => ((reach.at - place).length() * 100).to_int_clamped()) {
     if @dams.any((_, dam) => (dam.at - reach.at).length() < dam_spacing) { continue }
@@ -72,6 +83,17 @@ pub fn Ditches.age(edit self, years: Int) {
 
 // Forgets each reach that has grown over, and keeps a scar for those that were dammed.
 pub fn Ditches.bury(edit self, year: Int, is_buried: fn(Cell, Reach) -> Bool) {
+  claim if (old self).are_dams_tight() { @are_dams_tight() }
+
+  // A new scar is left only where a dammed reach was, and is dated from when that lay still.
+  claim every cell, scar in @scars {
+    (old @scars).get(cell) == scar
+      or ((old @reaches).get(cell) is some(reach)
+        and reach.is_dammed
+        and scar.from_year == year - reach.idle_years
+        and scar.to_year == year)
+  }
+
   for cell, reach in @reaches {
     if reach.is_dammed and is_buried(cell, reach) {
       @scars[cell] = Scar { from_year: year - reach.idle_years, to_year: year }
@@ -83,6 +105,9 @@ pub fn Ditches.bury(edit self, year: Int, is_buried: fn(Cell, Reach) -> Bool) {
 
 // Forgets each reach that has gone, and each dam that no longer has any ditch beside it.
 pub fn Ditches.forget(edit self, is_gone: fn(Cell, Reach) -> Bool) {
+  claim if (old self).are_dams_tight() { @are_dams_tight() }
+  claim identical(@scars, old @scars)
+
   before = @reaches.size
   @reaches.retain((cell, reach) => not is_gone(cell, reach))
   if @reaches.size == before { return }
@@ -92,6 +117,9 @@ pub fn Ditches.forget(edit self, is_gone: fn(Cell, Reach) -> Bool) {
 
 // A reach runs if open ditch joins it both to the wallow and to the leaky ground outside.
 fn Ditches.trace_water(edit self) {
+  claim @are_dams_tight()
+  claim identical(@dams, old @dams) and identical(@scars, old @scars)
+
   from_wallow = @distances(reach => reach.is_in_wallow)
   from_outside = @distances(reach => not reach.is_in_wallow)
   for cell, edit reach in @reaches {
@@ -126,6 +154,8 @@ fn Ditches.distances_through(
   can_pass: fn(Cell) -> Bool,
   is_start: fn(Reach) -> Bool,
 ) -> Map<Cell, Int> {
+  claim every cell, _ in result { can_pass(cell) }
+
   var distances = Map<Cell, Int>(), waiting = Deque<(Cell, Int)>()
   for cell, reach in @reaches {
     if is_start(reach) { waiting.push_back((cell, 0)) }
