@@ -104,7 +104,9 @@ pub fn Story.chapter(self, bog: Bog, rainfall: Rainfall) -> Chapter {
 
   // Nobody is sent to look for missing years unless a core from a scar marks some.
   claim if result == :mended {
-    any cell, _ in bog.ditches.scars { Core.pull(bog, cell).seam() is not none }
+    any cell, _ in bog.ditches.scars {
+      if Core.pull(bog, cell).seam() returns seam { seam is not none }
+    }
   }
 
   // Whatever the rules say, a bog is called raised only while open water stands 2 m above the

@@ -67,6 +67,18 @@ spec fn are_touching(layers: [Layer], lower: Int, upper: Int) -> Bool {
     and every k in lower + 1..upper { layers[k].carbon == 0 }
 }
 
+// Whether no peat is dated inside a gap.
+spec fn is_bare(layers: [Layer], gap: Gap) -> Bool {
+  layers.all(layer => layer.carbon == 0 or not gap.from_year < layer.first_year < gap.to_year)
+}
+
+// Whether a gap has peat from each of its ends, or a joined layer remembers it.
+spec fn is_bounded(layers: [Layer], gap: Gap) -> Bool {
+  layers.any(layer => layer.carbon > 0 and layer.gap == gap)
+    or (layers.any(layer => layer.carbon > 0 and layer.last_year == gap.from_year)
+      and layers.any(layer => layer.carbon > 0 and layer.first_year == gap.to_year))
+}
+
 // The longer gap is the one to mark, and of equals the later, which lies uppermost.
 spec fn is_no_worse(gap: Gap, other: Gap) -> Bool {
   (years, other_years) = (gap.to_year - gap.from_year, other.to_year - other.from_year)
@@ -94,11 +106,11 @@ pub fn Core.seam(self) -> Seam? {
     }
   }
 
-  // A mark spans a century or more, and no peat in the core is dated inside it.
+  // Nothing else is marked: it spans a century or more, with peat at each end and none inside.
   claim if result is some(seam) {
-    seam.gap.to_year - seam.gap.from_year >= 100 and every layer in layers {
-      layer.carbon == 0 or not seam.gap.from_year < layer.first_year < seam.gap.to_year
-    }
+    seam.gap.to_year - seam.gap.from_year >= 100
+      and is_bounded(layers, seam.gap)
+      and is_bare(layers, seam.gap)
   }
 
   longest_seam(@stripes().filter(stripe => stripe.layer.carbon > 0))
