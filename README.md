@@ -15,7 +15,8 @@ shows its layers and its water level. It's written in Stet, and needs a browser 
   years. Of several it marks the longest, and of equals the uppermost. A layer that has rotted away
   to nothing counts among the missing years. Other dates give way to the mark.
 - **Ditch.** Drag across the bog. It dries, turns to heather and birch, and slumps. A ditch that
-  has no way out is carried on to the nearest dry ground.
+  has no way out is carried on to the nearest dry ground, or to the nearest undug ground if none is
+  dry.
 - **Dam.** Drag along the ditch. The water comes back and moss buries the scar, which stays in the
   slice and in later cores.
 - **Dig.** Widen the hollow, cut a lake in the peat, or start from a bare meadow. A wider wallow

@@ -172,6 +172,28 @@ test "a visitor can dig a wallow of their own, by pointer or by keys" {
   expect is_pale(map_color(tab, 50.0, 52.0))
 }
 
+test "each arrow key moves the pointer its own way, and Enter uses the tool there" {
+  set_time_limit(20m)
+  tab = open_exhibit()
+  run_for(tab, 300)
+  var seen = Set<Text>()
+  for (key, x, y) in [
+    ("left", 42.5, 24.5), ("right", 46.5, 24.5), ("up", 44.5, 22.5), ("down", 44.5, 26.5),
+  ] {
+    stroke(tab, [(x, y)])
+    clicked = tab.texts(css(".caption"))
+    stroke(tab, [(44.5, 24.5)])
+    expect tab.texts(css(".caption")) != clicked
+    tab.press_in(css("#map"), key)
+    tab.press("enter")
+    wait(200ms)
+    expect tab.texts(css(".caption")) == clicked
+    seen.add(clicked[0])
+  }
+
+  expect seen.size == 4
+}
+
 test "the guide follows the Rain slider, even while the clock is paused" {
   set_time_limit(20m)
   tab = open_exhibit()

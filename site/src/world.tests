@@ -1,12 +1,46 @@
 import shading { vec2 }
 import ./helpers as visitor { use_tool }
 import ./rules/grid { cell_at, cell_count }
-import ./rules/helpers { aged, count_cells, summit }
+import ./rules/helpers { aged, count_cells, run, summit }
 
 test "a ditch that stops in the middle of the bog is carried on to dry ground" {
   var world = World(aged(100))
   use_tool(edit world, :ditch, vec2(64.5, 36.5), vec2(70, 30))
   expect world.bog.ditches.is_running(summit)
+}
+
+test "it's carried to the nearest dry ground, whichever way that lies" {
+  place = each([vec2(30.5, 36.5), vec2(98.5, 36.5), vec2(64.5, 20.5), vec2(64.5, 52.5)])
+  var world = World(aged(100))
+  before = copy world.bog
+  use_tool(edit world, :ditch, place, place)
+  longest = world.bog.ditches.reaches.keys().map(cell => hundredths_to(cell, place)).max()
+  dry = List
+    .filled_by(cell_count, cell => cell)
+    .filter(
+      cell => not before.is_dug(cell)
+        and before.water.depths[cell] == 0
+        and before.columns[cell].stored == 0
+    )
+
+  expect before.is_dug(grid.cell_under(place))
+  expect longest == dry.map(cell => hundredths_to(cell, place)).min()
+}
+
+fn hundredths_to(cell: Int, place: Vec2) -> Int {
+  ((grid.middle_of(cell) - place).length() * 100).to_int_clamped()
+}
+
+test "where a bog has left no dry ground, a ditch is carried to the nearest rim" {
+  set_time_limit(120s)
+  var bog = Bog(1)
+  bog.dig(grid.size / 2, 300)
+  run(edit bog, 1000, rainfall: 200)
+  expect count_cells(cell => bog.water.depths[cell] == 0 and bog.columns[cell].stored == 0) == 0
+  var world = World(bog)
+  use_tool(edit world, :ditch, vec2(100.5, 50.5), vec2(104.5, 50.5))
+  expect world.bog.ditches.is_running(cell_at(100, 50))
+  expect world.bog.ditches.reaches.has(cell_at(103, 68)) and world.bog.ditches.reaches.size == 22
 }
 
 test "a ditch that already has a way out is left as it was drawn" {

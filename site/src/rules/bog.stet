@@ -181,12 +181,20 @@ pub fn Bog.cut_ditch(edit self, from: Vec2, to: Vec2) {
   }
 }
 
-// The middle of the nearest cell where a ditch's water could soak away.
+// The middle of the nearest cell where a ditch's water could soak away. A bog that fills the map
+// leaves no dry ground, but its rim is never dug, and so still leaks.
 pub fn Bog.nearest_outfall(self, place: Vec2) -> Vec2 {
-  var nearest = Vec2.zero()
+  nearest_to(place, cell => @is_dry_meadow(cell))
+    else nearest_to(place, cell => not @is_dug(cell))
+    else place
+}
+
+fn nearest_to(place: Vec2, is_wanted: fn(Cell) -> Bool) -> Vec2? {
+  var nearest: Vec2? = none
   for cell in 0..cell_count {
-    is_nearer = (middle_of(cell) - place).length() < (nearest - place).length()
-    if is_nearer and @is_dry_meadow(cell) { nearest = middle_of(cell) }
+    distance = (middle_of(cell) - place).length()
+    is_nearer = nearest.map(at => distance < (at - place).length()) else true
+    if is_nearer and is_wanted(cell) { nearest = middle_of(cell) }
   }
 
   nearest
