@@ -47,7 +47,12 @@ pub type Bog {
     and gains.size == cell_count
   // No peat is dated in the future.
   claim every column in @columns { peat.last_year_in(column.layers) <= @year }
-  // No ditch runs past a dam.
+  // The rim is never dug.
+  claim every cell in 0..cell_count {
+    grid.distance_to_edge(cell) >= 4 or @water.floors[cell] == @meadow[cell]
+  }
+
+  // No ditch runs at a dam.
   claim @ditches.are_dams_tight()
 
 // A dry meadow, where nothing will happen until someone digs.
