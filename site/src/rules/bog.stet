@@ -141,8 +141,17 @@ fn Bog.is_dry_meadow(self, cell: Cell) -> Bool {
 
 // ## Digging
 
+// Whether a spade has done no more than send some of the peat back to the air.
+spec fn is_cut_from(after: [Column], before: [Column]) -> Bool {
+  after.size == before.size and every cell, column in after {
+    column.taken == before[cell].taken and column.stored <= before[cell].stored
+  }
+}
+
 // Digs a round wallow, through any peat, ditch or dam that's there.
 pub fn Bog.dig(edit self, place: Vec2, radius: F32) {
+  claim @year == old @year and is_cut_from(@columns, old @columns)
+
   for cell in 0..cell_count {
     @dig_cell(cell, (middle_of(cell) - place).length() / radius + @luck[cell].abs() * 0.15)
   }
@@ -172,6 +181,7 @@ fn Bog.dig_cell(edit self, cell: Cell, offset: F32) {
 pub fn Bog.cut_ditch(edit self, from: Vec2, to: Vec2) {
   // It takes peat only from where there's a ditch, and leaves the water to run out by itself.
   claim identical(@water, old @water) and @year == old @year
+  claim is_cut_from(@columns, old @columns)
   claim every cell in 0..cell_count {
     @ditches.reaches.has(cell) or identical(@columns[cell], (old @columns)[cell])
   }
