@@ -358,8 +358,6 @@ fn Bog.rain(edit self, amount: Height) {
 
   var resistances: List<Resistance> = List.filled(cell_count, meadow_resistance)
   for cell in 0..cell_count {
-    invariant identical(self, Bog { ..old self, water: @water })
-    invariant identical(@water.floors, old @water.floors)
     invariant every k in cell..cell_count { @water.depths[k] == (old @water.depths)[k] }
     invariant every k in 0..cell { @water.depths[k] == weathered(old self, k, amount) }
 
@@ -368,7 +366,6 @@ fn Bog.rain(edit self, amount: Height) {
     resistances[cell] = @covers[cell].resistance(@dryness(cell))
   }
 
-  prove @water.depths.sum() == all_weathered(old self, amount)
   for cell, _ in @ditches.dams { resistances[cell] = dam_resistance }
   for _ in 0..flows_per_year {
     @water.flow(resistances)

@@ -241,8 +241,10 @@ pub fn Column.rot_in_air(edit self, water: Size) {
     invariant 0 <= at <= @layers.size == before.size and top == carbon_in(before[..at])
     invariant 0 <= lost <= max(@stored - max(top, water), 0) <= lost * 25
 
-    // The layers from `at` up have rotted, and those beneath haven't been touched.
+    // The layers beneath `at` haven't been touched.
     invariant every k in 0..at { identical(@layers[k], before[k]) }
+
+    // Those from there up have rotted.
     invariant every k in at..before.size {
       has_lost(before[k], @layers[k], (dry_part(before, k, water) + 24) / 25)
     }

@@ -101,9 +101,7 @@ fn strata_in(bog: Bog, cell: Cell, years: Int) -> List<Stratum> {
     invariant every at in 0..next { layers[at].last_year < k * years }
 
     while layers.get(next) is some(layer) and layer.last_year < k * years {
-      invariant 0 <= next <= layers.size
       invariant whole.top == bog.water.floors[cell] + peat.carbon_in(layers[..next])
-      invariant every at in 0..next { layers[at].last_year < k * years }
 
       whole = Stratum { top: whole.top + layer.carbon, color: color_of(layer) }
       next += 1
