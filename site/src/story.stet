@@ -2,6 +2,7 @@
 import ./rules/bog { Bog }
 import ./rules/core { Core }
 import ./rules/grid { cell_count, meter, millimeter }
+import ./rules/peat { years_per_step }
 import ./rules/weather { Rainfall }
 
 pub table Chapter | title: Str                  | text: Str {
@@ -41,7 +42,8 @@ pub type Story { pub readonly peak: Int = 0, pub readonly had_high_pools: Bool =
 pub fn Story.new() -> Story { Story {} }
 
 pub fn Story.follow(edit self, bog: Bog) {
-  @peak = max(@peak, bog.height())
+  // Peat grows only in steps, but a pool can come and go between two of them.
+  if bog.year % years_per_step == 0 { @peak = max(@peak, bog.height()) }
   @had_high_pools = @had_high_pools or bog.has_high_pools()
 }
 

@@ -82,13 +82,12 @@ fn World.pass_year(edit self, rainfall: Rainfall) {
   // When the chart is due a reading, it gets the carbon that's then in the layers.
   claim @history.has_noted(old @history, @bog.year, carbon_in(@bog))
 
-  // The guide remembers every year.
-  claim @story.peak == max(old @story.peak, @bog.height())
+  // The guide remembers the height after every step, and the pools of every year.
+  claim @story.peak
+    == if @bog.year % 5 == 0 { max(old @story.peak, @bog.height()) } else { old @story.peak }
   claim @story.had_high_pools == (old @story.had_high_pools or @bog.has_high_pools())
 
   @bog.pass_year(rainfall)
-
-  // A pool can come and go between two steps.
   @story.follow(@bog)
   if @bog.year % years_per_step == 0 {
     @history.note(@bog.year, @ledger().stored)
