@@ -17,6 +17,10 @@ claim never uses Column.rot_in_air except [Column.rot]
 claim never uses Column.rot_slowly except [Column.rot]
 claim never uses Column.cut_to except [Bog.dig_cell, Bog.cut_ditch]
 
+// Only the visitor uses a spade.
+claim never uses Bog.dig except [World.touch]
+claim never uses Bog.cut_ditch except [World.touch]
+
 // Water comes and goes only by the weather, a ditch or a spade.
 claim never uses Water.pour except [Bog.rain_on, Bog.dig_cell]
 claim never uses Water.drain_to except [Bog.rain_on, Bog.empty_ditches, Bog.dig_cell]
