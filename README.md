@@ -26,9 +26,11 @@ With the map in focus, the arrow keys move the pointer and Enter uses the tool.
 
 ## What the guide says
 
-Whatever the guide says is true of the bog as it stands now. A running ditch, a drought and a dam
-come first. Otherwise:
+Whatever the guide says is true of the bog as it stands now. A meadow with no wallow, a running
+ditch, a drought (50% rain or less) and a dam come first, in that order. A ditch is one to speak of,
+running or not, from six cells of it in the wallow. Otherwise:
 
+- A wallow of under 700 cells is called small until it has held up a high pool, whatever else is so.
 - **"A raised bog."** needs a summit that has reached 3.3 m, and a high pool: open water over 5 cm
   deep that stands at least 2 m above the meadow.
 - **"The dome is lost."** is for a bog with no high pool that once rose 1.2 m, and is now under both
@@ -39,40 +41,62 @@ come first. Otherwise:
   to a lost dome or lost pools. Ditches and dams that never touch the wallow don't count, even a dam
   on the grass that stops the wallow's ditch. It sends you to look for missing years only if a core
   along the ditch marks some.
-- A pond is closing, or a bog rising, only while it gains peat. If not, **"The bog has stalled."**
-- A wallow is called small until it has held up a high pool.
+- A pond is closing, or a bog rising, only while it gains peat, going by the last step. If not,
+  **"The bog has stalled."**
 
 ## The rules that it keeps
 
-These are proved, for all inputs:
+These are proved, for all inputs and in any year. Most hold for calls that return: it isn't proved
+that the program never stops on an overflow or a bad index, which are checked at run time.
 
 - **Carbon taken from the air equals what is stored plus what has been released,** to the gram, in
   every cell and in their total. What's stored is exactly what the layers hold. The figures for the
   panel are in whole tonnes, still add up, and are each less than a tonne from the truth.
-- **Only peat above the water level rots quickly.** The quick rot takes a twenty-fifth of whatever
-  part of a layer is above the water, rounded up, and nothing from beneath. The slow rot takes a
-  160th of each layer once in ten steps. When a cell rots, it goes by its own water level.
-- **Older layers always lie beneath younger ones,** in every cell and in the stripes of a core,
-  whatever is grown, rotted or cut.
-- **Passing water sideways neither makes nor loses any,** and between two cells it runs only
-  downhill. Rain, evaporation, seepage, digging and ditches do add and remove water.
-- **The guide never chooses "A raised bog." without open water 2 m above the meadow,** nor "Mended."
-  without a scar that holds both moss and peat from the years when it grew over. That scars are left
-  by dammed ditches alone, and that these lines do come when they should, is only tested.
-- **If a century or more lies between two of a core's layers, a gap at least that long is chosen for
-  the mark.** The mark is always on such a seam, or on one that a joined layer remembers. Leaving out
-  the layers that have rotted away, choosing among equals, and remembering are only tested.
+- **Only peat above the water level rots quickly.** Peat takes a step every fifth year, and doesn't
+  change in the others. In a step each cell rots once, by its own water level, and releases nothing
+  more. The quick rot takes a twenty-fifth of whatever part of a layer is above the water, rounded
+  up, and nothing from beneath. The slow rot takes a 160th of each layer once in ten steps. Besides
+  that, peat goes only when the visitor digs or ditches, and then from the top.
+- **Older layers always lie beneath younger ones,** in every cell and in a core's stripes and dates,
+  whatever is grown, rotted or cut. New peat goes on top with the year when it grew, and none is
+  dated in the future. How much grows, and of which plant, is only tested.
+- **A year's water adds up,** to the micrometer. It's what was there, plus rain and runoff, less
+  evaporation, seepage and what running ditches carried off. So a year without rain adds none.
+  Passing water sideways neither makes nor loses any, between two cells it runs only downhill, and
+  it never climbs above the highest water that there was. Ditching and damming pour none. Digging
+  does add and remove water, and how much isn't proved. Nor is how much rain falls, or how fast water
+  moves.
+- **No ditch runs at a dam or beside one, and the rim of the map is never dug.** A scar is left only
+  by a ditch that's marked as dammed. Which stretches run, and which are marked, is only tested.
+- **The guide chooses its line by the rules above.** It says "A raised bog.", "The dome is lost.",
+  "The high pools have gone.", "Mended.", "A small wallow." and the lines that come first exactly
+  when their rules hold. Its measures of the summit and the high pools, its memory of both, and the
+  peat that a step gained are proved too. It goes by the ditches' own marks for running, dammed and
+  in the wallow. It sends you to look for missing years only if a core from a scar has a mark, but
+  that it does so when it should is only tested.
+- **A core marks its longest gap of a century or more, and the uppermost of equals.** That leaves out
+  layers that have rotted away, and counts the gaps that joined layers remember. A mark has peat from
+  both its ends, and no layer starts inside it. Two layers that are joined remember a gap as long as
+  the longest that they had. That the same years stay marked as the bog grows on, and how far down
+  the mark is, are only tested.
+- **The slice's bands hold all of a cell's peat.** The last reaches just to the surface, and a cell's
+  bands are worked out to end on their dates. Their colors, and the placing of all but the last, are
+  only tested.
+- **Each reading in the chart is the carbon that was stored in its year,** and keeps its date when
+  the readings are thinned. Starting over clears them, with the core and the guide's memory.
 
-These are only tested:
+The proofs stop at the values that are handed to the page and the GPU. These are only tested:
 
-- That a step comes every five years, and that layers carry the dates when they grew.
-- That a dome rises with pools and hummocks, that a ditch or a drought shrinks it, that no water
-  runs down a ditch past a dam, and that dams revive it.
-- The rest of what the guide says. A witness checks each line against the bog while a random visitor
-  uses the tools and the rain.
-- That a core's dates keep clear of its mark and stay in order, on a phone too.
-- Everything on the screen. The page's tests read its text, and look in its pictures for mud, pools,
-  moss, heather, layers, the water level, ditches, dams, cores, pines, rain, specks and cranes.
+- That a dome rises with pools and hummocks, that a ditch or a drought shrinks it, that the ditch
+  behind a dam lies still, and that dams revive it.
+- Where the tools act, by pointer and by keys, and where a ditch with no way out is carried.
+- The guide's words, and that they're fair. A witness checks each line against the bog while a random
+  visitor uses the tools and the rain.
+- That a core's dates name their plants, keep clear of its mark and stay in order with it, on a phone
+  too.
+- Everything on the screen. The page's tests read its text and its chart, and look in its pictures
+  for mud, pools, moss, heather, layers, the water level, ditches, dams, cores, pines, rain, specks
+  and cranes.
 
 It's a toy, and not a forecast. Peat grows several times faster here than in a real bog, the slice
 stretches heights, and the trees and cranes are scenery that holds no carbon. A cell keeps at most
@@ -83,11 +107,12 @@ the middle of the joined layer. It has been run only on a software GPU.
 
 It's all in site/src.
 
-- rules/ is the bog, which runs on the CPU. Start with bog.stet. peat.stet, carbon.stet, core.stet
-  and water.stet keep whole numbers, and have most of the claims.
+- rules/ is the bog, which runs on the CPU. Start with bog.stet, whose `pass_year` has the claims
+  about a whole year. peat.stet, carbon.stet, core.stet and water.stet keep whole numbers.
 - world.stet adds the clock and the visitor's tools, and story.stet chooses what the guide says.
 - scene/ draws it. Start with painter.stet. There are no images, since shaders make every shape.
-- exhibit.stet runs the frames, and app.stet lays out the page.
+- exhibit.stet runs the frames. app.stet lays out the page, and has the claims about which code may
+  change the peat, the water, the chart and the guide's memory.
 
 The page uses Stet's look, icons and tooltips. It leaves out extra/zoomable, since a drag on the map
 belongs to the tool, and widgets/toasts, since the guide's line has to stay for as long as it's true.
