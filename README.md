@@ -76,9 +76,8 @@ that the program never stops on an overflow or a bad index, which are checked at
   that it does so when it should is only tested.
 - **A core marks its longest gap of a century or more, and the uppermost of equals.** That leaves out
   layers that have rotted away, and counts the gaps that joined layers remember. A mark has peat from
-  both its ends, and no layer starts inside it. Two layers that are joined remember a gap as long as
-  the longest that they had. That the same years stay marked as the bog grows on, and how far down
-  the mark is, are only tested.
+  both its ends, and no layer starts inside it. That the same years stay marked as the bog grows on
+  and its layers are joined, and how far down the mark is, are only tested.
 - **The slice's bands hold all of a cell's peat.** The last reaches just to the surface, and a cell's
   bands are worked out to end on their dates. Their colors, and the placing of all but the last, are
   only tested.

@@ -48,6 +48,7 @@ pub fn Ditches.leads_outside(self, cell: Cell) -> Bool {
 // Cuts a straight ditch, which breaks any dam or scar in its way.
 pub fn Ditches.cut(edit self, from: Vec2, to: Vec2, is_in_wallow: fn(Cell) -> Bool) {
   claim @are_dams_tight()
+  claim every cell, scar in @scars { (old @scars).get(cell) == scar }
 
   along = (to - from).normalize() else shading.vec2(0, 1)
   steps = ((to - from).length() * 2).ceil().to_int_clamped(1, 1000)
@@ -64,7 +65,7 @@ pub fn Ditches.cut(edit self, from: Vec2, to: Vec2, is_in_wallow: fn(Cell) -> Bo
 
 // Dams whatever ditch lies within `radius`, starting with the nearest.
 pub fn Ditches.dam(edit self, place: Vec2, radius: F32) {
-  claim @are_dams_tight()
+  claim @are_dams_tight() and identical(@scars, old @scars)
 
   nearby = @reaches.values().filter(reach => (reach.at - place).length() < radius)
   for reach in nearby.sorted_by(reach => ((reach.at - place).length() * 100).to_int_clamped()) {
@@ -76,6 +77,8 @@ pub fn Ditches.dam(edit self, place: Vec2, radius: F32) {
 }
 
 pub fn Ditches.age(edit self, years: Int) {
+  claim identical(@scars, old @scars)
+
   for _, edit reach in @reaches {
     reach.idle_years = if reach.is_running() { 0 } else { reach.idle_years + years }
   }
