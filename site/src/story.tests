@@ -142,6 +142,17 @@ test "a dam comes first in a small wallow too" {
   expect titles_over(edit world, 400) == ["Dammed.", "A small wallow."]
 }
 
+test "ditches that lie side by side are stopped by dragging Dam along each" {
+  var world = grown(100)
+  for tool in [Tool.ditch, :dam] {
+    for x in [F32(60.5), 62.5, 64.5] {
+      use_tool(edit world, tool, vec2(x, 2.5), vec2(x + 20, 69.5))
+    }
+  }
+
+  expect title_of(world) == "Dammed."
+}
+
 test "a dammed ditch that's dug away is never mended" {
   set_time_limit(3m)
   var world = grown(1500)
