@@ -67,6 +67,11 @@ pub fn Ditches.cut(edit self, from: Vec2, to: Vec2, is_in_wallow: fn(Cell) -> Bo
 pub fn Ditches.dam(edit self, place: Vec2, radius: F32) {
   claim @are_dams_tight() and identical(@scars, old @scars)
 
+  // Whatever dams there were already, no water is left running where the visitor points.
+  claim every _, reach in @reaches {
+    if (reach.at - place).length() < radius / 2 { reach.course is none }
+  }
+
   nearby = @reaches.values().filter(reach => (reach.at - place).length() < radius)
   for reach in nearby.sorted_by(reach => ((reach.at - place).length() * 100).to_int_clamped()) {
     if @dams.any((_, dam) => (dam.at - reach.at).length() < dam_spacing) { continue }

@@ -42,6 +42,22 @@ test "no water slips past a dam, at any angle" {
   expect ditches.dams.size == 1 and not ditches.is_running(cell_under(to))
 }
 
+// These places crowd round the wallow's west edge, so that ditches cross and run side by side.
+fn crowded(x: u8, y: u8) -> Vec2 { vec2(14 + F32(x) / 16, 5 + F32(y) / 16) }
+
+test "damming wherever water runs stops any tangle of ditches" (lines: [(u8, u8, u8, u8); 6]) {
+  var ditches = Ditches()
+  for (from_x, from_y, to_x, to_y) in lines {
+    cut(edit ditches, crowded(from_x, from_y), crowded(to_x, to_y))
+  }
+
+  for cell, reach in copy ditches.reaches {
+    if ditches.is_running(cell) { ditches.dam(reach.at, 4.5) }
+  }
+
+  expect not ditches.reaches.any((_, reach) => reach.is_running())
+}
+
 test "a dam is forgotten with the last of its ditch" {
   var ditches = Ditches()
   cut(edit ditches, vec2(10, 10), vec2(40, 10))
