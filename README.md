@@ -18,7 +18,8 @@ shows its layers and its water level. It's written in Stet, and needs a browser 
   has no way out is carried on to the nearest dry ground, or to the nearest undug ground if none is
   dry.
 - **Dam.** Drag along the ditch. The water comes back and moss buries the scar, which stays in the
-  slice and in later cores.
+  slice and in later cores. Dams are spaced out, but any water that still runs near the pointer gets
+  one of its own.
 - **Dig.** Widen the hollow, cut a lake in the peat, or start from a bare meadow. A wider wallow
   grows a higher dome.
 
@@ -66,8 +67,9 @@ that the program never stops on an overflow or a bad index, which are checked at
   it never climbs above the highest water that there was. Ditching and damming pour none. Digging
   does add and remove water, and how much isn't proved. Nor is how much rain falls, or how fast water
   moves.
-- **No ditch runs at a dam or beside one, and the rim of the map is never dug.** A scar is left only
-  by a ditch that's marked as dammed. Which stretches run, and which are marked, is only tested.
+- **No ditch runs at a dam or beside one, and the rim of the map is never dug.** Damming leaves none
+  running within half of the tool's reach. A scar is left only by a ditch that's marked as dammed.
+  Which stretches run, and which are marked, is only tested.
 - **The guide chooses its line by the rules above.** It says "A raised bog.", "The dome is lost.",
   "The high pools have gone.", "Mended.", "A small wallow." and the lines that come first exactly
   when their rules hold. Its measures of the summit and the high pools, its memory of both, and the

@@ -2,7 +2,7 @@
 import shading { Vec2 }
 import ./grid { Cell, beside, cell_under }
 
-// Dams are built no closer together than this, in cells.
+// Dams are built this far apart, in cells, unless water runs between them.
 const dam_spacing: F32 = 3.5
 
 // One cell's length of ditch. `along` has a length of 1.
@@ -75,10 +75,29 @@ pub fn Ditches.dam(edit self, place: Vec2, radius: F32) {
   nearby = @reaches.values().filter(reach => (reach.at - place).length() < radius)
   for reach in nearby.sorted_by(reach => ((reach.at - place).length() * 100).to_int_clamped()) {
     if @dams.any((_, dam) => (dam.at - reach.at).length() < dam_spacing) { continue }
-    @dams[cell_under(reach.at)] = Dam { at: reach.at, along: reach.along }
+    @build_dam(reach)
   }
 
   @trace_water()
+
+  // Spaced dams leave gaps where ditches meet or lie side by side. Only those near the middle are
+  // plugged, or a drag down one ditch would crowd it with dams.
+  while @leak_within(place, radius / 2) is some(leak) {
+    @build_dam(leak)
+    @trace_water()
+  }
+}
+
+fn Ditches.build_dam(edit self, reach: Reach) {
+  @dams[cell_under(reach.at)] = Dam { at: reach.at, along: reach.along }
+}
+
+fn Ditches.leak_within(self, place: Vec2, radius: F32) -> Reach? {
+  for _, reach in @reaches {
+    if reach.is_running() and (reach.at - place).length() < radius { return reach }
+  }
+
+  none
 }
 
 pub fn Ditches.age(edit self, years: Int) {
