@@ -49,6 +49,15 @@ test "a ditch that already has a way out is left as it was drawn" {
   expect world.bog.ditches.reaches.keys().sorted() == List.filled_by(19, k => cell_at(64, k + 2))
 }
 
+test "a ditch stops running once its way out has been dug into the wallow" {
+  var world = World(aged(100))
+  use_tool(edit world, :ditch, vec2(74.5, 66.5), vec2(74.5, 36.5))
+  expect world.bog.ditches.is_running(cell_at(74, 40))
+  use_tool(edit world, :dig, vec2(74.5, 66), vec2(74.5, 66))
+  expect world.bog.ditches.reaches.all((cell, _) => world.bog.is_dug(cell))
+  expect not world.bog.ditches.is_running(cell_at(74, 40))
+}
+
 test "digging sends peat back to the air" {
   var world = World(aged(300))
   before = copy world.bog.columns[summit]
