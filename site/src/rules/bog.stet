@@ -54,6 +54,11 @@ pub type Bog {
 
   // No ditch runs at a dam.
   claim @ditches.are_dams_tight()
+  // A ditch is marked as in the wallow just where the ground is dug, since anywhere else is its way
+  // out.
+  claim every cell, reach in @ditches.reaches {
+    reach.is_in_wallow == (@water.floors[cell] < @meadow[cell])
+  }
 
 // A dry meadow, where nothing will happen until someone digs.
 pub fn Bog.new(seed: u16) -> Bog {
