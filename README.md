@@ -68,14 +68,15 @@ that the program never stops on an overflow or a bad index, which are checked at
   does add and remove water, and how much isn't proved. Nor is how much rain falls, or how fast water
   moves.
 - **No ditch runs at a dam or beside one, and the rim of the map is never dug.** Damming leaves none
-  running within half of the tool's reach. A scar is left only by a ditch that's marked as dammed.
-  Which stretches run, and which are marked, is only tested.
+  running within half of the tool's reach. A ditch is marked as in the wallow just where the ground
+  is dug. A scar is left only by a ditch that's marked as dammed. Which stretches run, and which are
+  marked as dammed, is only tested.
 - **The guide chooses its line by the rules above.** It says "A raised bog.", "The dome is lost.",
   "The high pools have gone.", "Mended.", "A small wallow." and the lines that come first exactly
   when their rules hold. Its measures of the summit and the high pools, its memory of both, and the
-  peat that a step gained are proved too. It goes by the ditches' own marks for running, dammed and
-  in the wallow. It sends you to look for missing years only if a core from a scar has a mark, but
-  that it does so when it should is only tested.
+  peat that a step gained are proved too. It goes by the ditches' own marks for running and dammed.
+  It sends you to look for missing years only if a core from a scar has a mark, but that it does so
+  when it should is only tested.
 - **A core marks its longest gap of a century or more, and the uppermost of equals.** That leaves out
   layers that have rotted away, and counts the gaps that joined layers remember. A mark has peat from
   both its ends, and no layer starts inside it. That the same years stay marked as the bog grows on

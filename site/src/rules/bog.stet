@@ -157,15 +157,19 @@ spec fn is_cut_from(after: [Column], before: [Column]) -> Bool {
 pub fn Bog.dig(edit self, place: Vec2, radius: F32) {
   claim @year == old @year and is_cut_from(@columns, old @columns)
 
+  @ditches.forget((cell, _) => distance_to(cell, place) < radius)
   for cell in 0..cell_count {
-    @dig_cell(cell, (middle_of(cell) - place).length() / radius + @luck[cell].abs() * 0.15)
+    distance = distance_to(cell, place)
+    if distance < radius { @dig_cell(cell, distance / radius + @luck[cell].abs() * 0.15) }
   }
-
-  @ditches.forget((_, reach) => (reach.at - place).length() < radius)
 }
+
+fn distance_to(cell: Cell, place: Vec2) -> F32 { (middle_of(cell) - place).length() }
 
 // `offset` is 0 in the middle of the wallow, and 1 at its edge.
 fn Bog.dig_cell(edit self, cell: Cell, offset: F32) {
+  proved require not @ditches.reaches.has(cell)
+
   if offset >= 1 or grid.distance_to_edge(cell) < rim_cells { return }
 
   // Peat is cut back to a sloping bank, and takes its water with it. Only bare ground is dug.
@@ -212,7 +216,7 @@ pub fn Bog.nearest_outfall(self, place: Vec2) -> Vec2 {
 fn nearest_to(place: Vec2, is_wanted: fn(Cell) -> Bool) -> Vec2? {
   var nearest: Vec2? = none
   for cell in 0..cell_count {
-    distance = (middle_of(cell) - place).length()
+    distance = distance_to(cell, place)
     is_nearer = nearest.map(at => distance < (at - place).length()) else true
     if is_nearer and is_wanted(cell) { nearest = middle_of(cell) }
   }
