@@ -192,6 +192,19 @@ test "a ditch behind a single dam isn't mended until all of it is buried" {
   expect titles_over(edit world, 400) == ["Dammed.", "Mended."]
 }
 
+test "a ditch that's reopened and dammed again has to start its mending afresh" {
+  var world = grown(300)
+  cut_south(edit world)
+  dam = vec2(65.5, 61.5)
+  use_tool(edit world, :dam, dam, dam)
+  expect titles_over(edit world, 145) == ["Dammed."]
+  use_tool(edit world, :ditch, vec2(65.5, 58.5), vec2(65.5, 66.5))
+  expect titles_over(edit world, 3) == ["Drained."]
+  use_tool(edit world, :dam, dam, dam)
+  expect titles_over(edit world, 140) == ["Dammed."] and world.bog.ditches.scars.is_empty()
+  expect titles_over(edit world, 400) == ["Dammed.", "Mended."]
+}
+
 test "a dammed ditch that dries up in a drought isn't mended" {
   var world = grown(200)
   _ = titles_over(edit world, 300, rainfall: 0)
