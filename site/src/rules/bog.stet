@@ -160,7 +160,9 @@ pub fn Bog.dig(edit self, place: Vec2, radius: F32) {
   @ditches.forget((cell, _) => distance_to(cell, place) < radius)
   for cell in 0..cell_count {
     distance = distance_to(cell, place)
-    if distance < radius { @dig_cell(cell, distance / radius + @luck[cell].abs() * 0.15) }
+    if distance < radius {
+      @dig_cell(cell, distance / radius + @luck[cell].abs() * 0.15)
+    }
   }
 }
 

@@ -29,6 +29,8 @@ pub type Ditches {
   pub readonly dams: Map<Cell, Dam> = Map(),
   pub readonly scars: Map<Cell, Scar> = Map(),
 }
+  // Running water undoes any healing.
+  claim every _, reach in @reaches { reach.course is none or reach.idle_years == 0 }
 
 pub fn Ditches.new() -> Ditches { Ditches {} }
 
