@@ -69,8 +69,8 @@ that the program never stops on an overflow or a bad index, which are checked at
   moves.
 - **No ditch runs at a dam or beside one, and the rim of the map is never dug.** Damming leaves none
   running within half of the tool's reach. A ditch is marked as in the wallow just where the ground
-  is dug. A scar is left only by a ditch that's marked as dammed. Which stretches run, and which are
-  marked as dammed, is only tested.
+  is dug, and one that runs has no years of healing. A scar is left only by a ditch that's marked as
+  dammed. Which stretches run, and which are marked as dammed, is only tested.
 - **The guide chooses its line by the rules above.** It says "A raised bog.", "The dome is lost.",
   "The high pools have gone.", "Mended.", "A small wallow." and the lines that come first exactly
   when their rules hold. Its measures of the summit and the high pools, its memory of both, and the

@@ -200,8 +200,10 @@ test "a ditch that's reopened and dammed again has to start its mending afresh" 
   expect titles_over(edit world, 145) == ["Dammed."]
   use_tool(edit world, :ditch, vec2(65.5, 58.5), vec2(65.5, 66.5))
   expect titles_over(edit world, 3) == ["Drained."]
+  reopened = world.bog.ditches.reaches.keys().filter(cell => world.bog.ditches.is_running(cell))
   use_tool(edit world, :dam, dam, dam)
-  expect titles_over(edit world, 140) == ["Dammed."] and world.bog.ditches.scars.is_empty()
+  expect titles_over(edit world, 140) == ["Dammed."]
+  expect reopened.all(cell => world.bog.ditches.reaches.has(cell))
   expect titles_over(edit world, 400) == ["Dammed.", "Mended."]
 }
 

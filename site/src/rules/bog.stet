@@ -201,7 +201,7 @@ pub fn Bog.cut_ditch(edit self, from: Vec2, to: Vec2) {
 
   // The new stretch is dug out, and so is any old one that it has set running again.
   for cell, reach in @ditches.reaches {
-    if reach.idle_years > 0 and not reach.is_running() { continue }
+    if reach.idle_years > 0 { continue }
     @columns[cell].cut_to(max(@meadow[cell] - ditch_fall - @water.floors[cell], 0))
     if not @is_dry_meadow(cell) { @covers[cell] = plants.bare_mud }
   }

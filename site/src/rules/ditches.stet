@@ -106,7 +106,7 @@ pub fn Ditches.age(edit self, years: Int) {
   claim identical(@scars, old @scars)
 
   for _, edit reach in @reaches {
-    reach.idle_years = if reach.is_running() { 0 } else { reach.idle_years + years }
+    if not reach.is_running() { reach.idle_years += years }
   }
 }
 
@@ -156,6 +156,8 @@ fn Ditches.trace_water(edit self) {
       (some(outside), some(wallow)) => outside - wallow
       else => none
     }
+
+    if reach.is_running() { reach.idle_years = 0 }
   }
 
   @trace_dams()
