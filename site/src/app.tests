@@ -322,6 +322,26 @@ test "digging that was waiting for the GPU isn't done to a new meadow" {
   expect tab.texts(css(".guide b")) == ["A dry meadow."]
 }
 
+test "starting over and using a tool keep their order, even with no frame between them" {
+  set_time_limit(20m)
+  tab = open_exhibit()
+  for (start, tool) in [("Dig your own", "Dig"), ("New hollow", "Ditch"), ("New hollow", "Core")] {
+    tab.click(start)
+    wait(200ms)
+    fresh = tab.texts(css(".guide, .caption"))
+    for is_tool_last in [true, false] {
+      tab.lose_gpu(missing_for: 1s)
+      wait(200ms)
+      if is_tool_last { tab.click(start) }
+      tab.click(tool)
+      stroke(tab, [(64.5, 30.5), (64.5, 50.5)])
+      if not is_tool_last { tab.click(start) }
+      wait(3s)
+      expect (tab.texts(css(".guide, .caption")) != fresh) == is_tool_last
+    }
+  }
+}
+
 test "the page fits a phone" {
   tab = open_tab("/")
   tab.resize(390, 800)
