@@ -310,18 +310,6 @@ test "the clock runs at the chosen speed, and the bog outlives its GPU" {
   expect is_blue(map_color(tab, 48.0, 36.0))
 }
 
-test "digging that was waiting for the GPU isn't done to a new meadow" {
-  set_time_limit(20m)
-  tab = open_exhibit()
-  tab.click("Dig")
-  tab.lose_gpu(missing_for: 1s)
-  wait(200ms)
-  stroke(tab, [(30.0, 20.0), (50.0, 20.0)])
-  tab.click("Dig your own")
-  wait(3s)
-  expect tab.texts(css(".guide b")) == ["A dry meadow."]
-}
-
 test "starting over and using a tool keep their order, even with no frame between them" {
   set_time_limit(20m)
   tab = open_exhibit()

@@ -55,7 +55,11 @@ pub fn start_with_meadow() { start_over(Bog(random_seed()), :dig) }
 
 fn random_seed() -> u16 { u16(Random.below(65_536)) }
 
-fn start_over(take bog: Bog, first_tool: Tool) { (@next_bog, @tool) = (bog, first_tool) }
+// Any touches that are still waiting were meant for the old bog.
+fn start_over(take bog: Bog, first_tool: Tool) {
+  (@next_bog, @tool) = (bog, first_tool)
+  @touches.clear()
+}
 
 // A browser may take its GPU away, as after a long sleep, and then have none for a while.
 task find_gpu {
