@@ -194,6 +194,20 @@ test "each arrow key moves the pointer its own way, and Enter uses the tool ther
   expect seen.size == 4
 }
 
+test "keys alone can cut a ditch along a line of the visitor's choosing" {
+  set_time_limit(20m)
+  tab = open_exhibit()
+  run_for(tab, 300)
+  tab.click("Ditch")
+  tab.focus(css("#map"))
+  tab.key_down("enter")
+  for _ in 0..28 { tab.press("right") }
+  tab.key_up("enter")
+  run_for(tab, 100)
+  look(tab)
+  expect map_colors(tab, (70.0, 36.0), (100.0, 36.0), 15).all(is_blue)
+}
+
 test "the guide follows the Rain slider, even while the clock is paused" {
   set_time_limit(20m)
   tab = open_exhibit()
