@@ -2,7 +2,7 @@ import test_tabs { css, open_tab, wait }
 import ./helpers {
   is_blue, is_brown, is_green, is_pale, core_color, is_yellow, stroke, is_water_line, is_lime,
   is_orange, slice_colors, is_pine, tonnes, is_purple, is_timber, is_red, slice_color, look,
-  map_color, map_colors, open_exhibit, run_for, is_tray_tidy, charted_tonnes,
+  map_color, map_colors, open_exhibit, run_for, is_tray_tidy, charted_tonnes, drag_by_keys,
 }
 
 with test_tabs
@@ -206,6 +206,33 @@ test "keys alone can cut a ditch along a line of the visitor's choosing" {
   run_for(tab, 100)
   look(tab)
   expect map_colors(tab, (70.0, 36.0), (100.0, 36.0), 15).all(is_blue)
+}
+
+test "with any tool, holding a key and moving does just what a drag does" {
+  set_time_limit(20m)
+  var readings = List<List<Text>>()
+  for is_by_keys in [false, true] {
+    tab = open_exhibit()
+    run_for(tab, 200)
+    for (tool, key, y) in [
+      ("Dig", "enter", 22.5), ("Ditch", "space", 36.5), ("Dam", "enter", 36.5),
+      ("Core", "space", 40.5),
+    ] {
+      tab.click(tool)
+      if is_by_keys {
+        drag_by_keys(tab, (60.5, y), key, steps_east: 10)
+      } else {
+        stroke(tab, [(60.5, y), (80.5, y)])
+      }
+
+      run_for(tab, 20)
+      readings.push(tab.texts(css(".guide, .carbon dd, .caption")))
+    }
+
+    tab.close()
+  }
+
+  expect readings[4..] == readings[..4]
 }
 
 test "the guide follows the Rain slider, even while the clock is paused" {

@@ -88,6 +88,18 @@ pub fn stroke(tab: BrowserTab, places: [(F64, F64)]) {
   wait(200ms)
 }
 
+// Holds a key down at a place, moves east by the arrow key, and lets go.
+pub fn drag_by_keys(tab: BrowserTab, from: (F64, F64), key: Str, steps_east: Int) {
+  (left, top) = on_map(tab, from.0, from.1)
+  tab.point_at(css("#map"), left, top)
+  tab.focus(css("#map"))
+  tab.key_down(key)
+  tab.key_repeat(key)
+  for _ in 0..steps_east { tab.press("right") }
+  tab.key_up(key)
+  wait(200ms)
+}
+
 pub fn map_color(tab: BrowserTab, x: F64, y: F64) -> TestColor {
   (left, top) = on_map(tab, x, y)
   tab.color_at(css("#map"), left, top)
