@@ -23,7 +23,8 @@ shows its layers and its water level. It's written in Stet, and needs a browser 
 - **Dig.** Widen the hollow, cut a lake in the peat, or start from a bare meadow. A wider wallow
   grows a higher dome.
 
-With the map in focus, the arrow keys move the pointer and Enter uses the tool.
+With the map in focus, the arrow keys move the pointer and Enter or Space uses the tool. Hold either
+to drag.
 
 ## What the guide says
 

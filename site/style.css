@@ -25,6 +25,7 @@ main {
 .map, .slice { position: relative; min-height: 0; overflow: hidden; }
 canvas { position: absolute; inset: 0; width: 100%; height: 100%; }
 #map { cursor: crosshair; touch-action: none; }
+#map:focus-visible { outline: 3px solid var(--gold); outline-offset: -3px; }
 .no-gpu { position: absolute; inset: 40% 1rem auto; text-align: center; }
 .guide { position: absolute; inset: auto 0.7rem 0.5rem; width: fit-content; margin: 0 auto; padding: 0.4rem 0.9rem; border-radius: 0.6rem; background: #211a15e0; line-height: 1.3; text-align: center; pointer-events: none; }
 .guide b { font: 600 1.1rem var(--font-heading); color: var(--gold); }

@@ -208,6 +208,21 @@ test "keys alone can cut a ditch along a line of the visitor's choosing" {
   expect map_colors(tab, (70.0, 36.0), (100.0, 36.0), 15).all(is_blue)
 }
 
+test "a key that's held keeps the tool from the mouse, until the map loses the focus" {
+  set_time_limit(20m)
+  tab = open_exhibit()
+  tab.click("Ditch")
+  tab.focus(css("#map"))
+  tab.key_down("enter")
+  stroke(tab, [(64.5, 36.5), (64.5, 70.5)])
+  expect tab.texts(css(".guide b")) == ["A muddy hollow."]
+
+  // Letting go carries the ditch on to dry ground.
+  tab.focus("Dam")
+  wait(200ms)
+  expect tab.texts(css(".guide b")) == ["Drained."]
+}
+
 test "with any tool, holding a key and moving does just what a drag does" {
   set_time_limit(20m)
   var readings = List<List<Text>>()

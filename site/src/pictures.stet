@@ -12,42 +12,54 @@ fn place_of(event: PointerEvent) -> Vec2 {
   camera.top_left + vec2(F32(event.x), F32(event.y)) / size * camera.size
 }
 
-fn use_keys(event: KeyEvent) {
-  place = exhibit.pointer else grid.size / 2
-  match event.key {
-    "ArrowLeft" => exhibit.point_at(grid.inside(place - vec2(2, 0)))
-    "ArrowRight" => exhibit.point_at(grid.inside(place + vec2(2, 0)))
-    "ArrowUp" => exhibit.point_at(grid.inside(place - vec2(0, 2)))
-    "ArrowDown" => exhibit.point_at(grid.inside(place + vec2(0, 2)))
-    "Enter" | " " => {
-      exhibit.touch(:press(exhibit.tool, place))
-      exhibit.touch(:lift)
-    }
-    else => return
-  }
-
-  event.prevent_default()
+// The cells that a key moves the pointer by.
+table step_of(key: Str) -> Vec2? {
+  "ArrowLeft"  => vec2(-2, 0)
+  "ArrowRight" => vec2(2, 0)
+  "ArrowUp"    => vec2(0, -2)
+  "ArrowDown"  => vec2(0, 2)
+  else         => none
 }
 
+fn is_tool_key(key: Str) -> Bool { key is "Enter" | " " }
+
+// What holds the tool down. A mouse or a finger has an id.
+type Holder = pointer(Int) | keyboard
+
 pub view MapPicture() {
-  // Only the first finger to land is followed.
-  var held_by: Int? = none
+  // Only the first to take hold is followed.
+  var held_by: Holder? = none
 
-  fn press(event: PointerEvent) {
-    if event.button != 0 or @held_by is not none { return }
-    @held_by = event.id
-    exhibit.touch(:press(exhibit.tool, place_of(event)))
+  fn is_free_for(holder: Holder) -> Bool { @held_by is none or @held_by == holder }
+
+  fn press(holder: Holder, place: Vec2) {
+    if @held_by is not none { return }
+    @held_by = holder
+    exhibit.touch(:press(exhibit.tool, place))
   }
 
-  fn move(event: PointerEvent) {
-    exhibit.point_at(place_of(event))
-    if @held_by == event.id { exhibit.touch(:drag(place_of(event))) }
+  fn move(holder: Holder, place: Vec2) {
+    if is_free_for(holder) { exhibit.point_at(place) }
+    if @held_by == holder { exhibit.touch(:drag(place)) }
   }
 
-  fn lift(event: PointerEvent) {
-    if @held_by != event.id { return }
+  fn lift(holder: Holder) {
+    if @held_by != holder { return }
     @held_by = none
     exhibit.touch(:lift)
+  }
+
+  fn use_keys(event: KeyEvent) {
+    place = exhibit.pointer else grid.size / 2
+    if step_of(event.key) is some(step) {
+      move(:keyboard, grid.inside(place + step))
+    } else if is_tool_key(event.key) {
+      if not event.repeat { press(:keyboard, place) }
+    } else {
+      return
+    }
+
+    event.prevent_default()
   }
 
   <div class="map">
@@ -55,14 +67,17 @@ pub view MapPicture() {
       id="map"
       role="application"
       tabindex="0"
-      aria-label="The bog, seen from above. Move with the arrow keys, and press Enter to use the tool."
+      aria-label="The bog, seen from above. Move with the arrow keys, and press Enter to use the tool, or hold it to drag."
       on.mount={exhibit.show_map_on(element)}
-      on.pointerdown={press(event)}
-      on.pointermove={move(event)}
-      on.pointerup={lift(event)}
-      on.pointercancel={lift(event)}
-      on.pointerleave={exhibit.point_at(none)}
+      on.pointerdown={if event.button == 0 { press(:pointer(event.id), place_of(event)) }}
+      on.pointermove={move(:pointer(event.id), place_of(event))}
+      on.pointerup={lift(:pointer(event.id))}
+      on.pointercancel={lift(:pointer(event.id))}
+      on.pointerleave={if is_free_for(:pointer(event.id)) { exhibit.point_at(none) }}
       on.keydown={use_keys(event)}
+      on.keyup={if is_tool_key(event.key) { lift(:keyboard) }}
+      // A key that's let go elsewhere is never reported.
+      on.blur={lift(:keyboard)}
     ></canvas>
     if exhibit.has_gpu == false {
       <p class="no-gpu" role="alert">"This exhibit needs a browser with WebGPU."</p>
