@@ -393,6 +393,13 @@ test "the page fits a phone" {
   expect not tab.overflows_horizontally(css("html")) and tools.y >= map.y + map.height
 }
 
+test "the tools don't cover the guide on a phone that's on its side" {
+  set_time_limit(20m)
+  tab = open_exhibit()
+  tab.resize(844, 390)
+  expect not tab.bounding_box(css(".tools")).overlaps(tab.bounding_box(css(".guide")))
+}
+
 test "a browser with no GPU is told so" {
   tab = open_tab("/")
   expect tab.is_visible("This exhibit needs a browser with WebGPU.")
