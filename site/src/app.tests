@@ -393,11 +393,18 @@ test "the page fits a phone" {
   expect not tab.overflows_horizontally(css("html")) and tools.y >= map.y + map.height
 }
 
-test "the tools don't cover the guide on a phone that's on its side" {
+test "on any screen, the tools, the guide and the slice are all in view and clear of each other" {
   set_time_limit(20m)
   tab = open_exhibit()
-  tab.resize(844, 390)
-  expect not tab.bounding_box(css(".tools")).overlaps(tab.bounding_box(css(".guide")))
+  for width in [320, 760, 761, 844, 1024, 1920] {
+    for height in [320, 390, 500, 600, 1080] {
+      tab.resize(width, height)
+      boxes = tab.bounding_boxes(css(".tools, .guide, .slice, aside"))
+      expect boxes.size == 4
+      expect boxes.all(box => box.x >= 0.0 and box.y >= 0.0 and box.x + box.width <= F64(width))
+      expect boxes.all(box => boxes.count(other => other.overlaps(box)) == 1)
+    }
+  }
 }
 
 test "a browser with no GPU is told so" {
