@@ -27,12 +27,12 @@ canvas { position: absolute; inset: 0; width: 100%; height: 100%; }
 #map { cursor: crosshair; touch-action: none; }
 #map:focus-visible { outline: 3px solid var(--gold); outline-offset: -3px; }
 .no-gpu { position: absolute; inset: 40% 1rem auto; text-align: center; }
-.guide { position: absolute; inset: auto 0.7rem 0.5rem; width: fit-content; margin: 0 auto; padding: 0.4rem 0.9rem; border-radius: 0.6rem; background: #211a15e0; line-height: 1.3; text-align: center; pointer-events: none; }
+.guide { position: absolute; inset: auto 0.7rem 0.5rem 5.6rem; width: fit-content; margin: 0 auto; padding: 0.4rem 0.9rem; border-radius: 0.6rem; background: #211a15e0; line-height: 1.3; text-align: center; pointer-events: none; }
 .guide b { font: 600 1.1rem var(--font-heading); color: var(--gold); }
 
 .map, .tools { grid-area: 1 / 1; }
 .tools { z-index: 1; display: flex; flex-direction: column; gap: 3px; place-self: center start; margin: 0.7rem; padding: 4px; border-radius: 0.8rem; background: #211a15e0; }
-.tools button { flex-direction: column; gap: 0.2rem; width: 3.7rem; height: 3.7rem; padding: 0; border: 0; border-radius: 0.6rem; color: var(--cream); background: none; box-shadow: none; }
+.tools button { flex-direction: column; gap: 0.2rem; width: 3.7rem; height: min(3.7rem, 15dvh); padding: 0; border: 0; border-radius: 0.6rem; color: var(--cream); background: none; box-shadow: none; }
 .tools button:hover { background: #ffffff1c; }
 .tools button[aria-pressed="true"] { color: var(--peat); background: var(--gold); }
 .tools svg { width: 1.4rem; height: 1.4rem; }
