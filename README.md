@@ -66,8 +66,8 @@ that the program never stops on an overflow or a bad index, which are checked at
   evaporation, seepage and what running ditches carried off. So a year without rain adds none.
   Passing water sideways neither makes nor loses any, between two cells it runs only downhill, and
   it never climbs above the highest water that there was. Ditching and damming pour none. Digging
-  does add and remove water, and how much isn't proved. Nor is how much rain falls, or how fast water
-  moves.
+  leaves the water, the peat and the ground alone outside its ring. Inside, it does add and remove
+  water, and how much isn't proved. Nor is how much rain falls, or how fast water moves.
 - **No ditch runs at a dam or beside one, and the rim of the map is never dug.** Damming leaves none
   running within half of the tool's reach. A ditch is marked as in the wallow just where the ground
   is dug, and one that runs has no years of healing. A scar is left only by a ditch that's marked as
@@ -93,6 +93,8 @@ The proofs stop at the values that are handed to the page and the GPU. These are
 - That a dome rises with pools and hummocks, that a ditch or a drought shrinks it, that the ditch
   behind a dam lies still, and that dams revive it.
 - Where the tools act, by pointer and by keys, and where a ditch with no way out is carried.
+- That just the ditches which lead out of the wallow run, against a slow model, and that digging
+  never raises water to within 44 cm of the meadow.
 - The guide's words, and that they're fair. A witness checks each line against the bog while a random
   visitor uses the tools and the rain.
 - That a core's dates name their plants, keep clear of its mark and stay in order with it, on a phone

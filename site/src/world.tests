@@ -106,18 +106,21 @@ type Move = press(Tool, x: u8, y: u8) | drag(x: u8, y: u8) | lift | wait(Rainfal
 
 fn place_at(x: u8, y: u8) -> Vec2 { vec2(F32(x) * 0.6 - 10, F32(y) * 0.35 - 10) }
 
+fn make(edit world: World, move: Move) {
+  match move {
+    :press(tool, x, y) => world.touch(:press(tool, place_at(x, y)))
+    :drag(x, y) => world.touch(:drag(place_at(x, y)))
+    :lift => world.touch(:lift)
+    :wait(rainfall) => world.advance(0.05, :fast, rainfall)
+  }
+}
+
 test "whatever a visitor does, no carbon is lost or dated after today" (moves: [Move; 8]) {
   set_time_limit(5m)
   var world = World(aged(10))
   for move in moves {
     before = world.ledger()
-    match move {
-      :press(tool, x, y) => world.touch(:press(tool, place_at(x, y)))
-      :drag(x, y) => world.touch(:drag(place_at(x, y)))
-      :lift => world.touch(:lift)
-      :wait(rainfall) => world.advance(0.05, :fast, rainfall)
-    }
-
+    make(edit world, move)
     after = world.ledger()
     expect after.taken >= before.taken and after.released >= before.released
     expect move is :wait(_) or after.taken == before.taken
@@ -126,4 +129,59 @@ test "whatever a visitor does, no carbon is lost or dated after today" (moves: [
   expect world.bog.columns.all(
     column => column.layers.all(layer => layer.last_year <= world.bog.year)
   )
+}
+
+test "digging never raises water to within 44 cm of the meadow" (x: u8, y: u8, digs: [Bool; 3]) {
+  set_time_limit(5m)
+  var world = World(aged(10))
+  for is_beside in digs {
+    before = copy world.bog.water
+    place = place_at(x, y) + vec2(if is_beside { 5 } else { 0 }, 0)
+    use_tool(edit world, :dig, place, place)
+    bog = world.bog
+    expect every cell in 0..cell_count {
+      bog.water.level(cell) <= max(before.level(cell), bog.meadow[cell] - 440_000)
+    }
+  }
+}
+
+fn are_touching(a: Int, b: Int) -> Bool {
+  (a % grid.width - b % grid.width).abs() <= 1 and (a / grid.width - b / grid.width).abs() <= 1
+}
+
+// A slow model that goes by the ground, and not by the ditches' marks. A stretch of ditch between
+// dams runs if it has both dug and undug ground in it.
+fn cells_that_should_run(bog: Bog) -> List<Int> {
+  dams = bog.ditches.dams.keys()
+  var open = bog.ditches.reaches.keys().filter(cell => not dams.any(dam => are_touching(cell, dam)))
+  var running = List<Int>()
+  while open.pop() is some(first) {
+    var stretch: List<Int> = [first], next = 0
+    while next < stretch.size {
+      here = stretch[next]
+      for cell in open.filter(other => are_touching(other, here)) { stretch.push(cell) }
+      open.retain(other => not are_touching(other, here))
+      next += 1
+    }
+
+    if stretch.any(cell => bog.is_dug(cell)) and stretch.any(cell => not bog.is_dug(cell)) {
+      running.append(stretch)
+    }
+  }
+
+  running.sorted()
+}
+
+test "whatever a visitor does, just the ditches that lead out of the wallow run" (
+  moves: [Move; 8],
+) {
+  set_time_limit(5m)
+  var world = World(aged(10))
+  use_tool(edit world, :ditch, vec2(2, 30), vec2(126, 42))
+  for move in moves {
+    make(edit world, move)
+    ditches = world.bog.ditches
+    running = ditches.reaches.keys().filter(cell => ditches.is_running(cell))
+    expect running.map(cell => Int(cell)).sorted() == cells_that_should_run(world.bog)
+  }
 }

@@ -157,6 +157,14 @@ spec fn is_cut_from(after: [Column], before: [Column]) -> Bool {
 pub fn Bog.dig(edit self, place: Vec2, radius: F32) {
   claim @year == old @year and is_cut_from(@columns, old @columns)
 
+  // It leaves the peat, the ground and the water alone wherever it doesn't reach.
+  claim every cell in 0..cell_count {
+    (middle_of(cell) - place).length() < radius
+      or (identical(@columns[cell], (old @columns)[cell])
+        and @water.floors[cell] == (old @water.floors)[cell]
+        and @water.depths[cell] == (old @water.depths)[cell])
+  }
+
   @ditches.forget((cell, _) => distance_to(cell, place) < radius)
   for cell in 0..cell_count {
     distance = distance_to(cell, place)
