@@ -7,6 +7,24 @@ shows its layers and its water level. It's written in Stet, and needs a browser 
     stet run     # serves it at http://127.0.0.1:8080
     stet test    # takes a few minutes, since the page is drawn on a software GPU
 
+## Questions for the owner
+
+SPEC.md doesn't settle these. Each says what the program does today.
+
+1. **Should a dam on the grass count?** One that just stops the wallow's ditch revives the bog, but
+   the guide never says "Dammed." or "Mended." It could count any dam that stills a ditch there.
+2. **Should a ditch run when there's no water?** With no rain, and the bog dry to its floor, it
+   still glints and the guide says that water is running out. "Drought." could come first then.
+3. **Should a spade take open water, or strike any in a drought?** Cutting any peat takes all the
+   water over it, so digging again in a lake 3.4 m deep leaves 36 cm. The deepest spots strike water
+   even with no rain. It could take only the water in the peat, and strike none.
+4. **Should a very old bog keep more detail?** A joined layer has one plant and is the same all
+   through. So after tens of thousands of years a core can read "Year 5 red moss" where sedge grew,
+   and "Mended." can give way to "A raised bog." A spade that cuts into such a layer leaves its dates
+   and its mark as they were. A cell could keep more layers, or the tray could show spans of years.
+5. **Should a bog be kept?** A reload loses it, and "New hollow" and "Dig your own" don't ask first.
+   That suits a kiosk, but the page could save it, or ask.
+
 ## What you can do
 
 - **Run centuries of rain.** A dome takes about a minute. You can pause, hurry, or change the rain.
@@ -28,9 +46,10 @@ to drag.
 
 ## What the guide says
 
-Whatever the guide says is true of the bog as it stands now. A meadow with no wallow, a running
-ditch, a drought (50% rain or less) and a dam come first, in that order. A ditch is one to speak of,
-running or not, from six cells of it in the wallow. Otherwise:
+Whatever the guide says is true of the bog as it stands now, apart from question 2 above. A meadow
+with no wallow, a running ditch, a drought (50% rain or less) and a dam come first, in that order. A
+ditch is one to speak of, running or not, from six cells of it in the wallow, but one cell behind a
+dam is enough for "Dammed." Otherwise:
 
 - A wallow of under 700 cells is called small until it has held up a high pool, whatever else is so.
 - **"A raised bog."** needs a summit that has reached 3.3 m, and a high pool: open water over 5 cm
@@ -39,10 +58,10 @@ running or not, from six cells of it in the wallow. Otherwise:
   two thirds of its greatest height and 2.5 m. If it's taller than that and has had high pools, then
   **"The high pools have gone."** Both say that rain can bring them back.
 - **"Mended."** needs moss that has grown over a dammed ditch in the wallow, some of the peat that
-  buried it, and no other ditch to speak of. It takes the place of "A raised bog.", and gives way
-  to a lost dome or lost pools. Ditches and dams that never touch the wallow don't count, even a dam
-  on the grass that stops the wallow's ditch. It sends you to look for missing years only if a core
-  along the ditch marks some.
+  buried it, and no other ditch to speak of. That peat stops counting once it's joined to an older
+  layer. The line takes the place of "A raised bog.", and gives way to a lost dome or lost pools.
+  Ditches and dams that never touch the wallow don't count, even a dam on the grass that stops the
+  wallow's ditch. It sends you to look for missing years only if a core along the ditch marks some.
 - A pond is closing, or a bog rising, only while it gains peat, going by the last step. If not,
   **"The bog has stalled."**
 
@@ -79,9 +98,10 @@ that the program never stops on an overflow or a bad index, which are checked at
   It sends you to look for missing years only if a core from a scar has a mark, but that it does so
   when it should is only tested.
 - **A core marks its longest gap of a century or more, and the uppermost of equals.** That leaves out
-  layers that have rotted away, and counts the gaps that joined layers remember. A mark has peat from
-  both its ends, and no layer starts inside it. That the same years stay marked as the bog grows on
-  and its layers are joined, and how far down the mark is, are only tested.
+  layers that have rotted away, and counts the gaps that joined layers remember. No layer starts
+  inside a mark, and one between two layers has peat from both its ends. One that a joined layer
+  remembers stays while any of that layer is left. That the same years stay marked as the bog grows
+  on and its layers are joined, and how far down the mark is, are only tested.
 - **The slice's bands hold all of a cell's peat.** The last reaches just to the surface, and a cell's
   bands are worked out to end on their dates. Their colors, and the placing of all but the last, are
   only tested.
