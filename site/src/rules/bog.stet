@@ -361,6 +361,10 @@ pub fn Bog.pass_year(edit self, rainfall: Rainfall) {
   }
 
   @rain(weather.rain_in(@year, rainfall))
+
+  // The rain is all that could add water, and the rest of the year leaves it alone.
+  prove if rainfall == 0 { @water.depths.sum() <= old @water.depths.sum() }
+
   @year += 1
   if @year % years_per_step == 0 {
     @grow_and_rot()
