@@ -1,5 +1,5 @@
 import shading { vec2 }
-import ./helpers as visitor { use_tool }
+import ./helpers as visitor { grown, titles_over, use_tool }
 import ./rules/grid { cell_at, cell_count }
 import ./rules/helpers { aged, count_cells, run, summit }
 
@@ -93,6 +93,25 @@ test "the chart has what was stored in every tenth year, and falls when the peat
 
   expect world.history.readings == stored and world.history.interval == 10
   expect stored[31] < stored[30]
+}
+
+fn peat_and_water(world: World) -> (Int, Int) {
+  (world.ledger().stored, world.bog.water.depths.sum())
+}
+
+// These figures were recorded from a run, and change only if the rules of growth or water do.
+test "a bog that nobody digs in has the same peat and water as ever, to the micrometer" {
+  set_time_limit(3m)
+  var world = grown(1500)
+  expect peat_and_water(world) == (11_125_383_075, 10_563_252_930)
+  use_tool(edit world, :ditch, vec2(64.5, 36.5), vec2(64.5, 50.5))
+  _ = titles_over(edit world, 700, rainfall: 0)
+  expect peat_and_water(world) == (368_460_360, 0)
+  _ = titles_over(edit world, 100)
+  expect peat_and_water(world) == (1_241_416_285, 2_411_691_250)
+  use_tool(edit world, :dam, vec2(65.5, 66.5), vec2(65.5, 66.5))
+  _ = titles_over(edit world, 400)
+  expect peat_and_water(world) == (7_106_839_005, 7_063_210_511)
 }
 
 test "the first years pass slowly" {
