@@ -133,6 +133,49 @@ test "a ditch and a dam on the grass leave the story as it would have been" {
     == ["A muddy hollow.", "The pond is closing.", "The bog rises.", "A raised bog."]
 }
 
+fn click_dam(edit world: World, x: F32, y: F32) {
+  use_tool(edit world, :dam, vec2(x, y), vec2(x, y))
+}
+
+// The dome in year 1,750, after 250 years with a ditch.
+fn drained_dome() -> World {
+  var world = grown(1500)
+  cut_south(edit world)
+  _ = titles_over(edit world, 250)
+  world
+}
+
+test "a dam on the grass that stops the wallow's ditch is credited, and mends it" {
+  set_time_limit(3m)
+  var world = drained_dome()
+  click_dam(edit world, 65.5, 66.5)
+  expect world.bog.ditches.dams.keys().map(cell => world.bog.is_dug(cell)) == [false, false]
+  expect title_of(world) == "Dammed."
+
+  // The dams and the ditch on the grass grow over first.
+  expect titles_over(edit world, 150) == ["Dammed."]
+  expect world.bog.ditches.dams.is_empty()
+  expect titles_over(edit world, 200) == ["Dammed.", "Mended."]
+  gap = Core.pull(world.bog, grid.cell_at(64, 40)).seam()?.gap
+  expect gap == peat.Gap { from_year: 145, to_year: 1755 }
+}
+
+test "a dam on the grass that leaves the ditch running changes nothing" {
+  set_time_limit(3m)
+  var world = drained_dome()
+  click_dam(edit world, 65.5, 68.5)
+  expect world.bog.ditches.dams.size == 1 and title_of(world) == "Drained."
+  expect titles_over(edit world, 350) == ["Drained."]
+}
+
+test "a dammed ditch on the rim leaves a raised bog as it was" {
+  set_time_limit(3m)
+  var world = grown(1500)
+  for tool in [Tool.ditch, :dam] { use_tool(edit world, tool, vec2(2.5, 1.5), vec2(12.5, 1.5)) }
+  expect not world.bog.ditches.dams.is_empty() and title_of(world) == "A raised bog."
+  expect titles_over(edit world, 500) == ["A raised bog."]
+}
+
 test "a dam comes first in a small wallow too" {
   var world = World(Bog(1))
   use_tool(edit world, :dig, vec2(64, 36), vec2(64, 36))
