@@ -1,3 +1,4 @@
+import random
 import shading { vec2 }
 import ./grid { cell_at }
 
@@ -56,6 +57,37 @@ test "damming wherever water runs stops any tangle of ditches" (lines: [(u8, u8,
   }
 
   expect not ditches.reaches.any((_, reach) => reach.is_running())
+}
+
+fn draining(ditches: Ditches) -> List<Cell> {
+  ditches.reaches.keys().filter(cell => ditches.is_running(cell) and cell % grid.width >= 20)
+}
+
+test "whatever a dam stops in the wallow stays dammed until it's a scar, wherever the dam is" (
+  lines: [(u8, u8, u8, u8); 3],
+  seed: u16,
+) {
+  var ditches = Ditches(), rng = random.new(seed)
+  for (from_x, from_y, to_x, to_y) in lines {
+    cut(edit ditches, crowded(from_x, from_y), crowded(255 - to_x, to_y))
+  }
+
+  for _, site in ditches.reaches {
+    var dammed = copy ditches
+    dammed.dam(site.at, 1)
+    stopped = draining(ditches).filter(cell => not dammed.is_running(cell))
+
+    // The still ditch grows over a cell at a time, in any order.
+    var still = dammed.reaches.keys().filter(cell => not dammed.is_running(cell))
+    rng.shuffle(edit still)
+    for next in still {
+      expect dammed.reaches.all((cell, reach) => reach.is_dammed or not stopped.has(cell))
+      dammed.bury(400, (cell, _) => cell == next)
+    }
+
+    expect stopped.all(cell => dammed.scars.has(cell))
+    expect dammed.scars.all((cell, _) => cell % grid.width >= 20)
+  }
 }
 
 test "a dam is forgotten with the last of its ditch" {
