@@ -11,8 +11,6 @@ shows its layers and its water level. It's written in Stet, and needs a browser 
 
 SPEC.md doesn't settle these. Each says what the program does today.
 
-1. **Should a dam on the grass count?** One that just stops the wallow's ditch revives the bog, but
-   the guide never says "Dammed." or "Mended." It could count any dam that stills a ditch there.
 2. **Should a ditch run when there's no water?** With no rain, and the bog dry to its floor, it
    still glints and the guide says that water is running out. "Drought." could come first then.
 3. **Should a spade take open water, or strike any in a drought?** Cutting any peat takes all the
@@ -49,7 +47,13 @@ to drag.
 Whatever the guide says is true of the bog as it stands now, apart from question 2 above. A meadow
 with no wallow, a running ditch, a drought (50% rain or less) and a dam come first, in that order. A
 ditch is one to speak of, running or not, from six cells of it in the wallow, but one cell behind a
-dam is enough for "Dammed." Otherwise:
+dam is enough for "Dammed."
+
+A dam on the grass counts if ditch in the wallow lies still behind it, and that ditch stays dammed
+when the dam and the ditch on the grass grow over first. A ditch that never touches the wallow counts
+for nothing, dammed or not.
+
+When none of those lines applies:
 
 - A wallow of under 700 cells is called small until it has held up a high pool, whatever else is so.
 - **"A raised bog."** needs a summit that has reached 3.3 m, and a high pool: open water over 5 cm
@@ -60,8 +64,7 @@ dam is enough for "Dammed." Otherwise:
 - **"Mended."** needs moss that has grown over a dammed ditch in the wallow, some of the peat that
   buried it, and no other ditch to speak of. That peat stops counting once it's joined to an older
   layer. The line takes the place of "A raised bog.", and gives way to a lost dome or lost pools.
-  Ditches and dams that never touch the wallow don't count, even a dam on the grass that stops the
-  wallow's ditch. It sends you to look for missing years only if a core along the ditch marks some.
+  It sends you to look for missing years only if a core along the ditch marks some.
 - A pond is closing, or a bog rising, only while it gains peat, going by the last step. If not,
   **"The bog has stalled."**
 

@@ -319,10 +319,15 @@ fn Witness.watch_step(edit self, edit world: World, rainfall: Rainfall) {
 
 fn Witness.note_dammed(edit self, bog: Bog) {
   @dammed.retain((cell, _) => bog.ditches.reaches.has(cell) and not bog.ditches.is_running(cell))
-  if not bog.ditches.dams.any((cell, _) => bog.is_dug(cell)) { return }
-  for cell, reach in bog.ditches.reaches {
-    if bog.is_dug(cell) and not reach.is_running() { _ = @dammed.get_or_insert(cell, bog.year) }
-  }
+  still =
+    bog.ditches.reaches.keys().filter(cell => bog.is_dug(cell) and not bog.ditches.is_running(cell))
+  if not bog.ditches.dams.any((dam, _) => still.any(cell => is_just_behind(cell, dam))) { return }
+  for cell in still { _ = @dammed.get_or_insert(cell, bog.year) }
+}
+
+// A dam's planks cover the cells beside it, so the ditch behind it may start two cells away.
+fn is_just_behind(cell: Cell, dam: Cell) -> Bool {
+  (grid.middle_of(cell) - grid.middle_of(dam)).length() < 3
 }
 
 fn Witness.sees_mending(self, bog: Bog) -> Bool {

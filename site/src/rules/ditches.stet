@@ -13,8 +13,10 @@ pub data Reach {
   // While water runs here, this falls by one with each cell downstream.
   course: Int? = none,
   idle_years: Int = 0,
-  // It's in the wallow, and lies still behind a dam there.
+  // It's in the wallow, and lies still behind a dam, which may stand on the grass.
   is_dammed: Bool = false,
+  // It was dammed when the ditch on the grass beside it grew over, and hasn't run since.
+  is_sealed: Bool = false,
 }
 
 pub fn Reach.is_running(self) -> Bool { @course is not none }
@@ -129,7 +131,21 @@ pub fn Ditches.bury(edit self, year: Int, is_buried: fn(Cell, Reach) -> Bool) {
     }
   }
 
+  @seal_mouths(is_buried)
   @forget(is_buried)
+}
+
+// Ditch on the grass leaves no scar, and its dam goes with it, so the reach behind has to remember.
+fn Ditches.seal_mouths(edit self, is_buried: fn(Cell, Reach) -> Bool) {
+  var closed = Set<Cell>()
+  for cell, reach in @reaches {
+    if not reach.is_in_wallow and is_buried(cell, reach) { closed.add(cell) }
+  }
+
+  if closed.is_empty() { return }
+  for cell, edit reach in @reaches {
+    if reach.is_dammed and around(cell).any(near => closed.has(near)) { reach.is_sealed = true }
+  }
 }
 
 // Forgets each reach that has gone, and each dam that no longer has any ditch beside it.
@@ -157,19 +173,19 @@ fn Ditches.trace_water(edit self) {
       else => none
     }
 
-    if reach.is_running() { reach.idle_years = 0 }
+    if reach.is_running() { (reach.idle_years, reach.is_sealed) = (0, false) }
   }
 
   @trace_dams()
 }
 
-// A dam in the wallow holds back all the still ditch that's joined to it. The shallows by a dam
-// often grow over first, and then their scar holds back the rest.
+// A dam holds back all the still ditch that's joined to it. The shallows or the grass by a dam
+// often grow over first, and then their scar or seal holds back the rest.
 fn Ditches.trace_dams(edit self) {
   held = @distances_through(
     cell => @reaches.has(cell) and not @is_running(cell),
-    reach => reach.is_in_wallow
-      and around(cell_under(reach.at)).any(near => @dams.has(near) or @scars.has(near)),
+    reach => reach.is_sealed
+      or around(cell_under(reach.at)).any(near => @dams.has(near) or @scars.has(near)),
   )
 
   for cell, edit reach in @reaches { reach.is_dammed = reach.is_in_wallow and held.has(cell) }

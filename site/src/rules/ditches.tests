@@ -100,7 +100,7 @@ test "a dam is forgotten with the last of its ditch" {
   expect ditches.dams.is_empty() and running_along(ditches, [22]) == [true]
 }
 
-test "only a ditch that a dam in the wallow held back leaves a scar" {
+test "only ditch in the wallow that a dam held back leaves a scar" {
   var ditches = Ditches()
   cut(edit ditches, vec2(10, 10), vec2(40, 10))
   cut(edit ditches, vec2(10, 20), vec2(40, 20))
@@ -116,4 +116,18 @@ test "only a ditch that a dam in the wallow held back leaves a scar" {
   cut(edit ditches, vec2(22, 10), vec2(40, 10))
   expect ditches.scars.keys() == [cell_at(20, 10)]
   expect not ditches.reaches.any((_, reach) => reach.is_dammed)
+}
+
+test "a dam on the grass that has grown over gets no credit once the ditch has run again" {
+  var ditches = Ditches()
+  cut(edit ditches, vec2(10, 10), vec2(40, 10))
+  ditches.dam(vec2(18.5, 10), 1)
+  ditches.bury(400, (_, reach) => not reach.is_in_wallow)
+  expect ditches.dams.is_empty() and ditches.reaches.all((_, reach) => reach.is_dammed)
+
+  // It's given a new way out, which is then dug away.
+  cut(edit ditches, vec2(10, 10), vec2(19, 10))
+  expect running_along(ditches, [20, 40]) == [true, true]
+  ditches.forget((_, reach) => not reach.is_in_wallow)
+  expect not ditches.reaches.any((_, reach) => reach.is_running() or reach.is_dammed)
 }
