@@ -51,7 +51,8 @@ dam is enough for "Dammed."
 
 A dam on the grass counts if ditch in the wallow lies still behind it, and that ditch stays dammed
 when the dam and the ditch on the grass grow over first. A ditch that never touches the wallow counts
-for nothing, dammed or not.
+for nothing, dammed or not. While a ditch runs, the guide says "Still leaking." in place of "Drained."
+if a dam stands in the wallow, or if one on the grass has stopped another of its ditches.
 
 When none of those lines applies:
 

@@ -82,9 +82,13 @@ pub fn Story.chapter(self, bog: Bog, rainfall: Rainfall) -> Chapter {
   claim (result == :mending) == (dug > 0 and not is_draining and rainfall > 50 and is_dammed)
   claim (result == :cramped) == (is_left_alone and not has_room)
 
-  // Dams are said to leak only if there's one in the wallow, and only a dome is said to slump.
+  // Dams are said to leak only if one is in the wallow or holds back ditch there, and only a dome
+  // is said to slump.
   claim if dug > 0 and is_draining {
-    has_dam = any cell, _ in bog.ditches.dams { bog.water.floors[cell] < bog.meadow[cell] }
+    has_dam = any cell, _ in bog.ditches.dams {
+      bog.water.floors[cell] < bog.meadow[cell] or bog.ditches.holds_back(cell)
+    }
+
     (result == :leaking) == has_dam
       and (result == :drained) == (not has_dam and height >= 1_200_000)
   }
@@ -133,7 +137,10 @@ pub fn Story.chapter(self, bog: Bog, rainfall: Rainfall) -> Chapter {
   summit = bog.height()
   if wallow == 0 { return :meadow }
   if draining >= least_drain {
-    if bog.ditches.dams.any((cell, _) => bog.is_dug(cell)) { return :leaking }
+    if bog.ditches.dams.any((cell, _) => bog.is_dug(cell) or bog.ditches.holds_back(cell)) {
+      return :leaking
+    }
+
     return if summit < low_dome_height { :drained_low } else { :drained }
   }
 

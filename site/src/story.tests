@@ -168,6 +168,25 @@ test "a dam on the grass that leaves the ditch running changes nothing" {
   expect titles_over(edit world, 350) == ["Drained."]
 }
 
+// The wallow's last cell of ditch is at y = 60.5.
+test "a dam that stops one ditch of two is still leaking, on either side of the wallow's edge" {
+  y = each([F32(60.5), 61.5, 62.5])
+  var bog = grown(100).bog
+  for x in [F32(50.5), 65.5] { bog.cut_ditch(vec2(x, 36.5), vec2(x, 70.5)) }
+  bog.dam(vec2(65.5, y), 0.6)
+  expect bog.ditches.dams.keys().map(cell => bog.is_dug(cell)) == [y < 61]
+  expect Story().chapter(bog, 100) == :leaking
+}
+
+test "a dam on the grass changes nothing while its ditch runs out at the other end" {
+  y = each([F32(61.5), 62.5, 63.5])
+  var bog = grown(100).bog
+  bog.cut_ditch(vec2(65.5, 1.5), vec2(65.5, 70.5))
+  bog.dam(vec2(65.5, y), 0.6)
+  expect bog.ditches.dams.keys().map(cell => bog.is_dug(cell)) == [false]
+  expect Story().chapter(bog, 100) == :drained_low
+}
+
 test "a dammed ditch on the rim leaves a raised bog as it was" {
   set_time_limit(3m)
   var world = grown(1500)

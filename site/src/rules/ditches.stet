@@ -49,6 +49,14 @@ pub fn Ditches.leads_outside(self, cell: Cell) -> Bool {
   @distances(reach => not reach.is_in_wallow).has(cell)
 }
 
+// Whether ditch in the wallow lies still behind this dam, past the cells that its planks cover.
+pub fn Ditches.holds_back(self, dam: Cell) -> Bool {
+  around(dam)
+    .filter(cell => @reaches.has(cell))
+    .flat_map(around)
+    .any(cell => @is_open(cell) and @reaches.get(cell)?.is_dammed == true)
+}
+
 // Cuts a straight ditch, which breaks any dam or scar in its way.
 pub fn Ditches.cut(edit self, from: Vec2, to: Vec2, is_in_wallow: fn(Cell) -> Bool) {
   claim @are_dams_tight()
