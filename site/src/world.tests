@@ -66,6 +66,23 @@ test "digging sends peat back to the air" {
   expect before.stored > 0 and (after.stored, after.released) == (0, before.taken)
 }
 
+fn open_water(bog: Bog, cell: grid.Cell) -> Int {
+  max(bog.water.depths[cell] - bog.columns[cell].stored, 0)
+}
+
+test "digging again in a lake takes its peat and leaves its water" {
+  set_time_limit(3m)
+  var world = grown(1500)
+  lake = vec2(64.5, 36.5)
+  use_tool(edit world, :dig, lake, lake)
+  _ = titles_over(edit world, 200)
+  before = open_water(world.bog, summit)
+  expect 3_450_000 < before < 3_550_000 and world.bog.columns[summit].stored > 1_000_000
+  use_tool(edit world, :dig, lake, lake)
+  expect world.bog.columns[summit].stored == 0
+  expect open_water(world.bog, summit) == before
+}
+
 test "the rim can't be dug, however far off the map the pointer goes" {
   var world = World(Bog(1))
   use_tool(edit world, :dig, vec2(-900, -900), vec2(900, 900))
