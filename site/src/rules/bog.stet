@@ -153,6 +153,16 @@ spec fn is_cut_from(after: [Column], before: [Column]) -> Bool {
   }
 }
 
+// The depth of the water that stands over a cell's peat, or over its bare ground.
+spec fn open_water_at(bog: Bog, cell: Cell) -> Int {
+  max(bog.water.depths[cell] - bog.columns[cell].stored, 0)
+}
+
+// The rest of a cell's water, which is in its peat.
+spec fn peat_water_at(bog: Bog, cell: Cell) -> Int {
+  min(bog.water.depths[cell], bog.columns[cell].stored)
+}
+
 // Digs a round wallow, through any peat, ditch or dam that's there.
 pub fn Bog.dig(edit self, place: Vec2, radius: F32) {
   claim @year == old @year and is_cut_from(@columns, old @columns)
@@ -163,6 +173,15 @@ pub fn Bog.dig(edit self, place: Vec2, radius: F32) {
       or (identical(@columns[cell], (old @columns)[cell])
         and @water.floors[cell] == (old @water.floors)[cell]
         and @water.depths[cell] == (old @water.depths)[cell])
+  }
+
+  // It never makes open water shallower.
+  claim every cell in 0..cell_count { open_water_at(self, cell) >= open_water_at(old self, cell) }
+
+  // Peat that's left is as wet as it was, and only bare ground can strike more water.
+  claim every cell in 0..cell_count {
+    peat_water_at(self, cell) == min(peat_water_at(old self, cell), @columns[cell].stored)
+      and (@columns[cell].stored == 0 or open_water_at(self, cell) == open_water_at(old self, cell))
   }
 
   @ditches.forget((cell, _) => distance_to(cell, place) < radius)
