@@ -13,9 +13,6 @@ SPEC.md doesn't settle these. Each says what the program does today.
 
 2. **Should a ditch run when there's no water?** With no rain, and the bog dry to its floor, it
    still glints and the guide says that water is running out. "Drought." could come first then.
-3. **Should a spade take open water, or strike any in a drought?** Cutting any peat takes all the
-   water over it, so digging again in a lake 3.4 m deep leaves 36 cm. The deepest spots strike water
-   even with no rain. It could take only the water in the peat, and strike none.
 4. **Should a very old bog keep more detail?** A joined layer has one plant and is the same all
    through. So after tens of thousands of years a core can read "Year 5 red moss" where sedge grew,
    and "Mended." can give way to "A raised bog." A spade that cuts into such a layer leaves its dates
@@ -37,7 +34,8 @@ SPEC.md doesn't settle these. Each says what the program does today.
   slice and in later cores. Dams are spaced out, but any water that still runs near the pointer gets
   one of its own.
 - **Dig.** Widen the hollow, cut a lake in the peat, or start from a bare meadow. A wider wallow
-  grows a higher dome.
+  grows a higher dome. A spade takes only the water that was in the peat that it cuts. The deepest
+  spots strike groundwater, whatever the rain.
 
 With the map in focus, the arrow keys move the pointer and Enter or Space uses the tool. Hold either
 to drag.
@@ -88,9 +86,11 @@ that the program never stops on an overflow or a bad index, which are checked at
 - **A year's water adds up,** to the micrometer. It's what was there, plus rain and runoff, less
   evaporation, seepage and what running ditches carried off. So a year without rain adds none.
   Passing water sideways neither makes nor loses any, between two cells it runs only downhill, and
-  it never climbs above the highest water that there was. Ditching and damming pour none. Digging
-  leaves the water, the peat and the ground alone outside its ring. Inside, it does add and remove
-  water, and how much isn't proved. Nor is how much rain falls, or how fast water moves.
+  it never climbs above the highest water that there was. Ditching and damming pour none. It isn't
+  proved how much rain falls, or how fast water moves.
+- **Digging never makes a cell's open water shallower.** Where it leaves peat, that's as wet as it
+  was, under the same depth of open water. It leaves the water, the peat and the ground alone outside
+  its ring. How much water bare ground strikes is only tested.
 - **No ditch runs at a dam or beside one, and the rim of the map is never dug.** Damming leaves none
   running within half of the tool's reach. A ditch is marked as in the wallow just where the ground
   is dug, and one that runs has no years of healing. A scar is left only by a ditch that's marked as

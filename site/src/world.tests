@@ -83,6 +83,15 @@ test "digging again in a lake takes its peat and leaves its water" {
   expect open_water(world.bog, summit) == before
 }
 
+test "the deepest spots strike the same water after a drought as on a fresh meadow" {
+  var parched = aged(100), meadow = Bog(1)
+  while parched.water.depths.sum() > 0 { run(edit parched, 50, rainfall: 0) }
+  parched.dig(vec2(64.5, 36.5), 8)
+  meadow.dig(vec2(64.5, 36.5), 8)
+  expect open_water(parched, summit) == 367_911
+  expect parched.water.depths == meadow.water.depths
+}
+
 test "the rim can't be dug, however far off the map the pointer goes" {
   var world = World(Bog(1))
   use_tool(edit world, :dig, vec2(-900, -900), vec2(900, 900))

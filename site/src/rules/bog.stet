@@ -201,10 +201,11 @@ fn Bog.dig_cell(edit self, cell: Cell, offset: F32) {
 
   if offset >= 1 or grid.distance_to_edge(cell) < rim_cells { return }
 
-  // Peat is cut back to a sloping bank, and takes its water with it. Only bare ground is dug.
-  before = @columns[cell].stored
+  // Peat is cut back to a sloping bank, and takes just the water that was in it. Only bare ground
+  // is dug.
+  open_water = max(@water.depths[cell] - @columns[cell].stored, 0)
   @columns[cell].cut_to(in_micrometers(6 * smoothstep(0.7, 1, offset)))
-  if @columns[cell].stored < before { @water.drain_to(cell, @columns[cell].stored) }
+  @water.drain_to(cell, @columns[cell].stored + open_water)
   if @columns[cell].stored > 0 { return }
   depth = 0.05 + (wallow_depth + @luck[cell] * 0.14) * smoothstep(1.15, 0.1, offset)
   @water.lower_floor(cell, @meadow[cell] - in_micrometers(depth))
