@@ -3,6 +3,7 @@ import ./helpers {
   is_blue, is_brown, is_green, is_pale, core_color, is_yellow, stroke, is_water_line, is_lime,
   is_orange, slice_colors, is_pine, tonnes, is_purple, is_timber, is_red, slice_color, look,
   map_color, map_colors, open_exhibit, run_for, is_tray_tidy, charted_tonnes, drag_by_keys,
+  is_glint,
 }
 
 with test_tabs
@@ -97,6 +98,28 @@ test "a ditch turns the bog to heath, and dams drown the ditch" {
   run_for(tab, 250)
   look(tab)
   expect map_colors(tab, (68.0, 20.0), (68.0, 50.0), 30).count(is_purple) == 0
+}
+
+test "a ditch stops glinting once a drought has dried it, and glints again with the rain" {
+  set_time_limit(20m)
+  tab = open_exhibit()
+  run_for(tab, 1500)
+  tab.click("Ditch")
+  stroke(tab, [(64.5, 36.5), (64.5, 50.5)])
+  for (rainfall, years, title) in [
+    ("0", 100, "Drained."), ("0", 600, "Drought."), ("60", 0, "Drained."), ("50", 0, "Drought."),
+    ("100", 50, "Drained."),
+  ] {
+    tab.type("Rain", rainfall)
+    run_for(tab, years)
+    look(tab)
+    ditch = map_colors(tab, (64.5, 40.0), (64.5, 48.0), 16)
+    expect ditch.any(is_glint) == (title == "Drained.")
+    expect ditch.any(is_blue) == (title == "Drained.")
+    expect tab.texts(css(".guide b")) == [title]
+  }
+
+  expect tab.texts(css(".year")) == ["Year 2,250"]
 }
 
 test "a core from a mended ditch marks its missing years, and an unbroken one has no mark" {

@@ -160,6 +160,9 @@ pub fn is_purple(c: TestColor) -> Bool { c.r > c.b > c.g }
 pub fn is_timber(c: TestColor) -> Bool { c.r > 170 and c.r > c.g > c.b > 90 }
 pub fn is_pine(c: TestColor) -> Bool { c.g > c.b and Int(c.b) > Int(c.r) + 20 }
 
+// A glint is paler than the stream that it runs down.
+pub fn is_glint(c: TestColor) -> Bool { c.b > 190 and c.b > c.g > c.r }
+
 // A speck is brighter than the sunniest birch.
 pub fn is_lime(c: TestColor) -> Bool { c.g > 235 and Int(c.g) > Int(c.r) + 20 }
 pub fn is_orange(c: TestColor) -> Bool { c.r > 215 and Int(c.r) > Int(c.g) + 25 }

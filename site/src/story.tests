@@ -303,6 +303,22 @@ test "a ditch that cost the bog no years is mended without sending anyone to loo
   expect not world.story.chapter(world.bog, 100).text.contains("missing years")
 }
 
+// ## Running dry
+
+test "a ditch that has run dry gives way to the drought, and drains again with the rain" {
+  set_time_limit(3m)
+  var world = grown(1500)
+  cut_south(edit world)
+  ditches = copy world.bog.ditches
+  expect titles_over(edit world, 100, rainfall: 0) == ["Drained."]
+  expect titles_over(edit world, 600, rainfall: 0) == ["Drained.", "Drought."]
+  expect world.bog.water.depths.sum() == 0 and world.bog.ditches == ditches
+  expect world.story.chapter(world.bog, 50).title == "Drought."
+  expect world.story.chapter(world.bog, 51).title == "Drained."
+  expect titles_over(edit world, 50) == ["Drained."]
+  expect world.story.chapter(world.bog, 0).title == "Drained."
+}
+
 // ## Checking every line against the bog
 
 // Someone who has watched the bog all along, and doesn't take the guide's word for anything.
