@@ -1,3 +1,4 @@
+import ../story { Story }
 import ./grid { cell_at }
 import ./helpers { aged, count_cells, run, summit }
 
@@ -97,4 +98,38 @@ test "in any year, a full pond gains the rain less what evaporates, and a dry me
   var meadow = Bog { ..Bog(1), year }
   meadow.pass_year(200)
   expect meadow.water.depths.sum() == 0
+}
+
+// Passes a year, and returns whether water reached the bed of a running ditch. Either some is
+// standing there, or the bog is left with less than a twin whose ditches carry nothing off.
+fn wets_ditch(edit bog: Bog, rainfall: Rainfall) -> Bool {
+  var twin = Bog { ..bog, ditches: Ditches() }
+  twin.pass_year(rainfall)
+  bog.pass_year(rainfall)
+  bog.water.depths.sum() < twin.water.depths.sum() or bog.ditches.reaches.any((cell, reach) => {
+    to_bed = max(bog.meadow[cell] - bog.water.floors[cell] - 300_000, 1)
+    reach.is_running() and bog.water.depths[cell] >= to_bed
+  })
+}
+
+// The shorter ditch is all in the shallows, so it's emptied to the ground however much it carries.
+test "in a drought, the guide says that water runs out just while some reaches a ditch" {
+  set_time_limit(3m)
+  var bog = aged(100), answers = Set<Bool>()
+  bog.cut_ditch(vec2(64.5, each([F32(36.5), 50.5])), vec2(64.5, 70.5))
+  if each(false, true) { bog.dam(vec2(64.5, 51.5), 0.6) }
+  for (rainfall, years) in [(50, 20), (0, 300), (10, 20), (51, 1), (0, 20), (30, 20), (0, 40)] {
+    for _ in 0..years {
+      is_wet = wets_ditch(edit bog, rainfall)
+      answers.add(is_wet)
+      chapter = Story().chapter(bog, rainfall)
+      if is_wet or rainfall > 50 {
+        expect chapter is :drained_low | :leaking
+      } else {
+        expect chapter == :parched
+      }
+    }
+  }
+
+  expect answers.size == 2
 }
