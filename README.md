@@ -11,8 +11,6 @@ shows its layers and its water level. It's written in Stet, and needs a browser 
 
 SPEC.md doesn't settle these. Each says what the program does today.
 
-2. **Should a ditch run when there's no water?** With no rain, and the bog dry to its floor, it
-   still glints and the guide says that water is running out. "Drought." could come first then.
 4. **Should a very old bog keep more detail?** A joined layer has one plant and is the same all
    through. So after tens of thousands of years a core can read "Year 5 red moss" where sedge grew,
    and "Mended." can give way to "A raised bog." A spade that cuts into such a layer leaves its dates
@@ -42,10 +40,14 @@ to drag.
 
 ## What the guide says
 
-Whatever the guide says is true of the bog as it stands now, apart from question 2 above. A meadow
-with no wallow, a running ditch, a drought (50% rain or less) and a dam come first, in that order. A
-ditch is one to speak of, running or not, from six cells of it in the wallow, but one cell behind a
-dam is enough for "Dammed."
+Whatever the guide says is true of the bog as it stands now. A meadow with no wallow, a running ditch,
+a drought (50% rain or less) and a dam come first, in that order. A ditch is one to speak of, running
+or not, from six cells of it in the wallow, but one cell behind a dam is enough for "Dammed."
+
+In a drought, while water reaches the bed of no running ditch, they're all drawn empty and "Drought."
+comes before them. They're still open, so they don't heal, and they drain again when water comes back.
+Water reaches a bed if it stands at or above it, or if the ditch carried some off in the last year,
+since a ditch in the shallows is emptied as fast as it fills.
 
 A dam on the grass counts if ditch in the wallow lies still behind it, and that ditch stays dammed
 when the dam and the ditch on the grass grow over first. A ditch that never touches the wallow counts

@@ -123,7 +123,7 @@ fn publish(world: World, painter: Painter) {
 
 fn draw(painter: Painter, world: World) {
   map = @map_canvas else return
-  painter.draw_map(map, world, @pointer.map(at => Brush { at, radius: @tool.radius }))
+  painter.draw_map(map, world, @rainfall, @pointer.map(at => Brush { at, radius: @tool.radius }))
   if @slice_canvas is some(slice) { painter.draw_slice(slice, map, world) }
   if @core_canvas is some(tray) { draw_core(tray, world) }
 }

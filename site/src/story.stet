@@ -3,7 +3,7 @@ import ./rules/bog { Bog }
 import ./rules/core { Core }
 import ./rules/grid { cell_count, meter, millimeter }
 import ./rules/peat { years_per_step }
-import ./rules/weather { Rainfall }
+import ./rules/weather { Rainfall, is_drought }
 
 pub table Chapter | title: Str                  | text: Str {
   meadow          | "A dry meadow."             | "Rain soaks straight through it. Drag to dig a wallow that will hold water."
@@ -60,14 +60,22 @@ spec fn has_buried_ditch(bog: Bog) -> Bool {
   }
 }
 
+// Whether a running ditch has water at or above its bed, or carried some off in the last year.
+spec fn has_wet_ditch(bog: Bog) -> Bool {
+  any cell, reach in bog.ditches.reaches {
+    to_bed = max(bog.meadow[cell] - 300_000 - bog.water.floors[cell], 1)
+    reach.course is not none and (bog.water.depths[cell] >= to_bed or bog.outflows[cell] > 0)
+  }
+}
+
 // The claims are the README's rules, with its own numbers.
 pub fn Story.chapter(self, bog: Bog, rainfall: Rainfall) -> Chapter {
   spec height = bog.height()
   spec has_pool = bog.has_high_pools()
   spec reaches = bog.ditches.reaches
   spec dug = range_list(0, cell_count).count(cell => bog.water.floors[cell] < bog.meadow[cell])
-  spec is_draining =
-    reaches.count((_, reach) => reach.is_in_wallow and reach.course is not none) >= 6
+  spec is_draining = (rainfall > 50 or has_wet_ditch(bog))
+    and reaches.count((_, reach) => reach.is_in_wallow and reach.course is not none) >= 6
   spec is_dammed = reaches.any((_, reach) => reach.is_dammed)
   spec is_left_alone = dug > 0 and not is_draining and rainfall > 50 and not is_dammed
   spec has_room = is_left_alone and (dug >= 700 or @had_high_pools)
@@ -128,6 +136,11 @@ pub fn Story.chapter(self, bog: Bog, rainfall: Rainfall) -> Chapter {
     every cell in 0..cell_count { bog.surface(cell) < bog.meadow[cell] + 2500 * millimeter }
   }
 
+  // With no rain, no water on the map and none lately gone, none is said to be running out.
+  claim if rainfall == 0 and result is :drained | :drained_low | :leaking {
+    any cell in 0..cell_count { bog.water.depths[cell] > 0 or bog.outflows[cell] > 0 }
+  }
+
   var wallow = 0
   for cell in 0..cell_count {
     if bog.is_dug(cell) { wallow += 1 }
@@ -136,7 +149,7 @@ pub fn Story.chapter(self, bog: Bog, rainfall: Rainfall) -> Chapter {
   draining = bog.ditches.reaches.count((_, reach) => reach.is_in_wallow and reach.is_running())
   summit = bog.height()
   if wallow == 0 { return :meadow }
-  if draining >= least_drain {
+  if draining >= least_drain and not bog.are_ditches_dry(rainfall) {
     if bog.ditches.dams.any((cell, _) => bog.is_dug(cell) or bog.ditches.holds_back(cell)) {
       return :leaking
     }
@@ -144,7 +157,7 @@ pub fn Story.chapter(self, bog: Bog, rainfall: Rainfall) -> Chapter {
     return if summit < low_dome_height { :drained_low } else { :drained }
   }
 
-  if rainfall <= 50 { return :parched }
+  if is_drought(rainfall) { return :parched }
   if bog.ditches.reaches.any((_, reach) => reach.is_dammed) { return :mending }
   if wallow < least_wallow and not @had_high_pools { return :cramped }
 

@@ -29,7 +29,8 @@ pub const years_to_mend = 150
 const rim_cells = 4
 
 // `meadow` is the height of the ground before anyone dug it. `gains` has how much each cell's peat
-// grew in the last step, which is negative where it shrank.
+// grew in the last step, which is negative where it shrank. `outflows` has how much water a ditch
+// carried off from each cell in the last year.
 pub type Bog {
   pub readonly year: Size = 0,
   pub readonly meadow: List<Height>,
@@ -38,6 +39,7 @@ pub type Bog {
   pub readonly covers: List<Cover>,
   pub readonly luck: List<F32>,
   pub readonly gains: List<Int> = List.filled(cell_count, 0),
+  pub readonly outflows: List<Int> = List.filled(cell_count, 0),
   pub readonly ditches: Ditches = Ditches(),
 }
   where meadow.size == cell_count
@@ -45,6 +47,7 @@ pub type Bog {
     and covers.size == cell_count
     and luck.size == cell_count
     and gains.size == cell_count
+    and outflows.size == cell_count
   // No peat is dated in the future.
   claim every column in @columns { peat.last_year_in(column.layers) <= @year }
   // The rim is never dug.
@@ -270,9 +273,10 @@ spec fn emptied(bog: Bog, cell: Cell) -> Int {
 
 // Returns how much water the ditches carried off.
 fn Bog.empty_ditches(edit self) -> Int {
-  claim identical(self, Bog { ..old self, water: @water })
+  claim identical(self, Bog { ..old self, water: @water, outflows: @outflows })
   claim identical(@water.floors, old @water.floors)
   claim result == old @water.depths.sum() - @water.depths.sum() and result >= 0
+  claim @outflows.sum() == old @outflows.sum() + result
   claim if not @ditches.reaches.any((_, reach) => reach.is_running()) { result == 0 }
 
   // A running ditch is emptied down to its bed, and no other cell loses any water.
@@ -291,10 +295,25 @@ fn Bog.empty_ditches(edit self) -> Int {
     if not reach.is_running() { continue }
     before = @water.depths[cell]
     @water.drain_to(cell, @meadow[cell] - ditch_fall - @water.floors[cell])
-    carried_off += before - @water.depths[cell]
+    outflow = before - @water.depths[cell]
+    @outflows[cell] += outflow
+    carried_off += outflow
   }
 
   carried_off
+}
+
+// Whether a drought has left no water at the bed of any running ditch. They're still open.
+pub fn Bog.are_ditches_dry(self, rainfall: Rainfall) -> Bool {
+  weather.is_drought(rainfall)
+    and not @ditches.reaches.any((cell, reach) => reach.is_running() and @is_bed_wet(cell))
+}
+
+// In the shallows a ditch is emptied to the ground, so only its outflow shows that water reaches
+// it.
+fn Bog.is_bed_wet(self, cell: Cell) -> Bool {
+  @outflows[cell] > 0
+    or (@water.depths[cell] > 0 and @water.level(cell) >= @meadow[cell] - ditch_fall)
 }
 
 // A still ditch is mended once its moss has nearly reached the top of the water.
@@ -361,7 +380,7 @@ pub fn Bog.pass_year(edit self, rainfall: Rainfall) {
 
   // The land holds just the water that the weather left it, less what ditches carried off.
   claim @water.depths.sum() == all_weathered(old self, rain) - carried_off()
-  claim carried_off() >= 0
+  claim carried_off() >= 0 and carried_off() == @outflows.sum()
   claim if not old @ditches.reaches.any((_, reach) => reach.is_running()) { carried_off() == 0 }
 
   // So it never gains any in a year without rain.
@@ -393,10 +412,10 @@ pub fn Bog.pass_year(edit self, rainfall: Rainfall) {
 }
 
 fn Bog.rain(edit self, amount: Height) {
-  claim identical(self, Bog { ..old self, water: @water })
+  claim identical(self, Bog { ..old self, water: @water, outflows: @outflows })
   claim identical(@water.floors, old @water.floors)
   claim @water.depths.sum() == all_weathered(old self, amount) - carried_off()
-  claim carried_off() >= 0
+  claim carried_off() >= 0 and carried_off() == @outflows.sum()
   claim if not @ditches.reaches.any((_, reach) => reach.is_running()) { carried_off() == 0 }
 
   var resistances: List<Resistance> = List.filled(cell_count, meadow_resistance)
@@ -410,6 +429,7 @@ fn Bog.rain(edit self, amount: Height) {
   }
 
   for cell, _ in @ditches.dams { resistances[cell] = dam_resistance }
+  @outflows.fill(0)
   for _ in 0..flows_per_year {
     @water.flow(resistances)
     _ = @empty_ditches()

@@ -10,6 +10,8 @@ pub const evaporation = 4 * millimeter
 // The visitor's choice of climate, as a percentage of the usual rain.
 pub type Rainfall = Int where 0 <= it <= 200
 
+pub fn is_drought(rainfall: Rainfall) -> Bool { rainfall <= 50 }
+
 // How wet a year is, from 0 to 1.
 pub fn wetness(year: Size) -> F32 { noise(vec2(F32(year % 1_000_000) / 90, 3.5)) }
 

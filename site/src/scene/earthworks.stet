@@ -18,21 +18,22 @@ const foam = srgb(0xd9f1ff)
 const timber = srgb(0xe6c48a)
 
 // `healing` runs from 0 to 1 as a still reach grows over.
-data Trench { from: Vec2, to: Vec2, is_running: Bool, course: F32, healing: F32 }
+data Trench { from: Vec2, to: Vec2, is_running: Bool, is_dry: Bool, course: F32, healing: F32 }
 
-fn trench_of(reach: Reach) -> Trench {
+fn trench_of(reach: Reach, are_dry: Bool) -> Trench {
   Trench {
     from: reach.at - reach.along * 0.7,
     to: reach.at + reach.along * 0.7,
     is_running: reach.is_running(),
+    is_dry: reach.is_running() and are_dry,
     course: F32(reach.course else 0),
     healing: saturate(F32(reach.idle_years) / F32(years_to_mend)),
   }
 }
 
 // All the banks are drawn before any of the water, so that reaches join without a seam.
-pub fn draw_on_map(edit pass: RenderPass, ditches: Ditches, land: Land, view: View) {
-  trenches = gpu.Buffer.of(ditches.reaches.values().map(trench_of))
+pub fn draw_on_map(edit pass: RenderPass, ditches: Ditches, are_dry: Bool, land: Land, view: View) {
+  trenches = gpu.Buffer.of(ditches.reaches.values().map(reach => trench_of(reach, are_dry)))
   pass.draw_quads(
     trenches,
     :alpha,
@@ -68,9 +69,10 @@ fn Trench.bank_at(self, at: Vec2, land: Land, view: View) -> Rgba {
   color.with_alpha(coverage(distance - 1.1 + @healing * 0.3, view.pixel_size))
 }
 
-// Glints run down an open ditch. A dammed one brims, and then moss closes in from its sides.
+// Glints run down an open ditch, unless it's dry. A dammed one brims, and then moss closes in from
+// its sides.
 fn Trench.water_at(self, at: Vec2, land: Land, view: View) -> Rgba {
-  if @is_drowned(at, land) { return transparent }
+  if @is_dry or @is_drowned(at, land) { return transparent }
   distance = distance_to_segment(at, @from, @to) + noise(at * 2) * 0.15
   glint = smoothstep(0.3, 1, sin(@course * 0.9 + view.time * 7)) * noise(at * 3 + view.time * 2)
   color = if @is_running { stream.mix(foam, glint) } else { palette.shallows * 1.2 }

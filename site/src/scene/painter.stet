@@ -2,6 +2,7 @@
 import browser
 import graphics { Frame }
 import shading { Camera2d, Vec2, black, vec2 }
+import ../rules/weather { Rainfall }
 import ../world { World }
 import ./cranes
 import ./earthworks
@@ -64,13 +65,20 @@ fn view_of(frame: Frame, camera: Camera2d, world: World) -> View {
   }
 }
 
-pub fn Painter.draw_map(self, canvas: HTMLCanvasElement, world: World, brush: Brush?) {
+pub fn Painter.draw_map(
+  self,
+  canvas: HTMLCanvasElement,
+  world: World,
+  rainfall: Rainfall,
+  brush: Brush?,
+) {
+  are_ditches_dry = world.bog.are_ditches_dry(rainfall)
   frame = start_frame(canvas)
   view = view_of(frame, map_camera(size_of(canvas)), world)
   frame.render_to_screen(black, (edit pass) => {
     pass.camera = view.camera
     pass.fill(pixel => ground.color_at(pixel.position_2d(), @land, view))
-    earthworks.draw_on_map(edit pass, world.bog.ditches, @land, view)
+    earthworks.draw_on_map(edit pass, world.bog.ditches, are_ditches_dry, @land, view)
     @woods.draw_on_map(edit pass, view)
     cranes.draw(edit pass, view)
     rain.draw_on_map(edit pass, view)
