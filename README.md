@@ -4,8 +4,8 @@ A muddy hollow fills with rain, closes over with sedge, and grows into a dome of
 its own water, ringed with pools and red hummocks. You watch it from above, and in a slice that
 shows its layers and its water level. It's written in Stet, and needs a browser that has WebGPU.
 
-    stet run     # serves it at http://127.0.0.1:8080
-    stet test    # takes a few minutes, since the page is drawn on a software GPU
+    stet run               # serves it at http://127.0.0.1:8080
+    stet test --scripts    # takes a few minutes, since the page is drawn on a software GPU
 
 ## Questions for the owner
 
@@ -126,8 +126,9 @@ The proofs stop at the values that are handed to the page and the GPU. These are
 - That a core's dates name their plants, keep clear of its mark and stay in order with it, on a phone
   too.
 - Everything on the screen. The page's tests read its text and its chart, and look in its pictures
-  for mud, pools, moss, heather, layers, the water level, ditches, dams, cores, pines, rain, specks
-  and cranes.
+  for mud, pools, moss, heather, layers, the water level, ditches and their glints, dams, cores,
+  pines, rain, specks and cranes. test/focus-ring.py, which needs Python, looks in screenshots for
+  the gold ring that shows the map's focus.
 
 It's a toy, and not a forecast. Peat grows several times faster here than in a real bog, the slice
 stretches heights, and the trees and cranes are scenery that holds no carbon. A cell keeps at most
