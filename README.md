@@ -7,17 +7,6 @@ shows its layers and its water level. It's written in Stet, and needs a browser 
     stet run               # serves it at http://127.0.0.1:8080
     stet test --scripts    # takes a few minutes, since the page is drawn on a software GPU
 
-## Questions for the owner
-
-SPEC.md doesn't settle these. Each says what the program does today.
-
-4. **Should a very old bog keep more detail?** A joined layer has one plant and is the same all
-   through. So after tens of thousands of years a core can read "Year 5 red moss" where sedge grew,
-   and "Mended." can give way to "A raised bog." A spade that cuts into such a layer leaves its dates
-   and its mark as they were. A cell could keep more layers, or the tray could show spans of years.
-5. **Should a bog be kept?** A reload loses it, and "New hollow" and "Dig your own" don't ask first.
-   That suits a kiosk, but the page could save it, or ask.
-
 ## What you can do
 
 - **Run centuries of rain.** A dome takes about a minute. You can pause, hurry, or change the rain.
@@ -101,6 +90,8 @@ that the program never stops on an overflow or a bad index, which are checked at
   "The high pools have gone.", "Mended.", "A small wallow." and the lines that come first exactly
   when their rules hold. Its measures of the summit and the high pools, its memory of both, and the
   peat that a step gained are proved too. It goes by the ditches' own marks for running and dammed.
+  Which dams on the grass hold ditch back is only tested. So is which cells the ditches carried water
+  from, though the total is proved.
   It sends you to look for missing years only if a core from a scar has a mark, but that it does so
   when it should is only tested.
 - **A core marks its longest gap of a century or more, and the uppermost of equals.** That leaves out
@@ -130,10 +121,18 @@ The proofs stop at the values that are handed to the page and the GPU. These are
   pines, rain, specks and cranes. test/focus-ring.py, which needs Python, looks in screenshots for
   the gold ring that shows the map's focus.
 
+## Limits
+
 It's a toy, and not a forecast. Peat grows several times faster here than in a real bog, the slice
-stretches heights, and the trees and cranes are scenery that holds no carbon. A cell keeps at most
-64 layers, and then joins its two thinnest neighbors. A gap between them is remembered, and marked at
-the middle of the joined layer. It has been run only on a software GPU.
+stretches heights, and the trees and cranes are scenery that holds no carbon. It has been run only
+on a software GPU.
+
+- **Very old layers lose detail.** A cell keeps at most 64, and then joins its two thinnest neighbors.
+  A gap between them is remembered, and marked at the middle of the joined layer. That layer has one
+  plant and is the same all through. So after tens of thousands of years a core can read "Year 5 red
+  moss" where sedge grew, and "Mended." can give way to "A raised bog." A spade that cuts into such a
+  layer leaves its dates and its mark as they were.
+- **A bog isn't saved.** A reload loses it, and "New hollow" and "Dig your own" don't ask first.
 
 ## The code
 
