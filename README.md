@@ -36,7 +36,8 @@ or not, from six cells of it in the wallow, but one cell behind a dam is enough 
 In a drought, while water reaches the bed of no running ditch, they're all drawn empty and "Drought."
 comes before them. They're still open, so they don't heal, and they drain again when water comes back.
 Water reaches a bed if it stands at or above it, or if the ditch carried some off in the last year,
-since a ditch in the shallows is emptied as fast as it fills.
+since a ditch in the shallows is emptied as fast as it fills. Above 50% rain an open ditch glints and
+is said to drain, even before the water has come back.
 
 A dam on the grass counts if ditch in the wallow lies still behind it, and that ditch stays dammed
 when the dam and the ditch on the grass grow over first. A ditch that never touches the wallow counts
