@@ -23,9 +23,34 @@ shows its layers and its water level. It's written in Stet, and needs a browser 
 - **Dig.** Widen the hollow, cut a lake in the peat, or start from a bare meadow. A wider wallow
   grows a higher dome. A spade takes only the water that was in the peat that it cuts. The deepest
   spots strike groundwater, whatever the rain.
+- **Key.** This shows and hides the key to the colors, which takes the cores' place without losing
+  them. Pulling a core puts it away, and starting over brings it back.
 
 With the map in focus, the arrow keys move the pointer and Enter or Space uses the tool. Hold either
 to drag.
+
+## What the ditch cost, and what the dams saved
+
+Your bog is compared with two others, which aren't on the map. The guide doesn't speak of them.
+
+- **Never ditched** appears with the first ditch, wherever it's cut. It's the bog that you'd have had
+  by doing everything the same, but never using Ditch or Dam.
+- **Never dammed** appears with the first dam that's really built. It's the bog that you'd have had by
+  never using Dam. It gets every later ditch, carried on as its own ground requires.
+
+All three get the same rain and the same digging, and stand in the same year. A comparison stays until
+you start over.
+
+- **The panel** says how much more or less your bog stores than each, going by the whole tonnes that
+  each one's panel would show. It follows a stroke at once.
+- **The chart** has a named line for each bog, from the year when it appeared until now, on one scale.
+  It marks each year when a ditch was cut or a dam was built, so a slow drag on a running clock leaves
+  a row of marks. Marks that would fall on the same spot are drawn once. A screen reader gets the span
+  of years and each bog's tonnes.
+- **The slice** shows the never ditched surface as a dashed line, and makes room for the taller dome.
+- **Core** pulls a second core from the same cell of the never ditched bog. The two stand to one scale
+  with their feet level, and stay as they were pulled. The dates and the mark belong to yours. A core
+  that was pulled before the first ditch stays single.
 
 ## What the guide says
 
