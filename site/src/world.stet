@@ -1,5 +1,6 @@
 // The exhibit: a bog, the clock that runs it, and what the visitor does to it. Nothing here draws.
 import shading { Vec2, exp, mix, saturate }
+import ./comparison { Comparison }
 import ./rules/bog { Bog }
 import ./rules/carbon { History, Ledger }
 import ./rules/core { Core }
@@ -38,6 +39,7 @@ const most_years_per_frame = 10.0
 // raining, from 0 to 1.
 pub type World {
   pub readonly bog: Bog,
+  pub readonly never_ditched: Comparison? = none,
   pub readonly revision: Int = 0,
   pub readonly history: History = History(),
   pub readonly story: Story = Story(),
@@ -88,6 +90,7 @@ fn World.pass_year(edit self, rainfall: Rainfall) {
   claim @story.had_high_pools == (old @story.had_high_pools or @bog.has_high_pools())
 
   @bog.pass_year(rainfall)
+  if edit @never_ditched is some(other) { other.pass_year(rainfall) }
   @story.follow(@bog)
   if @bog.year % years_per_step == 0 {
     @history.note(@bog.year, @ledger().stored)
@@ -162,11 +165,21 @@ fn World.work(edit self, edit stroke: Stroke, place: Vec2) {
   }
 
   match stroke.tool {
-    :dig => @bog.dig(place, stroke.tool.radius)
-    :ditch => @bog.cut_ditch(stroke.last, place)
+    :dig => @dig(place)
+    :ditch => @cut_ditch(stroke.last, place)
     :dam => @bog.dam(place, stroke.tool.radius)
     :core => @core = Core.pull(@bog, cell)
   }
 
   stroke.last = place
+}
+
+fn World.dig(edit self, place: Vec2) {
+  @bog.dig(place, Tool.dig.radius)
+  if edit @never_ditched is some(other) { other.dig(place, Tool.dig.radius) }
+}
+
+fn World.cut_ditch(edit self, from: Vec2, to: Vec2) {
+  if @never_ditched is none { @never_ditched = Comparison(@bog) }
+  @bog.cut_ditch(from, to)
 }

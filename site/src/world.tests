@@ -230,3 +230,36 @@ test "whatever a visitor does, just the ditches that lead out of the wallow run"
     expect running.map(cell => Int(cell)).sorted() == cells_that_should_run(world.bog)
   }
 }
+
+// ## Comparing
+
+// The slow model of a comparison is a whole world, whose visitor takes a core in place of using
+// these tools.
+fn without(tools: [Tool], move: Move) -> Move {
+  match move {
+    :press(tool, x, y) if tools.has(tool) => :press(:core, x, y)
+    else => move
+  }
+}
+
+test "a comparison is the bog that the same moves make without its tools" (moves: [Move; 8]) {
+  set_time_limit(5m)
+  var world = World(aged(10))
+  var unditched = copy world, has_ditched = false
+  for move in moves {
+    make(edit world, move)
+    make(edit unditched, without([:ditch, :dam], move))
+    has_ditched = has_ditched or not world.bog.ditches.reaches.is_empty()
+    expect (world.never_ditched is not none) == has_ditched
+    expect (world.never_ditched?.bog else world.bog) == unditched.bog
+  }
+}
+
+test "a comparison outlasts the ditch that began it, and goes on starting over" {
+  var world = World(aged(10))
+  use_tool(edit world, :ditch, vec2(2.5, 1.5), vec2(12.5, 1.5))
+  _ = titles_over(edit world, 160)
+  expect world.bog.ditches.reaches.is_empty() and world.never_ditched?.bog.year == 170
+  world.start_over(Bog(2))
+  expect world.never_ditched is none
+}
