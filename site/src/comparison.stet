@@ -12,3 +12,5 @@ pub fn Comparison.new(take bog: Bog) -> Comparison { Comparison { bog } }
 pub fn Comparison.pass_year(edit self, rainfall: Rainfall) { @bog.pass_year(rainfall) }
 
 pub fn Comparison.dig(edit self, place: Vec2, radius: F32) { @bog.dig(place, radius) }
+
+pub fn Comparison.cut_ditch(edit self, from: Vec2, to: Vec2) { @bog.cut_ditch(from, to) }

@@ -40,6 +40,7 @@ const most_years_per_frame = 10.0
 pub type World {
   pub readonly bog: Bog,
   pub readonly never_ditched: Comparison? = none,
+  pub readonly never_dammed: Comparison? = none,
   pub readonly revision: Int = 0,
   pub readonly history: History = History(),
   pub readonly story: Story = Story(),
@@ -91,6 +92,7 @@ fn World.pass_year(edit self, rainfall: Rainfall) {
 
   @bog.pass_year(rainfall)
   if edit @never_ditched is some(other) { other.pass_year(rainfall) }
+  if edit @never_dammed is some(other) { other.pass_year(rainfall) }
   @story.follow(@bog)
   if @bog.year % years_per_step == 0 {
     @history.note(@bog.year, @ledger().stored)
@@ -141,11 +143,9 @@ fn World.drag(edit self, place: Vec2) {
   @stroke = stroke
 }
 
-// A ditch with no way out would only fill up, so it's carried on to the nearest dry ground.
 fn World.lift(edit self) {
   stroke = @stroke.take() else return
-  if stroke.tool != :ditch or @bog.has_outfall(stroke.last) { return }
-  @bog.cut_ditch(stroke.last, @bog.nearest_outfall(stroke.last))
+  if stroke.tool == :ditch { @carry_ditch_on(stroke.last) }
 }
 
 fn World.work_toward(edit self, edit stroke: Stroke, place: Vec2) {
@@ -167,7 +167,7 @@ fn World.work(edit self, edit stroke: Stroke, place: Vec2) {
   match stroke.tool {
     :dig => @dig(place)
     :ditch => @cut_ditch(stroke.last, place)
-    :dam => @bog.dam(place, stroke.tool.radius)
+    :dam => @dam(place)
     :core => @core = Core.pull(@bog, cell)
   }
 
@@ -177,9 +177,29 @@ fn World.work(edit self, edit stroke: Stroke, place: Vec2) {
 fn World.dig(edit self, place: Vec2) {
   @bog.dig(place, Tool.dig.radius)
   if edit @never_ditched is some(other) { other.dig(place, Tool.dig.radius) }
+  if edit @never_dammed is some(other) { other.dig(place, Tool.dig.radius) }
 }
 
 fn World.cut_ditch(edit self, from: Vec2, to: Vec2) {
+  @cut_own_ditch(from, to)
+  if edit @never_dammed is some(other) { other.cut_ditch(from, to) }
+}
+
+// Each bog has its own ways out, and its own dry ground.
+fn World.carry_ditch_on(edit self, end: Vec2) {
+  if @bog.outfall_needed(end) is some(outfall) { @cut_own_ditch(end, outfall) }
+  if edit @never_dammed is some(other) {
+    if other.bog.outfall_needed(end) is some(outfall) { other.cut_ditch(end, outfall) }
+  }
+}
+
+fn World.cut_own_ditch(edit self, from: Vec2, to: Vec2) {
   if @never_ditched is none { @never_ditched = Comparison(@bog) }
   @bog.cut_ditch(from, to)
+}
+
+fn World.dam(edit self, place: Vec2) {
+  if not @bog.ditches.has_room_for_dam(place, Tool.dam.radius) { return }
+  if @never_dammed is none { @never_dammed = Comparison(@bog) }
+  @bog.dam(place, Tool.dam.radius)
 }

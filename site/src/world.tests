@@ -242,24 +242,70 @@ fn without(tools: [Tool], move: Move) -> Move {
   }
 }
 
-test "a comparison is the bog that the same moves make without its tools" (moves: [Move; 8]) {
-  set_time_limit(5m)
-  var world = World(aged(10))
-  var unditched = copy world, has_ditched = false
+// Makes the moves, and checks after each that both comparisons are what the model says.
+fn expect_true_comparisons(take start: World, moves: [Move]) -> World {
+  var world = start
+  var unditched = copy world, undammed = copy world, has_ditched = false, has_dammed = false
   for move in moves {
     make(edit world, move)
     make(edit unditched, without([:ditch, :dam], move))
+    make(edit undammed, without([:dam], move))
     has_ditched = has_ditched or not world.bog.ditches.reaches.is_empty()
+    has_dammed = has_dammed or not world.bog.ditches.dams.is_empty()
     expect (world.never_ditched is not none) == has_ditched
+    expect (world.never_dammed is not none) == has_dammed
     expect (world.never_ditched?.bog else world.bog) == unditched.bog
+    expect (world.never_dammed?.bog else world.bog) == undammed.bog
+  }
+
+  world
+}
+
+test "a comparison is the bog that the same moves make without its tools" (moves: [Move; 8]) {
+  set_time_limit(5m)
+  _ = expect_true_comparisons(World(aged(10)), moves)
+}
+
+// These cut a ditch from the middle to the south, and dam it near its top.
+const ditch_and_dam: List<Move> = [
+  :press(:ditch, 124, 133), :drag(124, 173), :lift, :wait(100), :press(:dam, 124, 160), :lift,
+]
+
+test "that still holds once there's a dam, whatever comes next" (moves: [Move; 8]) {
+  set_time_limit(5m)
+  world = expect_true_comparisons(World(aged(10)), ditch_and_dam + moves)
+  expect world.never_dammed is not none
+}
+
+test "a ditch that joins a dammed one is carried on, but not where that one still runs" {
+  branch: List<Move> = [:press(:ditch, 140, 136), :drag(122, 136), :lift, :wait(100)]
+  world = expect_true_comparisons(World(aged(10)), ditch_and_dam + branch)
+  other = world.never_dammed else panic("a dam was built")
+  expect other.bog.ditches.reaches.size + 15 < world.bog.ditches.reaches.size
+}
+
+test "Dam is passed over just where it would have changed nothing" (
+  moves: [Move; 6],
+  clicks: [(u8, u8); 6],
+) {
+  set_time_limit(5m)
+  var world = World(aged(10))
+  for move in ditch_and_dam + moves { make(edit world, move) }
+  var bog = copy world.bog
+  for (x, y) in clicks {
+    place = place_at(115 + x % 20, 125 + y % 100)
+    (before, has_room) = (copy bog.ditches, bog.ditches.has_room_for_dam(place, Tool.dam.radius))
+    bog.dam(place, Tool.dam.radius)
+    expect if has_room { bog.ditches.dams.size > before.dams.size } else { bog.ditches == before }
   }
 }
 
-test "a comparison outlasts the ditch that began it, and goes on starting over" {
+test "the comparisons outlast the ditch and the dam that began them, and go on starting over" {
   var world = World(aged(10))
-  use_tool(edit world, :ditch, vec2(2.5, 1.5), vec2(12.5, 1.5))
+  for tool in [Tool.ditch, :dam] { use_tool(edit world, tool, vec2(2.5, 1.5), vec2(12.5, 1.5)) }
   _ = titles_over(edit world, 160)
-  expect world.bog.ditches.reaches.is_empty() and world.never_ditched?.bog.year == 170
+  expect world.bog.ditches.reaches.is_empty() and world.bog.ditches.dams.is_empty()
+  expect world.never_ditched?.bog.year == 170 and world.never_dammed?.bog.year == 170
   world.start_over(Bog(2))
-  expect world.never_ditched is none
+  expect world.never_ditched is none and world.never_dammed is none
 }

@@ -238,6 +238,12 @@ pub fn Bog.cut_ditch(edit self, from: Vec2, to: Vec2) {
   }
 }
 
+// A ditch with no way out would only fill up, so it's carried on to the nearest dry ground. This is
+// where one that ends here has to go, if anywhere.
+pub fn Bog.outfall_needed(self, end: Vec2) -> Vec2? {
+  if @has_outfall(end) { none } else { @nearest_outfall(end) }
+}
+
 // The middle of the nearest cell where a ditch's water could soak away. A bog that fills the map
 // leaves no dry ground, but its rim is never dug, and so still leaks.
 pub fn Bog.nearest_outfall(self, place: Vec2) -> Vec2 {

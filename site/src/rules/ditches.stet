@@ -75,6 +75,16 @@ pub fn Ditches.cut(edit self, from: Vec2, to: Vec2, is_in_wallow: fn(Cell) -> Bo
   @trace_water()
 }
 
+// Whether damming here would build anything.
+pub fn Ditches.has_room_for_dam(self, place: Vec2, radius: F32) -> Bool {
+  @leak_within(place, radius / 2) is not none
+    or @reaches.any((_, reach) => (reach.at - place).length() < radius and not @is_near_dam(reach))
+}
+
+fn Ditches.is_near_dam(self, reach: Reach) -> Bool {
+  @dams.any((_, dam) => (dam.at - reach.at).length() < dam_spacing)
+}
+
 // Dams whatever ditch lies within `radius`, starting with the nearest.
 pub fn Ditches.dam(edit self, place: Vec2, radius: F32) {
   claim @are_dams_tight() and identical(@scars, old @scars)
@@ -86,7 +96,7 @@ pub fn Ditches.dam(edit self, place: Vec2, radius: F32) {
 
   nearby = @reaches.values().filter(reach => (reach.at - place).length() < radius)
   for reach in nearby.sorted_by(reach => ((reach.at - place).length() * 100).to_int_clamped()) {
-    if @dams.any((_, dam) => (dam.at - reach.at).length() < dam_spacing) { continue }
+    if @is_near_dam(reach) { continue }
     @build_dam(reach)
   }
 
