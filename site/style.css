@@ -65,6 +65,9 @@ h2 small { font: 0.85rem var(--font-sans); color: var(--muted-foreground); }
 .stored dd::before { content: "="; }
 .released dd { color: #ff9f57; }
 .released dd::before { content: "+"; }
+.verdict { font-size: 0.9rem; line-height: 1.3; font-variant-numeric: tabular-nums; color: var(--line); }
+.never_ditched { --line: var(--cream); }
+.never_dammed { --line: #f0a0c0; }
 .carbon svg { display: block; width: 100%; height: 2.8rem; border-bottom: 1px solid #55483b; fill: #b9dd6b38; stroke: #b9dd6b; }
 
 .core { display: flex; flex: 1; flex-direction: column; min-height: 15rem; }

@@ -3,7 +3,7 @@ import ./helpers {
   is_blue, is_brown, is_green, is_pale, core_color, is_yellow, stroke, is_water_line, is_lime,
   is_orange, slice_colors, is_pine, tonnes, is_purple, is_timber, is_red, slice_color, look,
   map_color, map_colors, open_exhibit, run_for, is_tray_tidy, charted_tonnes, drag_by_keys,
-  is_glint,
+  is_glint, verdicts,
 }
 
 with test_tabs
@@ -322,6 +322,28 @@ test "the chart follows the carbon that's stored, down as well as up" {
   for k, figure in stored {
     expect F64(figure) - 5.0 < charted[k * 10] < F64(figure) + 5.0
   }
+}
+
+test "the panel's comparisons follow each stroke while the clock is paused" {
+  set_time_limit(20m)
+  tab = open_exhibit()
+  run_for(tab, 100)
+  expect verdicts(tab) == []
+  before = tonnes(tab)[1]
+  tab.click("Ditch")
+  stroke(tab, [(64.5, 36.5), (64.5, 50.5)])
+  cost = "Stores {before - tonnes(tab)[1]} less than if never ditched"
+  expect verdicts(tab) == [cost]
+  tab.click("Dam")
+  stroke(tab, [(64.5, 34.5), (64.5, 68.5)])
+  expect verdicts(tab) == [cost, "Stores the same as if never dammed"]
+  run_for(tab, 400)
+  expect tonnes(tab)[1] == 6054
+  expect verdicts(tab)
+    == ["Stores 4 more than if never ditched", "Stores 986 more than if never dammed"]
+  tab.click("Dig your own")
+  wait(200ms)
+  expect verdicts(tab) == []
 }
 
 test "pines stand in the corners, and the meadow is open" {

@@ -1,5 +1,7 @@
 // The carbon account, and a chart of what the peat has stored.
+import ./comparison { Account }
 import ./exhibit
+import ./rules/carbon { Ledger }
 
 const chart_width = 280.0
 const chart_height = 44.0
@@ -27,6 +29,13 @@ expect outline([0, 3_000_000_000], 500) == [(0.0, 44.0), (140.0, 1.0), (140.0, 4
 expect outline([0, 8_000_000_000, 4_000_000_000], 1000)
   == [(0.0, 44.0), (140.0, 1.0), (280.0, 22.5), (280.0, 44.0)]
 
+fn verdict(yours: Ledger, other: Account) -> Text {
+  (tonnes, name) = (yours.tonnes_over(other.ledger), other.version.label.lower_ascii())
+  if tonnes == 0 { return "Stores the same as if {name}" }
+  direction = if tonnes > 0 { "more" } else { "less" }
+  "Stores {tonnes.abs().with_commas()} {direction} than if {name}"
+}
+
 pub view CarbonPanel() {
   live tonnes = exhibit.ledger.in_tonnes()
   live points = outline(exhibit.history.readings, exhibit.history.interval)
@@ -38,6 +47,11 @@ pub view CarbonPanel() {
       <div class="stored"><dt>"stored"</dt><dd>{@tonnes.stored.with_commas()}</dd></div>
       <div class="released"><dt>"released"</dt><dd>{@tonnes.released.with_commas()}</dd></div>
     </dl>
+    for account in exhibit.accounts {
+      if account.version != :yours {
+        <p class="verdict {account.version.name}">{verdict(exhibit.ledger, account)}</p>
+      }
+    }
     <svg
       viewBox="0 0 {chart_width} {chart_height}"
       preserveAspectRatio="none"

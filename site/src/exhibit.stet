@@ -2,6 +2,7 @@
 import browser
 import gpu
 import shading { Vec2 }
+import ./comparison { Account }
 import ./rules/bog { Bog }
 import ./rules/carbon { History, Ledger }
 import ./rules/core { Core }
@@ -24,6 +25,7 @@ pub var year = 0
 pub var gauge = Gauge.for_summit(0)
 pub var chapter = Chapter.pond
 pub var ledger = Ledger()
+pub var accounts: List<Account> = []
 pub var history = History()
 pub var latest_core: Core? = none
 
@@ -118,6 +120,7 @@ fn take_input(edit world: World) {
 
 fn publish(world: World, painter: Painter) {
   (@ledger, @history, @gauge) = (world.ledger(), world.history, painter.gauge())
+  @accounts = world.accounts()
   if @latest_core != world.core { @latest_core = world.core }
 }
 

@@ -1,5 +1,5 @@
 // Steps and questions for the tests that play with a world, or open the page.
-import shading { Vec2 }
+import shading { Vec2, vec2 }
 import test_tabs { BrowserTab, TestColor, css, open_blank_tab, wait }
 import ./rules/bog { Bog }
 import ./rules/weather { Rainfall }
@@ -7,6 +7,18 @@ import ./world { Tool, Touch, World }
 
 pub fn use_tool(edit world: World, tool: Tool, from: Vec2, to: Vec2) {
   for touch in [Touch.press(tool, from), :drag(to), :lift] { world.touch(touch) }
+}
+
+pub fn cut_south(edit world: World) {
+  use_tool(edit world, :ditch, vec2(64.5, 36.5), vec2(64.5, 50.5))
+}
+
+pub fn drag_south(edit world: World, tool: Tool) {
+  use_tool(edit world, tool, vec2(64.5, 34.5), vec2(64.5, 68.5))
+}
+
+pub fn run_until(edit world: World, year: Int, rainfall: Rainfall = 100) {
+  while world.bog.year < year { world.advance(0.01, :fast, rainfall) }
 }
 
 // Runs the world on, and returns the title of each chapter that the guide tells meanwhile.
@@ -24,7 +36,7 @@ pub fn titles_over(edit world: World, years: Int, rainfall: Rainfall = 100) -> L
 // The opening hollow, after this many years of the usual rain.
 pub fn grown(years: Int) -> World {
   var world = World(Bog.with_hollow(1))
-  for _ in 0..years { world.advance(0.01, :fast, 100) }
+  run_until(edit world, years)
   world
 }
 
@@ -60,6 +72,9 @@ pub fn look(tab: BrowserTab) {
 pub fn tonnes(tab: BrowserTab) -> List<Int> {
   tab.texts(css(".carbon dd")).filter_map(figure => figure.replace(",", "").to_int())
 }
+
+// The panel's lines on the comparisons.
+pub fn verdicts(tab: BrowserTab) -> List<Text> { tab.texts(css(".verdict")) }
 
 // The height of each point of the chart's line, in tonnes while the chart is 3,000 t high.
 pub fn charted_tonnes(tab: BrowserTab) -> List<F64> {

@@ -1,6 +1,6 @@
 import random
 import shading { Vec2, vec2 }
-import ./helpers as visitor { grown, titles_over, use_tool }
+import ./helpers as visitor { grown, titles_over, use_tool, cut_south, drag_south }
 import ./rules/core { Core }
 import ./rules/grid { Cell }
 import ./rules/helpers { count_cells, run }
@@ -116,14 +116,6 @@ test "the guide says that rain can bring back what's lost" {
 }
 
 // ## Mending
-
-fn cut_south(edit world: World) {
-  use_tool(edit world, :ditch, vec2(64.5, 36.5), vec2(64.5, 50.5))
-}
-
-fn drag_south(edit world: World, tool: Tool) {
-  use_tool(edit world, tool, vec2(64.5, 34.5), vec2(64.5, 68.5))
-}
 
 test "a ditch and a dam on the grass leave the story as it would have been" {
   set_time_limit(3m)

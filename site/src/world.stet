@@ -1,6 +1,6 @@
 // The exhibit: a bog, the clock that runs it, and what the visitor does to it. Nothing here draws.
 import shading { Vec2, exp, mix, saturate }
-import ./comparison { Comparison }
+import ./comparison { Account, Comparison }
 import ./rules/bog { Bog }
 import ./rules/carbon { History, Ledger }
 import ./rules/core { Core }
@@ -113,6 +113,14 @@ pub fn World.ledger(self) -> Ledger {
   claim result.taken == @bog.columns.sum(column => column.taken)
 
   Ledger.of(@bog.columns)
+}
+
+// The visitor's own comes first.
+pub fn World.accounts(self) -> List<Account> {
+  var accounts: List<Account> = [Account { version: :yours, ledger: @ledger() }]
+  if @never_ditched is some(other) { accounts.push(other.account(:never_ditched)) }
+  if @never_dammed is some(other) { accounts.push(other.account(:never_dammed)) }
+  accounts
 }
 
 // The seconds since the core was pulled up.

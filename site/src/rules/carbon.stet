@@ -39,6 +39,13 @@ pub fn Ledger.in_tonnes(self) -> Ledger {
   Ledger { taken, stored, released: taken - stored }
 }
 
+// How many more whole tonnes this one's panel shows as stored than the other's would.
+pub fn Ledger.tonnes_over(self, other: Ledger) -> Int {
+  claim result == @stored / 1_000_000 - other.stored / 1_000_000
+
+  @in_tonnes().stored - other.in_tonnes().stored
+}
+
 const most_readings = 240
 
 // What was stored in the year 0, and every `interval` years since. When there are too many
