@@ -10,7 +10,7 @@ fn storing(grams: Size) -> Ledger {
 }
 
 test "the figure is the difference between whole tonnes, however few grams part them" {
-  other = Account { version: :never_dammed, ledger: storing(2_000_000) }
+  other = Account { version: :never_dammed, ledger: storing(2_000_000), line: [] }
   expect verdict(storing(1_999_999), other) == "Stores 1 less than if never dammed"
   expect verdict(storing(2_999_999), other) == "Stores the same as if never dammed"
 }

@@ -1,7 +1,8 @@
 // A bog that the visitor might have had, which isn't on the map.
 import shading { Vec2 }
 import ./rules/bog { Bog }
-import ./rules/carbon { Ledger }
+import ./rules/carbon { History, Ledger, Reading }
+import ./rules/peat { years_per_step }
 import ./rules/weather { Rainfall }
 
 pub table Version | label: Str {
@@ -10,20 +11,35 @@ pub table Version | label: Str {
   never_dammed    | "Never dammed"
 }
 
-// What the panel knows of one bog's carbon.
-pub data Account { key version: Version, ledger: Ledger }
+// What the panel knows of one bog's carbon. Its line runs from when the bog appeared until now.
+pub data Account { key version: Version, ledger: Ledger, line: List<Reading> }
 
-// It starts as a copy of the visitor's bog, just before the tool that it does without first changes
-// that.
-pub type Comparison { pub readonly bog: Bog }
-
-pub fn Comparison.new(take bog: Bog) -> Comparison { Comparison { bog } }
-
-pub fn Comparison.account(self, version: Version) -> Account {
-  Account { version, ledger: Ledger.of(@bog.columns) }
+pub fn account_of(version: Version, bog: Bog, history: History, first: Reading) -> Account {
+  ledger = Ledger.of(bog.columns)
+  Account {
+    version,
+    ledger,
+    line: history.line(first, Reading { year: bog.year, stored: ledger.stored }),
+  }
 }
 
-pub fn Comparison.pass_year(edit self, rainfall: Rainfall) { @bog.pass_year(rainfall) }
+// It starts as a copy of the visitor's bog and its history, just before the tool that it does
+// without first changes that. `first` is what it stored then.
+pub type Comparison { pub readonly bog: Bog, history: History, first: Reading }
+
+pub fn Comparison.new(take bog: Bog, take history: History) -> Comparison {
+  first = Reading { year: bog.year, stored: Ledger.of(bog.columns).stored }
+  Comparison { bog, history, first }
+}
+
+pub fn Comparison.account(self, version: Version) -> Account {
+  account_of(version, @bog, @history, @first)
+}
+
+pub fn Comparison.pass_year(edit self, rainfall: Rainfall) {
+  @bog.pass_year(rainfall)
+  if @bog.year % years_per_step == 0 { @history.note(@bog.year, Ledger.of(@bog.columns).stored) }
+}
 
 pub fn Comparison.dig(edit self, place: Vec2, radius: F32) { @bog.dig(place, radius) }
 

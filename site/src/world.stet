@@ -1,8 +1,8 @@
 // The exhibit: a bog, the clock that runs it, and what the visitor does to it. Nothing here draws.
 import shading { Vec2, exp, mix, saturate }
-import ./comparison { Account, Comparison }
+import ./comparison { Account, Comparison, account_of }
 import ./rules/bog { Bog }
-import ./rules/carbon { History, Ledger }
+import ./rules/carbon { History, Ledger, Reading }
 import ./rules/core { Core }
 import ./rules/grid
 import ./rules/peat { years_per_step }
@@ -43,6 +43,8 @@ pub type World {
   pub readonly never_dammed: Comparison? = none,
   pub readonly revision: Int = 0,
   pub readonly history: History = History(),
+  pub readonly ditch_years: List<Int> = [],
+  pub readonly dam_years: List<Int> = [],
   pub readonly story: Story = Story(),
   pub readonly shower: F32 = 0.6,
   pub readonly slice_row: Int = grid.height / 2,
@@ -117,7 +119,7 @@ pub fn World.ledger(self) -> Ledger {
 
 // The visitor's own comes first.
 pub fn World.accounts(self) -> List<Account> {
-  var accounts: List<Account> = [Account { version: :yours, ledger: @ledger() }]
+  var accounts: List<Account> = [account_of(:yours, @bog, @history, Reading { year: 0, stored: 0 })]
   if @never_ditched is some(other) { accounts.push(other.account(:never_ditched)) }
   if @never_dammed is some(other) { accounts.push(other.account(:never_dammed)) }
   accounts
@@ -202,12 +204,18 @@ fn World.carry_ditch_on(edit self, end: Vec2) {
 }
 
 fn World.cut_own_ditch(edit self, from: Vec2, to: Vec2) {
-  if @never_ditched is none { @never_ditched = Comparison(@bog) }
+  if @never_ditched is none { @never_ditched = Comparison(@bog, @history) }
   @bog.cut_ditch(from, to)
+  note_year(edit @ditch_years, @bog.year)
 }
 
 fn World.dam(edit self, place: Vec2) {
   if not @bog.ditches.has_room_for_dam(place, Tool.dam.radius) { return }
-  if @never_dammed is none { @never_dammed = Comparison(@bog) }
+  if @never_dammed is none { @never_dammed = Comparison(@bog, @history) }
   @bog.dam(place, Tool.dam.radius)
+  note_year(edit @dam_years, @bog.year)
+}
+
+fn note_year(edit years: List<Int>, year: Int) {
+  if years.last() != year { years.push(year) }
 }

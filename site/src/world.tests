@@ -1,5 +1,5 @@
 import shading { vec2 }
-import ./helpers as visitor { grown, titles_over, use_tool }
+import ./helpers as visitor { cut_south, drag_south, grown, run_until, titles_over, use_tool }
 import ./rules/grid { cell_at, cell_count }
 import ./rules/helpers { aged, count_cells, run, summit }
 
@@ -308,4 +308,50 @@ test "the comparisons outlast the ditch and the dam that began them, and go on s
   expect world.never_ditched?.bog.year == 170 and world.never_dammed?.bog.year == 170
   world.start_over(Bog(2))
   expect world.never_ditched is none and world.never_dammed is none
+  expect world.ditch_years == [] and world.dam_years == []
+}
+
+test "each bog's line runs from the year when it appeared, through what it really stored" {
+  var world = grown(103)
+  var unditched = copy world
+  cut_south(edit world)
+  run_until(edit world, 120)
+  var undammed = copy world
+  drag_south(edit world, :dam)
+  run_until(edit world, 147)
+  [yours, never_ditched, never_dammed] = world.accounts() else panic("there should be three")
+  expect yours.line.first() == Reading { year: 0, stored: 0 }
+  expect yours.line.last() == Reading { year: 147, stored: world.ledger().stored }
+  expect never_ditched.line == readings_in(edit unditched, [103, 110, 120, 130, 140, 147])
+  expect never_dammed.line == readings_in(edit undammed, [120, 130, 140, 147])
+}
+
+fn readings_in(edit world: World, years: [Int]) -> List<Reading> {
+  var readings = List<Reading>()
+  for year in years {
+    run_until(edit world, year)
+    readings.push(Reading { year, stored: world.ledger().stored })
+  }
+
+  readings
+}
+
+test "a year is noted once if any ditch was cut in it, or any dam really built" {
+  var world = grown(11)
+  drag_south(edit world, :dam)
+  world.touch(:press(:ditch, vec2(64.5, 36.5)))
+  run_until(edit world, 12)
+  world.touch(:drag(vec2(64.5, 50.5)))
+
+  // Letting go carries the ditch on.
+  run_until(edit world, 14)
+  world.touch(:lift)
+  for year in [15, 16] {
+    run_until(edit world, year)
+    use_tool(edit world, :dam, vec2(64.5, 37), vec2(64.5, 37))
+  }
+
+  run_until(edit world, 17)
+  drag_south(edit world, :dam)
+  expect world.ditch_years == [11, 12, 14] and world.dam_years == [15, 17]
 }

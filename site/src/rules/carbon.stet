@@ -77,3 +77,18 @@ pub fn History.note(edit self, year: Int, stored: Int) {
   @readings = List.filled_by(most_readings / 2 + 1, k => @readings[2 * k])
   @interval *= 2
 }
+
+// So many grams were stored in this year.
+pub data Reading { year: Int, stored: Int }
+
+// A line from one reading to another, by way of all that were noted after the first one's year.
+pub fn History.line(self, first: Reading, last: Reading) -> List<Reading> {
+  var line: List<Reading> = [first]
+  for k, stored in @readings {
+    year = k * @interval
+    if year > first.year { line.push(Reading { year, stored }) }
+  }
+
+  line.push(last)
+  line
+}
