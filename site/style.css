@@ -66,9 +66,20 @@ h2 small { font: 0.85rem var(--font-sans); color: var(--muted-foreground); }
 .released dd { color: #ff9f57; }
 .released dd::before { content: "+"; }
 .verdict { font-size: 0.9rem; line-height: 1.3; font-variant-numeric: tabular-nums; color: var(--line); }
-.never_ditched { --line: var(--cream); }
-.never_dammed { --line: #f0a0c0; }
-.carbon svg { display: block; width: 100%; height: 2.8rem; border-bottom: 1px solid #55483b; fill: #b9dd6b38; stroke: #b9dd6b; }
+.yours { --line: #b9dd6b; }
+.never_ditched { --line: var(--cream); --dashes: 5 4; }
+.never_dammed { --line: #f0a0c0; --dashes: 0 4; }
+.ditch { --line: #7fdcff; }
+.dam { --line: var(--gold); }
+.chart { display: block; width: 100%; max-width: 24rem; margin-top: 0.3rem; overflow: visible; }
+.chart text { font-size: 11px; fill: var(--muted-foreground); }
+.chart line { stroke: var(--line, #55483b); }
+.chart :is(.ditch, .dam) line { opacity: 0.3; }
+.carbon polyline { fill: none; stroke: var(--line); stroke-width: 1.8; stroke-dasharray: var(--dashes, none); stroke-linecap: round; stroke-linejoin: round; }
+.carbon :is(path, circle) { fill: var(--line); }
+.legend { display: flex; flex-wrap: wrap; gap: 0 0.5rem; margin: 0.1rem 0 0; padding: 0; font-size: 0.75rem; line-height: 1.3; list-style: none; }
+.legend li { display: flex; gap: 0.2rem; align-items: center; margin: 0; }
+.legend svg { width: auto; height: 10px; }
 
 .core { display: flex; flex: 1; flex-direction: column; min-height: 15rem; }
 .caption, .core small { font-size: 0.85rem; color: var(--muted-foreground); }

@@ -2,7 +2,7 @@ import test_tabs { css, open_tab, wait }
 import ./helpers {
   is_blue, is_brown, is_green, is_pale, core_color, is_yellow, stroke, is_water_line, is_lime,
   is_orange, slice_colors, is_pine, tonnes, is_purple, is_timber, is_red, slice_color, look,
-  map_color, map_colors, open_exhibit, run_for, is_tray_tidy, charted_tonnes, drag_by_keys,
+  map_color, map_colors, open_exhibit, run_for, is_tray_tidy, charted, marked_years, drag_by_keys,
   is_glint, verdicts,
 }
 
@@ -293,7 +293,7 @@ test "the carbon figures balance, and digging moves carbon from stored to releas
   run_for(tab, 300)
   [taken, stored, released] = tonnes(tab) else panic("there should be three figures")
   expect taken == stored + released and stored > 5 * released > 0
-  expect tab.attribute(css("polygon"), "points")?.split(' ').list().size == 32
+  expect charted(tab, "yours").size == 32
 
   tab.click("Dig")
   stroke(tab, [(50.0, 36.0), (70.0, 36.0)])
@@ -316,12 +316,45 @@ test "the chart follows the carbon that's stored, down as well as up" {
     stored.push(tonnes(tab)[1])
   }
 
-  // A point is placed to a tenth of a unit, which is 7 t.
-  charted = charted_tonnes(tab)
-  expect charted.size == 41 and stored[4] < stored[3] - 100
+  // The line has a point for every tenth year, and one more for now.
+  line = charted(tab, "yours")
+  expect line.size == 42 and stored[4] < stored[3] - 100
   for k, figure in stored {
-    expect F64(figure) - 5.0 < charted[k * 10] < F64(figure) + 5.0
+    (year, height) = line[k * 10]
+    expect year == F64(k * 100) and F64(figure) - 5.0 < height < F64(figure) + 5.0
   }
+}
+
+fn ends_of(line: [(F64, F64)]) -> List<(F64, F64)> {
+  [line[0], line[line.size - 1]].map(((year, tonnes)) => (year, (tonnes / 10.0).round() * 10.0))
+}
+
+test "the chart draws and names each comparison, and marks the ditch and the dams" {
+  set_time_limit(20m)
+  tab = open_exhibit()
+  expect tab.name_of(css(".chart")) == "The carbon stored from year 0 to year 0. Yours: 0 tonnes."
+  run_for(tab, 1500)
+  expect tab.count(css(".chart polyline")) == 1 and tab.count(css(".chart path, .legend")) == 0
+  tab.click("Ditch")
+  stroke(tab, [(64.5, 36.5), (64.5, 50.5)])
+  expect ends_of(charted(tab, "yours")) == [(0.0, 0.0), (1500.0, 11_040.0)]
+  run_for(tab, 250)
+  expect tab.texts(css(".legend li")) == ["Yours", "Never ditched", "Ditch cut"]
+  tab.click("Dam")
+  stroke(tab, [(64.5, 34.5), (64.5, 68.5)])
+  run_for(tab, 760)
+
+  expect tab.texts(css(".chart text"))
+    == ["tonnes", "0", "5,000", "10,000", "15,000", "year", "0", "1,000", "2,000"]
+  expect tab.texts(css(".legend li"))
+    == ["Yours", "Never ditched", "Never dammed", "Ditch cut", "Dam built"]
+  expect marked_years(tab, "ditch") == [1500.0] and marked_years(tab, "dam") == [1750.0]
+  expect ends_of(charted(tab, "yours")) == [(0.0, 0.0), (2510.0, 11_160.0)]
+  expect ends_of(charted(tab, "never_ditched")) == [(1500.0, 11_130.0), (2510.0, 11_910.0)]
+  expect ends_of(charted(tab, "never_dammed")) == [(1750.0, 9620.0), (2510.0, 8540.0)]
+  expect tab.name_of(css(".chart"))
+    == "The carbon stored from year 0 to year 2,510. Yours: 11,156 tonnes. "
+      + "Never ditched: 11,911 tonnes. Never dammed: 8,544 tonnes."
 }
 
 test "the panel's comparisons follow each stroke while the clock is paused" {

@@ -4,7 +4,7 @@ import gpu
 import shading { Vec2 }
 import ./comparison { Account }
 import ./rules/bog { Bog }
-import ./rules/carbon { History, Ledger }
+import ./rules/carbon { Ledger }
 import ./rules/core { Core }
 import ./rules/weather { Rainfall }
 import ./scene/marks { Brush }
@@ -25,8 +25,9 @@ pub var year = 0
 pub var gauge = Gauge.for_summit(0)
 pub var chapter = Chapter.pond
 pub var ledger = Ledger()
-pub var accounts: List<Account> = []
-pub var history = History()
+pub var accounts: List<Account> = [Account { version: :yours, ledger: Ledger(), line: [] }]
+pub var ditch_years: List<Int> = []
+pub var dam_years: List<Int> = []
 pub var latest_core: Core? = none
 
 // These wait for the next frame, since the world belongs to the task that runs it.
@@ -119,8 +120,8 @@ fn take_input(edit world: World) {
 }
 
 fn publish(world: World, painter: Painter) {
-  (@ledger, @history, @gauge) = (world.ledger(), world.history, painter.gauge())
-  @accounts = world.accounts()
+  (@ledger, @accounts, @gauge) = (world.ledger(), world.accounts(), painter.gauge())
+  (@ditch_years, @dam_years) = (world.ditch_years, world.dam_years)
   if @latest_core != world.core { @latest_core = world.core }
 }
 

@@ -76,12 +76,31 @@ pub fn tonnes(tab: BrowserTab) -> List<Int> {
 // The panel's lines on the comparisons.
 pub fn verdicts(tab: BrowserTab) -> List<Text> { tab.texts(css(".verdict")) }
 
-// The height of each point of the chart's line, in tonnes while the chart is 3,000 t high.
-pub fn charted_tonnes(tab: BrowserTab) -> List<F64> {
-  points = (tab.attribute(css("polygon"), "points") else "").split(' ').list()
-  points[..points.size - 1]
-    .filter_map(point => point.cut(',').1?.to_float())
-    .map(y => (44.0 - y) / 43.0 * 3000.0)
+fn number_in(text: Str?) -> F64 { text?.replace(",", "").to_float() else panic("not a number") }
+
+// Reads places in the chart off one of its axes, by the first and last numbers that are printed.
+fn read_off(tab: BrowserTab, axis: Str, attribute: Str, places: [F64]) -> List<F64> {
+  (first, last) = (css("{axis} text:first-of-type"), css("{axis} text:last-of-type"))
+  (from, to) = (number_in(tab.attribute(first, attribute)), number_in(tab.attribute(last, attribute)))
+  (least, most) = (number_in(tab.texts(first)[0]), number_in(tab.texts(last)[0]))
+  places.map(place => least + (most - least) * (place - from) / (to - from))
+}
+
+// The year and the tonnes at each point of a line, such as "yours".
+pub fn charted(tab: BrowserTab, line: Str) -> List<(F64, F64)> {
+  points = (tab.attribute(css(".chart .{line} polyline"), "points") else "").split(' ').list()
+  years = read_off(tab, ".years", "x", points.map(point => number_in(point.cut(',').0)))
+  tonnes = read_off(tab, ".tonnes", "y", points.map(point => number_in(point.cut(',').1)))
+  List.filled_by(points.size, k => (years[k].round(), tonnes[k]))
+}
+
+// The years under the chart's marks for "ditch" or "dam".
+pub fn marked_years(tab: BrowserTab, work: Str) -> List<F64> {
+  chart = tab.bounding_box(css(".chart"))
+  places = tab
+    .bounding_boxes(css(".chart .{work} path"))
+    .map(mark => (mark.x + mark.width / 2.0 - chart.x) * 285.0 / chart.width)
+  read_off(tab, ".years", "x", places).map(year => year.round())
 }
 
 // A point of the map's canvas, from a place that's measured in cells.

@@ -1,7 +1,7 @@
 // The whole bog's carbon account, and its history.
 import ./peat { Column }
 
-const grams_per_tonne = 1_000_000
+pub const grams_per_tonne = 1_000_000
 
 // Carbon taken from the air always equals what is stored plus what has been released.
 pub type Ledger {

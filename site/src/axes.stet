@@ -1,0 +1,52 @@
+// The chart's two scales, which all of its lines share.
+import ./comparison { Account }
+import ./rules/carbon { grams_per_tonne }
+
+// The chart starts with this much room, and squeezes up once that's been used.
+const least_years = 1000
+const least_tonnes = 3000
+
+// More steps than this would crowd their numbers.
+const most_steps = 4
+
+// It runs from 0 to `end`, with a number at each `step`.
+pub data Axis { end: Int, step: Int } where end > 0 and step > 0
+
+pub fn Axis.numbers(self) -> List<Int> { List.filled_by(@end / @step + 1, k => k * @step) }
+
+pub data Axes { years: Axis, tonnes: Axis }
+
+pub fn Axes.fitting(accounts: [Account]) -> Axes {
+  // No line runs off the chart.
+  claim every account in accounts {
+    every reading in account.line {
+      reading.year <= result.years.end and reading.stored <= result.tonnes.end * 1_000_000
+    }
+  }
+
+  var years = least_years, tonnes = least_tonnes
+  for account in accounts {
+    for reading in account.line {
+      years = max(years, reading.year)
+      tonnes = max(tonnes, reading.stored.ceil_div(grams_per_tonne))
+    }
+  }
+
+  step = round_step(tonnes)
+  Axes {
+    years: Axis { end: years, step: round_step(years) },
+    tonnes: Axis { end: tonnes.ceil_div(step) * step, step },
+  }
+}
+
+// The least of 100, 200, 250, 500, 1,000 and so on that reaches `end` in few enough steps.
+fn round_step(end: Int) -> Int {
+  var power = 1
+  loop {
+    for step in [100, 200, 250, 500] {
+      if step * power * most_steps >= end { return step * power }
+    }
+
+    power *= 10
+  }
+}
