@@ -41,6 +41,8 @@ canvas { position: absolute; inset: 0; width: 100%; height: 100%; }
 .tick { left: 0; padding: 0 0.4rem 2px; border-bottom: 1px solid; translate: 0 -100%; color: #1d2f33; }
 .key { right: 0.6rem; bottom: 0.4rem; margin: 0; text-shadow: 0 0 4px black; }
 .key i { display: inline-block; width: 1.2rem; margin-right: 0.3rem; border-top: 2px solid #7fdcff; vertical-align: middle; }
+.key.dashed { top: 0.4rem; bottom: auto; color: #1d2f33; text-shadow: none; }
+.key.dashed i { border-top: 2px dashed; }
 
 /* The panel */
 

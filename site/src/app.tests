@@ -3,7 +3,7 @@ import ./helpers {
   is_blue, is_brown, is_green, is_pale, core_color, is_yellow, stroke, is_water_line, is_lime,
   is_orange, slice_colors, is_pine, tonnes, is_purple, is_timber, is_red, slice_color, look,
   map_color, map_colors, open_exhibit, run_for, is_tray_tidy, charted, marked_years, drag_by_keys,
-  is_glint, verdicts,
+  is_glint, verdicts, dashed_height, is_ink,
 }
 
 with test_tabs
@@ -355,6 +355,48 @@ test "the chart draws and names each comparison, and marks the ditch and the dam
   expect tab.name_of(css(".chart"))
     == "The carbon stored from year 0 to year 2,510. Yours: 11,156 tonnes. "
       + "Never ditched: 11,911 tonnes. Never dammed: 8,544 tonnes."
+}
+
+test "the slice has the never ditched surface as a dashed line, until the visitor starts over" {
+  set_time_limit(20m)
+  tab = open_exhibit()
+  run_for(tab, 1500)
+  expect tab.texts(css(".key")) == ["water level"]
+  tab.click("Ditch")
+  stroke(tab, [(64.5, 36.5), (64.5, 50.5)])
+  run_for(tab, 250)
+  tab.click("Core")
+  stroke(tab, [(64.5, 40.5)])
+  look(tab)
+  expect tab.texts(css(".key")) == ["never ditched", "water level"]
+  expect dashed_height(tab, 64.5) is some(meters) and (meters - 4.1).abs() < 0.1
+  expect dashed_height(tab, 63.7) is none and dashed_height(tab, 62.5) is not none
+
+  tab.click("New hollow")
+  look(tab)
+  expect tab.texts(css(".key")) == ["water level"] and dashed_height(tab, 64.5) is none
+}
+
+test "the chart and the slice make room for a never ditched bog that towers over the visitor's" {
+  set_time_limit(20m)
+  tab = open_exhibit()
+  run_for(tab, 100)
+  tab.click("Ditch")
+  stroke(tab, [(20.5, 36.5), (108.5, 36.5)])
+  tab.type("Rain", "200")
+  run_for(tab, 2900)
+  expect tonnes(tab)[1] == 11_597 and verdicts(tab) == ["Stores 21,463 less than if never ditched"]
+  expect ends_of(charted(tab, "never_ditched"))[1] == (3000.0, 33_060.0)
+  expect tab.texts(css(".tonnes text")).last() == "40,000"
+  expect marked_years(tab, "ditch") == [100.0]
+
+  tab.click("Core")
+  stroke(tab, [(64.5, 36.5)])
+  look(tab)
+  expect dashed_height(tab, 64.5) is some(meters) and (meters - 12.9).abs() < 0.2
+
+  // None of the line comes near the top of the slice.
+  expect not slice_colors(tab, 20.0, 108.0, 0.05, 100).any(is_ink)
 }
 
 test "the panel's comparisons follow each stroke while the clock is paused" {

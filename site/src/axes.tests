@@ -18,7 +18,8 @@ test round_step {
 
 test "an empty chart has room for a young bog" {
   axes = Axes.fitting([])
-  expect axes.years.numbers() == [0, 250, 500, 750, 1000] and axes.tonnes.numbers() == [0, 1000, 2000, 3000]
+  expect axes.years.numbers() == [0, 250, 500, 750, 1000]
+    and axes.tonnes.numbers() == [0, 1000, 2000, 3000]
 }
 
 test "the scale fits the highest point of any line, though that has since fallen" {

@@ -81,7 +81,8 @@ fn number_in(text: Str?) -> F64 { text?.replace(",", "").to_float() else panic("
 // Reads places in the chart off one of its axes, by the first and last numbers that are printed.
 fn read_off(tab: BrowserTab, axis: Str, attribute: Str, places: [F64]) -> List<F64> {
   (first, last) = (css("{axis} text:first-of-type"), css("{axis} text:last-of-type"))
-  (from, to) = (number_in(tab.attribute(first, attribute)), number_in(tab.attribute(last, attribute)))
+  (from, to) =
+    (number_in(tab.attribute(first, attribute)), number_in(tab.attribute(last, attribute)))
   (least, most) = (number_in(tab.texts(first)[0]), number_in(tab.texts(last)[0]))
   places.map(place => least + (most - least) * (place - from) / (to - from))
 }
@@ -97,8 +98,7 @@ pub fn charted(tab: BrowserTab, line: Str) -> List<(F64, F64)> {
 // The years under the chart's marks for "ditch" or "dam".
 pub fn marked_years(tab: BrowserTab, work: Str) -> List<F64> {
   chart = tab.bounding_box(css(".chart"))
-  places = tab
-    .bounding_boxes(css(".chart .{work} path"))
+  places = tab.bounding_boxes(css(".chart .{work} path"))
     .map(mark => (mark.x + mark.width / 2.0 - chart.x) * 285.0 / chart.width)
   read_off(tab, ".years", "x", places).map(year => year.round())
 }
@@ -174,6 +174,22 @@ pub fn slice_colors(
   )
 }
 
+// How many meters above the meadow the dashed line is at a cell's x, going by the slice's numbers.
+// It's the highest ink in the sky, if there's any.
+pub fn dashed_height(tab: BrowserTab, x: F64) -> F64? {
+  (box, ticks) = (tab.bounding_box(css("#slice")), tab.bounding_boxes(css(".tick")))
+  step = number_in(tab.texts(css(".tick"))[0].cut(' ').0)
+  (first, second) = (ticks[0].y + ticks[0].height, ticks[1].y + ticks[1].height)
+  left = on_map(tab, x, 0.0).0
+  for top in 0..(first - box.y).to_int_clamped() {
+    if is_ink(tab.color_at(css("#slice"), left, F64(top))) {
+      return step + step * (first - box.y - F64(top) - 0.5) / (first - second)
+    }
+  }
+
+  none
+}
+
 pub fn core_color(tab: BrowserTab, share_down: F64) -> TestColor {
   box = tab.bounding_box(css("#core"))
   tab.color_at(css("#core"), box.width * 0.55, box.height * share_down)
@@ -190,6 +206,7 @@ pub fn is_tray_tidy(tab: BrowserTab) -> Bool {
 }
 
 pub fn is_yellow(c: TestColor) -> Bool { c.r > 240 and c.g > 180 and c.b < 100 }
+pub fn is_ink(c: TestColor) -> Bool { c.r < 130 and c.b < 140 and Int(c.g) + 5 > c.r }
 pub fn is_purple(c: TestColor) -> Bool { c.r > c.b > c.g }
 pub fn is_timber(c: TestColor) -> Bool { c.r > 170 and c.r > c.g > c.b > 90 }
 pub fn is_pine(c: TestColor) -> Bool { c.g > c.b and Int(c.b) > Int(c.r) + 20 }

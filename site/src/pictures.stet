@@ -88,6 +88,8 @@ pub view MapPicture() {
 }
 
 pub view SlicePicture() {
+  live is_compared = exhibit.accounts.any(account => account.version == :never_ditched)
+
   <div class="slice">
     <canvas
       id="slice"
@@ -97,10 +99,11 @@ pub view SlicePicture() {
     ></canvas>
     for meters in 2..30 by 2 {
       down = exhibit.gauge.share_down(bog.meadow_level + F32(meters))
-      if down > 0.1 {
+      if down > 0.1 and meters % exhibit.gauge.step() == 0 {
         <span class="tick" style.top="{down * 100}%">"{meters} m"</span>
       }
     }
+    if @is_compared { <p class="key dashed"><i></i>"never ditched"</p> }
     <p class="key"><i></i>"water level"</p>
   </div>
 }

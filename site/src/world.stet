@@ -117,6 +117,11 @@ pub fn World.ledger(self) -> Ledger {
   Ledger.of(@bog.columns)
 }
 
+// Until the first ditch, the bog that they'd have had without one is their own.
+pub fn World.unditched(self) -> read Bog {
+  if @never_ditched is some(other) { other.bog } else { @bog }
+}
+
 // The visitor's own comes first.
 pub fn World.accounts(self) -> List<Account> {
   var accounts: List<Account> = [account_of(:yours, @bog, @history, Reading { year: 0, stored: 0 })]

@@ -1,5 +1,5 @@
-// The lines that are drawn over the land: where the slice runs, where the core came from, and
-// what the tool would reach.
+// The lines that are drawn over the land: where the slice runs, where the core came from, what
+// the tool would reach, and how high the bog would stand if it had never been ditched.
 import graphics { RenderPass }
 import shading { Rgba, Vec2, abs, black, fract, srgb, step, transparent, vec2 }
 import ../rules/grid
@@ -9,7 +9,11 @@ import ./slice { Slice }
 import ./view { View }
 
 const chalk = srgb(0xfff6df)
+const ink = srgb(0x1d2f33)
 const flag = srgb(0xffc93c)
+
+// This is in cells.
+const dash_spacing: F32 = 2
 
 // A place that no camera shows, for a mark that isn't wanted.
 const nowhere = vec2(-9999, -9999)
@@ -33,11 +37,27 @@ pub fn draw_on_map(edit pass: RenderPass, world: World, brush: Brush?, view: Vie
 }
 
 pub fn draw_on_slice(edit pass: RenderPass, world: World, slice: Slice, view: View) {
+  if world.never_ditched is not none {
+    pass.fill_with_alpha(:premultiplied, pixel => unditched_line(pixel.position_2d(), slice, view))
+  }
+
   place = core_place(world)
   if place.y != F32(world.slice_row) + 0.5 { return }
   pass.fill_with_alpha(:premultiplied, pixel => {
     with_pole(transparent, pixel.position_2d() - slice.surface_at(place.x, view), view)
   })
+}
+
+// The dashes are dark with a pale edge, so that they show against both the sky and the peat.
+fn unditched_line(at: Vec2, slice: Slice, view: View) -> Rgba {
+  (west, east) = (slice.unditched_at(at.x - 0.1, view), slice.unditched_at(at.x + 0.1, view))
+  along = (east - west).normalize_or_zero()
+  across = abs(at.y - (west.y + east.y) / 2) * along.x
+  past_end = (abs(fract(at.x / dash_spacing) - 0.35) - 0.3) * dash_spacing / along.x
+  thickness = max(0.14, view.pixel_size * 0.7)
+  distance = max(across - thickness, past_end)
+  edged = over(transparent, chalk, coverage(distance - thickness, view.pixel_size) * 0.8)
+  over(edged, ink, coverage(distance, view.pixel_size))
 }
 
 // A surveyor's pole with a pennant, standing in the hole that the core left.

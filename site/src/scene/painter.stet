@@ -33,7 +33,12 @@ pub fn Painter.new(world: World) -> Painter {
 }
 
 fn slice_of(world: World) -> Slice {
-  Slice(world.bog, world.slice_row, Gauge.for_summit(world.bog.summit()))
+  gauge = match world.never_ditched {
+    some(other) => Gauge.for_summits(world.bog.summit(), other.bog.summit())
+    none => Gauge.for_summit(world.bog.summit())
+  }
+
+  Slice(world.bog, world.unditched(), world.slice_row, gauge)
 }
 
 pub fn Painter.gauge(self) -> Gauge { @slice.gauge }

@@ -17,7 +17,7 @@ import ./view { Gauge, View }
 const water_line = srgb(0x7fdcff)
 
 // Heights at one cell, in meters.
-data Levels { floor: F32 = 0, surface: F32 = 0, water: F32 = 0 }
+data Levels { floor: F32 = 0, surface: F32 = 0, water: F32 = 0, unditched: F32 = 0 }
 
 Levels is vector
 
@@ -28,7 +28,7 @@ pub type Slice {
   bands: Grid<Band>,
 }
 
-pub fn Slice.new(bog: Bog, row: Int, gauge: Gauge) -> Slice {
+pub fn Slice.new(bog: Bog, unditched: Bog, row: Int, gauge: Gauge) -> Slice {
   var levels = Grid.filled(grid.width, 1, Levels {})
   levels.cells = gpu.Buffer.of(List.filled_by(grid.width, x => {
     cell = cell_at(x, row)
@@ -36,6 +36,7 @@ pub fn Slice.new(bog: Bog, row: Int, gauge: Gauge) -> Slice {
       floor: in_meters(bog.water.floors[cell]),
       surface: in_meters(bog.surface(cell)),
       water: in_meters(bog.water.level(cell)),
+      unditched: in_meters(unditched.surface(cell)),
     }
   }))
 
@@ -69,6 +70,11 @@ fn Slice.band_at(self, x: F32, band: Int) -> Band {
 // Where the ground's surface is drawn, in the camera's units.
 pub fn Slice.surface_at(self, x: F32, view: View) -> Vec2 {
   vec2(x, @gauge.share_down(@levels_at(x).surface) * view.camera.size.y)
+}
+
+// The same for the surface of the bog that was never ditched.
+pub fn Slice.unditched_at(self, x: F32, view: View) -> Vec2 {
+  vec2(x, @gauge.share_down(@levels_at(x).unditched) * view.camera.size.y)
 }
 
 pub fn Slice.is_flooded(self, x: F32) -> Bool {

@@ -30,7 +30,24 @@ pub fn Gauge.for_summit(rise: F32) -> Gauge {
   Gauge { bottom: bog.meadow_level - 1.3, top: bog.meadow_level + max(rise + 1.3, 5.6) }
 }
 
+// It fits the taller of two domes, and keeps the dashed line clear of the labels above and below.
+pub fn Gauge.for_summits(rise: F32, other_rise: F32) -> Gauge {
+  taller = max(rise, other_rise)
+  usual = Gauge.for_summit(taller)
+  Gauge {
+    bottom: min(usual.bottom, bog.meadow_level - taller * 0.22),
+    top: max(usual.top, bog.meadow_level + taller * 1.18),
+  }
+}
+
 pub fn Gauge.span(self) -> F32 { @top - @bottom }
+
+// The meters between one number and the next, which leaves room for them on a phone.
+pub fn Gauge.step(self) -> Int { 2 * (@span() / 18).ceil().to_int_clamped(1, 100) }
+
+expect [4, 15, 16, 26].map(rise => Gauge.for_summit(F32(rise)).step()) == [2, 2, 4, 4]
+expect Gauge.for_summits(1, 26).step() == 6
+expect Gauge.for_summits(4.2, 1) == Gauge.for_summit(4.2)
 
 // A height's place in the slice, from 0 at the top to 1 at the bottom, and the reverse.
 pub fn Gauge.share_down(self, height: F32) -> F32 { (@top - height) / @span() }
