@@ -98,6 +98,20 @@ h2 small { font: 0.85rem var(--font-sans); color: var(--muted-foreground); }
 .tray .seam::before { position: absolute; top: calc(50% - 1px); left: 0; width: 5.9rem; border-top: 2px dashed; }
 .tray .seam small { display: block; font-weight: 400; color: inherit; }
 
+/* Beside two cores, the dates go on the left, so that they cross no core but their own. */
+
+.pair { --core-width: 3.3rem; min-height: 18rem; }
+.headings { display: grid; grid-template-columns: 1fr var(--core-width) var(--core-width); align-items: end; }
+.headings .caption { align-self: start; }
+.heading { font-size: 0.8rem; line-height: 1.15; text-align: center; }
+.heading b { display: block; font-weight: 600; color: var(--line); }
+.pair .tray canvas { right: 0; left: auto; width: calc(2 * var(--core-width)); }
+.pair .tray li { right: calc(2 * var(--core-width) - 0.3rem); left: auto; padding: 0 1.1rem 0 0; font-size: 0.85rem; text-align: right; }
+.pair .tray li::before { position: absolute; top: 50%; right: 0; width: 0.8rem; margin: 0; }
+.pair .tray small { font-size: 0.75rem; }
+.pair .tray .seam { right: var(--core-width); padding-right: calc(var(--core-width) + 0.8rem); }
+.pair .tray .seam::before { top: calc(50% - 1px); left: auto; width: calc(var(--core-width) + 0.5rem); }
+
 .start-over { display: grid; grid-template-columns: 1fr 1fr; gap: 0.5rem; }
 
 /* A phone scrolls, with the tools in a row between the two pictures. */

@@ -3,7 +3,7 @@ import ./helpers {
   is_blue, is_brown, is_green, is_pale, core_color, is_yellow, stroke, is_water_line, is_lime,
   is_orange, slice_colors, is_pine, tonnes, is_purple, is_timber, is_red, slice_color, look,
   map_color, map_colors, open_exhibit, run_for, is_tray_tidy, charted, marked_years, drag_by_keys,
-  is_glint, verdicts, dashed_height, is_ink,
+  is_glint, verdicts, dashed_height, is_ink, core_extent,
 }
 
 with test_tabs
@@ -145,13 +145,62 @@ test "a core from a mended ditch marks its missing years, and an unbroken one ha
 
   tab.click("Core")
   stroke(tab, [(64.5, 40.5)])
-  expect tab.texts(css(".caption")) == ["5.29 m of peat, pulled in year 2,510"]
+  expect tab.texts(css(".headings p"))
+    == ["Pulled in year 2,510", "Yours 5.29 m", "Never ditched 5.71 m"]
   expect tab.texts(css(".tray li")).last() == "Years missing between 145 and 1,755"
 
-  // The mark is 43 cm above the foot of the peat, which fills from 5% to 93% of the tray.
+  // The mark is 43 cm above the foot of the peat. The taller core fills from 5% to 93% of the tray.
   (tray, mark) = (tab.bounding_box(css("#core")), tab.bounding_box(css(".seam")))
   down = (mark.y + mark.height / 2.0 - tray.y) / tray.height
-  expect ((0.93 - down) / 0.88 * 5.29 - 0.43).abs() < 0.01
+  expect ((0.93 - down) / 0.88 * 5.71 - 0.43).abs() < 0.01
+
+  // It crosses the visitor's core, which is the left half of the picture, and stops there.
+  expect (mark.x + mark.width - tray.x - tray.width / 2.0).abs() < 1.0
+}
+
+test "two cores stand to one scale with their feet level, and stay as they were pulled" {
+  set_time_limit(20m)
+  tab = open_exhibit()
+  run_for(tab, 1500)
+  stroke(tab, [(64.5, 40.5)])
+  tab.click("Ditch")
+  stroke(tab, [(64.5, 36.5), (64.5, 50.5)])
+  run_for(tab, 250)
+  expect tab.texts(css(".caption, .heading")) == ["4.83 m of peat, pulled in year 1,500"]
+
+  tab.click("Core")
+  stroke(tab, [(64.5, 40.5)])
+  tab.click("Dam")
+  stroke(tab, [(64.5, 34.5), (64.5, 68.5)])
+  run_for(tab, 50)
+  look(tab)
+  expect tab.texts(css(".headings p"))
+    == ["Pulled in year 1,750", "Yours 0.48 m", "Never ditched 4.89 m"]
+  expect tab.texts(css(".tray li")) == ["Year 100 sedge"]
+
+  // Plants and clay add about a tenth of the tray to each, and 4.89 m of peat takes up 88% of it.
+  (yours, other) = (core_extent(tab, 0.25), core_extent(tab, 0.75))
+  expect yours.1 == other.1 and other.0 < 0.05
+  expect ((yours.0 - other.0) / 0.88 * 4.89 - (4.89 - 0.48)).abs() < 0.05
+  (tray, date) = (tab.bounding_box(css("#core")), tab.bounding_box(css(".tray li")))
+  expect 0.93 - 0.088 < (date.y + date.height / 2.0 - tray.y) / tray.height < 0.93
+}
+
+test "a core with no peat says so beside the other, and a new hollow clears every comparison" {
+  set_time_limit(20m)
+  tab = open_exhibit()
+  tab.click("Ditch")
+  stroke(tab, [(64.5, 36.5), (64.5, 50.5)])
+  run_for(tab, 100)
+  tab.click("Core")
+  stroke(tab, [(64.5, 36.5)])
+  expect tab.texts(css(".heading")) == ["Yours no peat", "Never ditched 0.47 m"]
+  expect marked_years(tab, "ditch") == [0.0]
+  parts = [".verdict", ".chart .never_ditched", ".chart path", ".key.dashed", ".heading", "#core"]
+  expect parts.all(part => tab.count(css(part)) > 0)
+  tab.click("New hollow")
+  wait(200ms)
+  expect parts.all(part => tab.count(css(part)) == 0)
 }
 
 test "no text in the tray overlaps as the mark sinks through it, on any screen" {
@@ -264,7 +313,7 @@ test "with any tool, holding a key and moving does just what a drag does" {
       }
 
       run_for(tab, 20)
-      readings.push(tab.texts(css(".guide, .carbon dd, .caption")))
+      readings.push(tab.texts(css(".guide, .carbon dd, .caption, .heading")))
     }
 
     tab.close()

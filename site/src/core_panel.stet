@@ -1,5 +1,6 @@
-// The latest core, with the dates of its layers.
+// The latest core, with the dates of its layers, and any that was pulled beside it.
 import browser
+import ./comparison { Version }
 import ./exhibit
 import ./rules/core { Core, Label }
 import ./rules/grid
@@ -12,22 +13,38 @@ table name_of(plant: Plant) -> Str {
   :heather    => "heather"
 }
 
+fn depth_of(sample: Core) -> Text {
+  if sample.column.stored == 0 { return "no peat" }
+  "{grid.in_meters(sample.column.stored).to_fixed(2)} m"
+}
+
 fn caption(sample: Core) -> Text {
   if sample.column.stored == 0 { return "There's no peat here." }
-  meters = grid.in_meters(sample.column.stored).to_fixed(2)
-  "{meters} m of peat, pulled in year {sample.year.with_commas()}"
+  "{depth_of(sample)} of peat, pulled in year {sample.year.with_commas()}"
 }
 
 pub view CorePanel() {
-  <section class="core" aria-label="Core">
+  live is_pair = exhibit.never_ditched_core is not none
+
+  <section class="core" class.pair={@is_pair} aria-label="Core">
     <h2>"Core"</h2>
     if exhibit.latest_core is some(sample) {
-      <p class="caption">{caption(sample)}</p>
+      if exhibit.never_ditched_core is some(other) {
+        <div class="headings">
+          <p class="caption">"Pulled in year {sample.year.with_commas()}"</p>
+          <Heading version={:yours} sample={sample}/>
+          <Heading version={:never_ditched} sample={other}/>
+        </div>
+      } else {
+        <p class="caption">{caption(sample)}</p>
+      }
       <div class="tray">
         <canvas
           id="core"
           role="img"
-          aria-label="A striped core of peat"
+          aria-label={
+            if @is_pair { "Two striped cores, side by side" } else { "A striped core of peat" }
+          }
           on.mount={exhibit.show_core_on(element)}
         ></canvas>
         <Dates sample={sample}/>
@@ -37,6 +54,10 @@ pub view CorePanel() {
       <FieldGuide/>
     }
   </section>
+}
+
+view Heading(version: Version, sample: Core) {
+  <p class="heading {version.name}"><b>{version.label}</b>" {depth_of(sample)}"</p>
 }
 
 // The seam's mark takes its place among the dates, so that they also read aloud in order.

@@ -29,6 +29,7 @@ pub var accounts: List<Account> = [Account { version: :yours, ledger: Ledger(), 
 pub var ditch_years: List<Int> = []
 pub var dam_years: List<Int> = []
 pub var latest_core: Core? = none
+pub var never_ditched_core: Core? = none
 
 // These wait for the next frame, since the world belongs to the task that runs it.
 var touches: List<Touch> = []
@@ -123,6 +124,9 @@ fn publish(world: World, painter: Painter) {
   (@ledger, @accounts, @gauge) = (world.ledger(), world.accounts(), painter.gauge())
   (@ditch_years, @dam_years) = (world.ditch_years, world.dam_years)
   if @latest_core != world.core { @latest_core = world.core }
+  if @never_ditched_core != world.never_ditched_core {
+    @never_ditched_core = world.never_ditched_core
+  }
 }
 
 fn draw(painter: Painter, world: World) {

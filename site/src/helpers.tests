@@ -195,6 +195,18 @@ pub fn core_color(tab: BrowserTab, share_down: F64) -> TestColor {
   tab.color_at(css("#core"), box.width * 0.55, box.height * share_down)
 }
 
+// Where a core's plants begin and its clay ends, as shares of the way down the tray. `across` is a
+// share of the tray's width.
+pub fn core_extent(tab: BrowserTab, across: F64) -> (F64, F64) {
+  box = tab.bounding_box(css("#core"))
+  rows = List.filled_by(box.height.to_int_clamped(), y => F64(y)).filter(y => {
+    color = tab.color_at(css("#core"), box.width * across, y)
+    color.r > 45
+  })
+
+  (rows[0] / box.height, (rows[rows.size - 1] + 1.0) / box.height)
+}
+
 // Whether each line of the core's panel is clear of the next, and none runs off the side.
 pub fn is_tray_tidy(tab: BrowserTab) -> Bool {
   boxes = tab.bounding_boxes(css(".caption, .tray li, .start-over"))
@@ -202,7 +214,7 @@ pub fn is_tray_tidy(tab: BrowserTab) -> Bool {
   List
       .filled_by(boxes.size - 1, k => boxes[k].y + boxes[k].height <= boxes[k + 1].y)
       .all(is_clear => is_clear)
-    and boxes.all(box => box.x + box.width <= panel.x + panel.width)
+    and boxes.all(box => box.x >= panel.x and box.x + box.width <= panel.x + panel.width)
 }
 
 pub fn is_yellow(c: TestColor) -> Bool { c.r > 240 and c.g > 180 and c.b < 100 }

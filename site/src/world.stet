@@ -49,6 +49,7 @@ pub type World {
   pub readonly shower: F32 = 0.6,
   pub readonly slice_row: Int = grid.height / 2,
   pub readonly core: Core? = none,
+  pub readonly never_ditched_core: Core? = none,
   stroke: Stroke? = none,
   core_seconds: F64 = 0.0,
   seconds: F64 = 0.0,
@@ -183,10 +184,19 @@ fn World.work(edit self, edit stroke: Stroke, place: Vec2) {
     :dig => @dig(place)
     :ditch => @cut_ditch(stroke.last, place)
     :dam => @dam(place)
-    :core => @core = Core.pull(@bog, cell)
+    :core => @pull_cores(cell)
   }
 
   stroke.last = place
+}
+
+fn World.pull_cores(edit self, cell: grid.Cell) {
+  if @never_ditched is some(other) {
+    (yours, theirs) = Core.pull_pair(@bog, other.bog, cell)
+    (@core, @never_ditched_core) = (yours, theirs)
+  } else {
+    @core = Core.pull(@bog, cell)
+  }
 }
 
 fn World.dig(edit self, place: Vec2) {

@@ -355,3 +355,24 @@ test "a year is noted once if any ditch was cut in it, or any dam really built" 
   drag_south(edit world, :dam)
   expect world.ditch_years == [11, 12, 14] and world.dam_years == [15, 17]
 }
+
+test "a core is single before the first ditch, and then a pair, and each stays as it was pulled" {
+  var world = grown(200)
+  place = vec2(64.5, 40.5)
+  use_tool(edit world, :core, place, place)
+  var unditched = copy world
+  cut_south(edit world)
+  run_until(edit world, 250)
+  expect world.core == unditched.core and world.never_ditched_core is none
+
+  use_tool(edit world, :core, place, place)
+  run_until(edit unditched, 250)
+  (yours, other) = (copy world.core, copy world.never_ditched_core)
+  expect yours?.column == world.bog.columns[cell_at(64, 40)] and yours?.year == 250
+  expect other?.column == unditched.bog.columns[cell_at(64, 40)] and other?.year == 250
+  drag_south(edit world, :dam)
+  run_until(edit world, 300)
+  expect world.core == yours and world.never_ditched_core == other
+  world.start_over(Bog(2))
+  expect world.core is none and world.never_ditched_core is none
+}

@@ -10,12 +10,28 @@ const shortest_tray = 2 * meter
 const date_room: F32 = 0.11
 const seam_room: F32 = 0.14
 
-pub data Core { cell: Cell, year: Int, column: Column, living: Plant = :sedge }
+// `headroom` is how many micrometers it falls short of a taller core that stands beside it.
+pub data Core { cell: Cell, year: Int, column: Column, living: Plant = :sedge, headroom: Size = 0 }
 
 pub fn Core.pull(bog: Bog, cell: Cell) -> Core {
   claim identical(result.column, bog.columns[cell]) and result.year == bog.year
 
   Core { cell, year: bog.year, column: bog.columns[cell], living: bog.covers[cell].main_plant() }
+}
+
+// Two cores of one cell, to stand side by side.
+pub fn Core.pull_pair(bog: Bog, other: Bog, cell: Cell) -> (Core, Core) {
+  claim identical(result.0.column, bog.columns[cell]) and result.0.year == bog.year
+  claim identical(result.1.column, other.columns[cell]) and result.1.year == other.year
+
+  // Their feet are level, and the taller one starts at the top of the tray.
+  claim result.0.headroom + result.0.column.stored == result.1.headroom + result.1.column.stored
+  claim result.0.headroom == 0 or result.1.headroom == 0
+
+  var first = Core.pull(bog, cell), second = Core.pull(other, cell)
+  first.headroom = max(second.column.stored - first.column.stored, 0)
+  second.headroom = max(first.column.stored - second.column.stored, 0)
+  (first, second)
 }
 
 // A layer, and the micrometers of peat that lie above it.
@@ -52,7 +68,7 @@ pub fn Core.stripes(self) -> List<Stripe> {
 // Where a depth is shown, from 0 at the top of the tray to 1 at its bottom. There's room above
 // the peat for its plants, and below it for some clay.
 pub fn Core.share_down(self, depth: Int) -> F32 {
-  0.05 + 0.88 * F32(depth) / F32(max(@column.stored, shortest_tray))
+  0.05 + 0.88 * F32(@headroom + depth) / F32(max(@headroom + @column.stored, shortest_tray))
 }
 
 // Where years are missing, and the micrometers of peat that lie above them.

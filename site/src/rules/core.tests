@@ -17,6 +17,13 @@ test "a layer that's too close to the last label gets none" {
   expect (labels[2].share_down - 0.71).abs() < 0.001
 }
 
+test "beside a taller core, the dates are fewer and still point at their layers" {
+  alone = core_of([500, 500, 500, 500])
+  labels = Core { ..alone, headroom: 6_000_000 }.labels()
+  expect alone.labels().size == 4 and labels.size == 2
+  expect labels[0].layer.first_year == 150 and (labels[0].share_down - 0.7375).abs() < 0.001
+}
+
 expect core_of([]).labels().is_empty()
 
 // Growth comes up to five half centuries after the last, so that gaps are common and often equal.
@@ -71,8 +78,11 @@ fn are_dates_in_order(sample: Core) -> Bool {
   years == years.sorted().reversed()
 }
 
-test "dates keep clear of the mark, and get older all the way down" (events: Events) {
-  sample = core_after(events)
+test "dates keep clear of the mark, and get older all the way down" (
+  events: Events,
+  shortfall_centimeters: u8,
+) {
+  sample = Core { ..core_after(events), headroom: Int(shortfall_centimeters) * 10_000 }
   expect are_dates_in_order(sample)
   if sample.seam() is some(seam) {
     down = sample.share_down(seam.depth)

@@ -113,6 +113,12 @@ pub fn draw_core(canvas: HTMLCanvasElement, world: World) {
   view = view_of(frame, camera, world)
   frame.render_to_screen(tray.background, (edit pass) => {
     pass.camera = camera
-    tray.draw(edit pass, sample, world.core_age(), view)
+    if world.never_ditched_core is some(other) {
+      half = camera.size.x / 2
+      tray.draw(edit pass, sample, half * 0.5, half * 0.84, world.core_age(), view)
+      tray.draw(edit pass, other, half * 1.5, half * 0.84, world.core_age(), view)
+    } else {
+      tray.draw(edit pass, sample, camera.size.x / 2, camera.size.x, world.core_age(), view)
+    }
   })
 }

@@ -34,7 +34,7 @@ fn pieces_of(sample: Core) -> List<Piece> {
 
   living = living_color(sample.living)
   pieces.push(Piece {
-    top: 0,
+    top: sample.share_down(0) - 0.05,
     bottom: sample.share_down(0) + 0.004,
     color: living,
     is_living: true,
@@ -44,22 +44,21 @@ fn pieces_of(sample: Core) -> List<Piece> {
 }
 
 // The core slides up from below, in the first second after it's pulled.
-pub fn draw(edit pass: RenderPass, sample: Core, age: F32, view: View) {
-  width = view.camera.size.x
+pub fn draw(edit pass: RenderPass, sample: Core, middle: F32, width: F32, age: F32, view: View) {
   sunk = exp(-age * 6)
   pass.draw_quads(
     gpu.Buffer.of(pieces_of(sample)),
     :alpha,
     piece => Quad.rectangle(
-      vec2(width / 2, (piece.top + piece.bottom) / 2 + sunk),
+      vec2(middle, (piece.top + piece.bottom) / 2 + sunk),
       vec2(width, piece.bottom - piece.top),
       0,
     ),
-    (pixel, piece) => piece.color_at(pixel.uv, view),
+    (pixel, piece) => piece.color_at(pixel.uv, width, view),
   )
 }
 
-fn Piece.color_at(self, uv: Vec2, view: View) -> Rgba {
+fn Piece.color_at(self, uv: Vec2, width: F32, view: View) -> Rgba {
   (across, down) = (uv.x * 2 - 1, shading.mix(@top, @bottom, uv.y))
   roundness = sqrt(max(1 - across * across, 0))
   fibers =
@@ -72,7 +71,7 @@ fn Piece.color_at(self, uv: Vec2, view: View) -> Rgba {
   banding = (0.7 + noise(vec2(across * 0.6, down * 130)) * 0.5) * (1 - seam * 0.6)
   color = @color * banding * (0.3 + roundness * 0.8 - across * 0.2) * fibers + white * gleam
 
-  side = (abs(across) - 0.9 - noise(vec2(down * 70, across)) * 0.07) * view.camera.size.x / 2
-  shoots = @bottom * (1 - roundness * (0.45 + noise(vec2(across * 9, 0)) * 0.5)) - down
+  side = (abs(across) - 0.9 - noise(vec2(down * 70, across)) * 0.07) * width / 2
+  shoots = shading.mix(@bottom, @top, roundness * (0.45 + noise(vec2(across * 9, 0)) * 0.5)) - down
   color.with_alpha(coverage(if @is_living { max(side, shoots) } else { side }, view.pixel_size))
 }
