@@ -84,6 +84,8 @@ h2 small { font: 0.85rem var(--font-sans); color: var(--muted-foreground); }
 .legend svg { width: auto; height: 10px; }
 
 .core { display: flex; flex: 1; flex-direction: column; min-height: 15rem; }
+.core header { display: flex; gap: 0.7rem; align-items: center; }
+.core button[aria-pressed="true"] { color: var(--peat); background: var(--gold); }
 .caption, .core small { font-size: 0.85rem; color: var(--muted-foreground); }
 .sights { display: grid; flex: 1; align-content: space-evenly; max-height: 24rem; margin: 0.6rem 0 0; padding: 0.3rem 0 0; border-top: 1px solid #55483b; list-style: none; }
 .sights li { margin: 0; font-size: 0.9rem; }

@@ -3,7 +3,7 @@ import ./helpers {
   is_blue, is_brown, is_green, is_pale, core_color, is_yellow, stroke, is_water_line, is_lime,
   is_orange, slice_colors, is_pine, tonnes, is_purple, is_timber, is_red, slice_color, look,
   map_color, map_colors, open_exhibit, run_for, is_tray_tidy, charted, marked_years, drag_by_keys,
-  is_glint, verdicts, dashed_height, is_ink, core_extent,
+  is_glint, verdicts, dashed_height, is_ink, core_extent, is_panel_tidy,
 }
 
 with test_tabs
@@ -201,6 +201,65 @@ test "a core with no peat says so beside the other, and a new hollow clears ever
   tab.click("New hollow")
   wait(200ms)
   expect parts.all(part => tab.count(css(part)) == 0)
+}
+
+test "Key shows the key and hides it again, without losing the cores" {
+  set_time_limit(20m)
+  tab = open_exhibit()
+  for is_shown in [true, false] {
+    expect tab.is_visible(css(".sights")) == is_shown
+    expect tab.attribute("Key", "aria-pressed") == "{is_shown}"
+    tab.click("Key")
+  }
+
+  run_for(tab, 200)
+  tab.click("Ditch")
+  stroke(tab, [(64.5, 36.5), (64.5, 50.5)])
+  tab.click("Core")
+  stroke(tab, [(64.5, 40.5)])
+  look(tab)
+  (words, picture) = (tab.texts(css(".core")), [core_extent(tab, 0.25), core_extent(tab, 0.75)])
+  expect tab.count(css(".heading")) == 2 and not tab.is_visible(css(".sights"))
+  tab.click("Key")
+  run_for(tab, 50)
+  expect tab.is_visible(css(".sights")) and tab.count(css(".heading, #core")) == 0
+  tab.click("Key")
+  look(tab)
+  expect tab.texts(css(".core")) == words
+  expect [core_extent(tab, 0.25), core_extent(tab, 0.75)] == picture
+
+  // Any core puts the key away, even one that's just like the last.
+  for _ in 0..2 {
+    tab.click("Key")
+    stroke(tab, [(64.5, 40.5)])
+    expect tab.count(css(".heading")) == 2 and not tab.is_visible(css(".sights"))
+  }
+
+  tab.click("New hollow")
+  wait(200ms)
+  expect tab.is_visible(css(".sights"))
+}
+
+test "with all that it can show, nothing in the panel overlaps or is cut off" {
+  set_time_limit(20m)
+  tab = open_exhibit()
+  run_for(tab, 900)
+  for (tool, years) in [("Ditch", 100), ("Dam", 250)] {
+    tab.click(tool)
+    stroke(tab, [(64.5, 34.5), (64.5, 68.5)])
+    run_for(tab, years)
+  }
+
+  tab.click("Core")
+  stroke(tab, [(64.5, 40.5)])
+  expect tab.count(css(".seam")) == 1 and verdicts(tab).size == 2
+  for (width, height) in [(1280, 800), (390, 800)] {
+    tab.resize(width, height)
+    for _ in 0..2 {
+      expect is_panel_tidy(tab) and not tab.overflows_horizontally(css("html"))
+      tab.click("Key")
+    }
+  }
 }
 
 test "no text in the tray overlaps as the mark sinks through it, on any screen" {

@@ -5,7 +5,7 @@ import ./exhibit
 import ./rules/carbon { Reading, grams_per_tonne }
 
 const width = 285.0
-const height = 138.0
+const height = 140.0
 
 // The edges of the plot. Its numbers go to the left and below, and the marks above.
 const left = 46.0
@@ -87,12 +87,12 @@ view Scales(axes: Axes) {
       <text x={left - 6.0} y={y} dy="3.5" text-anchor="end">{tonnes.with_commas()}</text>
     }
   </g>
-  <text x={left - 12.0} y={foot + 15.0} text-anchor="end">"year"</text>
+  <text x={left - 12.0} y={foot + 16.5} text-anchor="end">"year"</text>
   <g class="years">
     for year in axes.years.numbers() {
       x = x_of(axes, year)
       <line x1={x} x2={x} y1={foot} y2={foot + 4.0}/>
-      <text x={x} y={foot + 15.0} text-anchor="middle">{year.with_commas()}</text>
+      <text x={x} y={foot + 16.5} text-anchor="middle">{year.with_commas()}</text>
     }
   </g>
 }

@@ -24,36 +24,45 @@ fn caption(sample: Core) -> Text {
 }
 
 pub view CorePanel() {
-  live is_pair = exhibit.never_ditched_core is not none
-
-  <section class="core" class.pair={@is_pair} aria-label="Core">
-    <h2>"Core"</h2>
+  <section class="core" class.pair={exhibit.never_ditched_core is not none} aria-label="Core">
+    <header>
+      <h2>"Core"</h2>
+      <button class="small" aria-pressed={exhibit.is_key_shown} on.click={exhibit.toggle_key()}>
+        "Key"
+      </button>
+    </header>
     if exhibit.latest_core is some(sample) {
-      if exhibit.never_ditched_core is some(other) {
-        <div class="headings">
-          <p class="caption">"Pulled in year {sample.year.with_commas()}"</p>
-          <Heading version={:yours} sample={sample}/>
-          <Heading version={:never_ditched} sample={other}/>
-        </div>
-      } else {
-        <p class="caption">{caption(sample)}</p>
-      }
-      <div class="tray">
-        <canvas
-          id="core"
-          role="img"
-          aria-label={
-            if @is_pair { "Two striped cores, side by side" } else { "A striped core of peat" }
-          }
-          on.mount={exhibit.show_core_on(element)}
-        ></canvas>
-        <Dates sample={sample}/>
-      </div>
+      if not exhibit.is_key_shown { <Tray sample={sample}/> }
     } else {
       <p class="caption">"Click the bog to pull one up, and read its layers."</p>
-      <FieldGuide/>
     }
+    if exhibit.is_key_shown { <FieldGuide/> }
   </section>
+}
+
+view Tray(sample: Core) {
+  live is_pair = exhibit.never_ditched_core is not none
+
+  if exhibit.never_ditched_core is some(other) {
+    <div class="headings">
+      <p class="caption">"Pulled in year {sample.year.with_commas()}"</p>
+      <Heading version={:yours} sample={sample}/>
+      <Heading version={:never_ditched} sample={other}/>
+    </div>
+  } else {
+    <p class="caption">{caption(sample)}</p>
+  }
+  <div class="tray">
+    <canvas
+      id="core"
+      role="img"
+      aria-label={
+        if @is_pair { "Two striped cores, side by side" } else { "A striped core of peat" }
+      }
+      on.mount={exhibit.show_core_on(element)}
+    ></canvas>
+    <Dates sample={sample}/>
+  </div>
 }
 
 view Heading(version: Version, sample: Core) {
@@ -99,7 +108,7 @@ table Sight | label: Str      | note: Str                    | color: Literal {
   loss      | "Orange specks" | "carbon being released"      | "#ff7f27"
 }
 
-// This fills the tray until there's a core to put in it.
+// The key to the colors.
 view FieldGuide() {
   <ul class="sights" aria-label="What to look for">
     for sight in Sight.all {

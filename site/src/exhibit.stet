@@ -20,6 +20,9 @@ pub var tool = Tool.core
 pub var speed = Speed.steady
 pub var rainfall: Rainfall = 100
 
+// The key to the colors takes the place of any cores.
+pub var is_key_shown = true
+
 // The views read these copies of what the world knows.
 pub var year = 0
 pub var gauge = Gauge.for_summit(0)
@@ -50,6 +53,7 @@ pub fn point_at(place: Vec2?) { @pointer = place }
 pub fn set_tool(chosen: Tool) { @tool = chosen }
 pub fn set_speed(chosen: Speed) { @speed = chosen }
 pub fn set_rainfall(chosen: Rainfall) { @rainfall = chosen }
+pub fn toggle_key() { @is_key_shown = not @is_key_shown }
 pub fn show_map_on(canvas: HTMLCanvasElement) { @map_canvas = canvas }
 pub fn show_slice_on(canvas: HTMLCanvasElement) { @slice_canvas = canvas }
 pub fn show_core_on(canvas: HTMLCanvasElement) { @core_canvas = canvas }
@@ -116,8 +120,15 @@ fn play_until_gpu_is_lost(edit world: World) {
 }
 
 fn take_input(edit world: World) {
-  if @next_bog.take() is some(bog) { world.start_over(bog) }
-  for next in replace(edit @touches, []) { world.touch(next) }
+  if @next_bog.take() is some(bog) {
+    world.start_over(bog)
+    @is_key_shown = true
+  }
+
+  for next in replace(edit @touches, []) {
+    world.touch(next)
+    if next is :press(:core, _) { @is_key_shown = false }
+  }
 }
 
 fn publish(world: World, painter: Painter) {
@@ -133,5 +144,5 @@ fn draw(painter: Painter, world: World) {
   map = @map_canvas else return
   painter.draw_map(map, world, @rainfall, @pointer.map(at => Brush { at, radius: @tool.radius }))
   if @slice_canvas is some(slice) { painter.draw_slice(slice, map, world) }
-  if @core_canvas is some(tray) { draw_core(tray, world) }
+  if not @is_key_shown and @core_canvas is some(tray) { draw_core(tray, world) }
 }

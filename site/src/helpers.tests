@@ -217,6 +217,19 @@ pub fn is_tray_tidy(tab: BrowserTab) -> Bool {
     and boxes.all(box => box.x >= panel.x and box.x + box.width <= panel.x + panel.width)
 }
 
+// Whether all that's in the panel lies within its sides, and no two parts overlap.
+pub fn is_panel_tidy(tab: BrowserTab) -> Bool {
+  words = "h1, h2, dt, dd, .time, .verdict, .legend li, .caption, .heading, .tray li, .sights li"
+  boxes = tab.bounding_boxes(css("{words}, .chart text, .chart path, .core button, .start-over"))
+  panel = tab.bounding_box(css("aside"))
+  boxes.all(
+    box => boxes.count(other => other.overlaps(box)) == 1
+      and box.x >= panel.x
+      and box.x + box.width <= panel.x + panel.width
+      and box.y + box.height <= panel.y + panel.height
+  )
+}
+
 pub fn is_yellow(c: TestColor) -> Bool { c.r > 240 and c.g > 180 and c.b < 100 }
 pub fn is_ink(c: TestColor) -> Bool { c.r < 130 and c.b < 140 and Int(c.g) + 5 > c.r }
 pub fn is_purple(c: TestColor) -> Bool { c.r > c.b > c.g }
