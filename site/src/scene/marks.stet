@@ -54,7 +54,7 @@ fn unditched_line(at: Vec2, slice: Slice, view: View) -> Rgba {
   along = (east - west).normalize_or_zero()
   across = abs(at.y - (west.y + east.y) / 2) * along.x
   past_end = (abs(fract(at.x / dash_spacing) - 0.35) - 0.3) * dash_spacing / along.x
-  thickness = max(0.14, view.pixel_size * 0.7)
+  thickness = max(view.camera.size.y / 210, view.pixel_size * 0.7)
   distance = max(across - thickness, past_end)
   edged = over(transparent, chalk, coverage(distance - thickness, view.pixel_size) * 0.8)
   over(edged, ink, coverage(distance, view.pixel_size))
