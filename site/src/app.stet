@@ -21,6 +21,9 @@ claim never uses Column.cut_to except [Bog.dig_cell, Bog.cut_ditch]
 claim never uses Bog.dig except [World.touch]
 claim never uses Bog.cut_ditch except [World.touch]
 
+// Only the visitor builds a dam.
+claim never uses Bog.dam except [World.touch]
+
 // Water comes and goes only by the weather, a ditch or a spade.
 claim never uses Water.pour except [Bog.rain_on, Bog.dig_cell]
 claim never uses Water.drain_to except [Bog.rain_on, Bog.empty_ditches, Bog.dig_cell]

@@ -1,6 +1,6 @@
 // The chart's two scales, which all of its lines share.
 import ./comparison { Account }
-import ./rules/carbon { grams_per_tonne }
+import ./rules/carbon { Reading, grams_per_tonne }
 
 // The chart starts with this much room, and squeezes up once that's been used.
 const least_years = 1000
@@ -16,17 +16,22 @@ pub fn Axis.numbers(self) -> List<Int> { List.filled_by(@end / @step + 1, k => k
 
 pub data Axes { years: Axis, tonnes: Axis }
 
+spec fn fits(line: [Reading], years: Int, tonnes: Int) -> Bool {
+  line.all(reading => reading.year <= years and reading.stored <= tonnes * 1_000_000)
+}
+
 pub fn Axes.fitting(accounts: [Account]) -> Axes {
   // No line runs off the chart.
-  claim every account in accounts {
-    every reading in account.line {
-      reading.year <= result.years.end and reading.stored <= result.tonnes.end * 1_000_000
-    }
-  }
+  claim accounts.all(account => fits(account.line, result.years.end, result.tonnes.end))
 
   var years = least_years, tonnes = least_tonnes
-  for account in accounts {
-    for reading in account.line {
+  for done, account in accounts {
+    invariant accounts[..done].all(earlier => fits(earlier.line, years, tonnes))
+
+    for at, reading in account.line {
+      invariant accounts[..done].all(earlier => fits(earlier.line, years, tonnes))
+      invariant fits(account.line[..at], years, tonnes)
+
       years = max(years, reading.year)
       tonnes = max(tonnes, reading.stored.ceil_div(grams_per_tonne))
     }
@@ -41,6 +46,8 @@ pub fn Axes.fitting(accounts: [Account]) -> Axes {
 
 // The least of 100, 200, 250, 500, 1,000 and so on that reaches `end` in few enough steps.
 fn round_step(end: Int) -> Int {
+  claim result > 0
+
   var power = 1
   loop {
     for step in [100, 200, 250, 500] {

@@ -1,5 +1,5 @@
 import ./comparison { Version }
-import ./rules/carbon { Ledger, Reading }
+import ./rules/carbon { Ledger }
 
 fn account(version: Version, readings: [(Int, Int)]) -> Account {
   line = readings.map(((year, tonnes)) => Reading { year, stored: tonnes * 1_000_000 })

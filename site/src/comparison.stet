@@ -37,6 +37,13 @@ pub fn Comparison.account(self, version: Version) -> Account {
 }
 
 pub fn Comparison.pass_year(edit self, rainfall: Rainfall) {
+  // When its line is due a reading, that's the carbon in its own layers.
+  claim @history.has_noted(
+    old @history,
+    @bog.year,
+    @bog.columns.sum(column => peat.carbon_in(column.layers)),
+  )
+
   @bog.pass_year(rainfall)
   if @bog.year % years_per_step == 0 { @history.note(@bog.year, Ledger.of(@bog.columns).stored) }
 }

@@ -55,12 +55,25 @@ pub type World {
   seconds: F64 = 0.0,
   years_due: F64 = 0.0,
 }
+  // All three bogs stand in the same year.
+  claim if @never_ditched is some(other) { other.bog.year == @bog.year }
+  claim if @never_dammed is some(other) { other.bog.year == @bog.year }
+  // The never ditched bog has no ditch, and the never dammed one no dam.
+  claim @unditched().ditches.reaches.is_empty() and @undammed().ditches.dams.is_empty()
 
-pub fn World.new(take bog: Bog) -> World { World { bog } }
+pub fn World.new(take bog: Bog) -> World {
+  require bog.ditches.reaches.is_empty() and bog.ditches.dams.is_empty()
+
+  World { bog }
+}
 
 pub fn World.start_over(edit self, take bog: Bog) {
+  require bog.ditches.reaches.is_empty() and bog.ditches.dams.is_empty()
+
   // Nothing of the old bog is left in the chart, the guide or the tray.
   claim @history == History() and @story == Story() and @core is none
+  claim @never_ditched is none and @never_dammed is none and @never_ditched_core is none
+  claim @ditch_years.is_empty() and @dam_years.is_empty()
 
   self = World { bog, revision: @revision + 1, seconds: @seconds }
 }
@@ -84,6 +97,11 @@ pub fn World.advance(edit self, seconds: F64, speed: Speed, rainfall: Rainfall) 
 
 fn World.pass_year(edit self, rainfall: Rainfall) {
   claim @bog.year == old @bog.year + 1
+
+  // Each bog has the year that it would have had by itself.
+  claim identical(@bog, after_year(old @bog, rainfall))
+  claim identical(@unditched(), after_year((old self).unditched(), rainfall))
+  claim identical(@undammed(), after_year((old self).undammed(), rainfall))
 
   // When the chart is due a reading, it gets the carbon that's then in the layers.
   claim @history.has_noted(old @history, @bog.year, carbon_in(@bog))
@@ -123,8 +141,20 @@ pub fn World.unditched(self) -> read Bog {
   if @never_ditched is some(other) { other.bog } else { @bog }
 }
 
+spec fn World.undammed(self) -> Bog {
+  if @never_dammed is some(other) { other.bog } else { @bog }
+}
+
 // The visitor's own comes first.
 pub fn World.accounts(self) -> List<Account> {
+  claim every account in result {
+    account.ledger.stored == match account.version {
+      :yours => carbon_in(@bog)
+      :never_ditched => carbon_in(@unditched())
+      :never_dammed => carbon_in(@undammed())
+    }
+  }
+
   var accounts: List<Account> = [account_of(:yours, @bog, @history, Reading { year: 0, stored: 0 })]
   if @never_ditched is some(other) { accounts.push(other.account(:never_ditched)) }
   if @never_dammed is some(other) { accounts.push(other.account(:never_dammed)) }
@@ -191,6 +221,12 @@ fn World.work(edit self, edit stroke: Stroke, place: Vec2) {
 }
 
 fn World.pull_cores(edit self, cell: grid.Cell) {
+  claim identical(self, World { ..old self, core: @core, never_ditched_core: @never_ditched_core })
+  claim @core is some(yours) and identical(yours.column, @bog.columns[cell])
+  claim if @never_ditched is some(other) {
+    @never_ditched_core is some(theirs) and identical(theirs.column, other.bog.columns[cell])
+  }
+
   if @never_ditched is some(other) {
     (yours, theirs) = Core.pull_pair(@bog, other.bog, cell)
     (@core, @never_ditched_core) = (yours, theirs)
@@ -200,18 +236,30 @@ fn World.pull_cores(edit self, cell: grid.Cell) {
 }
 
 fn World.dig(edit self, place: Vec2) {
+  claim identical(@bog, after_digging(old @bog, place))
+  claim identical(@unditched(), after_digging((old self).unditched(), place))
+  claim identical(@undammed(), after_digging((old self).undammed(), place))
+
   @bog.dig(place, Tool.dig.radius)
   if edit @never_ditched is some(other) { other.dig(place, Tool.dig.radius) }
   if edit @never_dammed is some(other) { other.dig(place, Tool.dig.radius) }
 }
 
 fn World.cut_ditch(edit self, from: Vec2, to: Vec2) {
+  claim identical(@bog, after_ditching(old @bog, from, to))
+  claim @never_ditched is not none and identical(@unditched(), (old self).unditched())
+  claim identical(@undammed(), after_ditching((old self).undammed(), from, to))
+
   @cut_own_ditch(from, to)
   if edit @never_dammed is some(other) { other.cut_ditch(from, to) }
 }
 
 // Each bog has its own ways out, and its own dry ground.
 fn World.carry_ditch_on(edit self, end: Vec2) {
+  claim identical(@bog, after_letting_go(old @bog, end))
+  claim identical(@unditched(), (old self).unditched())
+  claim identical(@undammed(), after_letting_go((old self).undammed(), end))
+
   if @bog.outfall_needed(end) is some(outfall) { @cut_own_ditch(end, outfall) }
   if edit @never_dammed is some(other) {
     if other.bog.outfall_needed(end) is some(outfall) { other.cut_ditch(end, outfall) }
@@ -225,6 +273,17 @@ fn World.cut_own_ditch(edit self, from: Vec2, to: Vec2) {
 }
 
 fn World.dam(edit self, place: Vec2) {
+  spec has_room = old @bog.ditches.has_room_for_dam(place, Tool.dam.radius)
+
+  claim if has_room {
+    identical(@bog, after_damming(old @bog, place)) and @never_dammed is not none
+  } else {
+    identical(self, old self)
+  }
+
+  claim identical(@unditched(), (old self).unditched())
+  claim identical(@undammed(), (old self).undammed())
+
   if not @bog.ditches.has_room_for_dam(place, Tool.dam.radius) { return }
   if @never_dammed is none { @never_dammed = Comparison(@bog, @history) }
   @bog.dam(place, Tool.dam.radius)
@@ -233,4 +292,34 @@ fn World.dam(edit self, place: Vec2) {
 
 fn note_year(edit years: List<Int>, year: Int) {
   if years.last() != year { years.push(year) }
+}
+
+// ## What would happen to a bog by itself
+
+spec fn after_year(bog: Bog, rainfall: Rainfall) -> Bog {
+  var alone = bog
+  alone.pass_year(rainfall)
+  alone
+}
+
+spec fn after_digging(bog: Bog, place: Vec2) -> Bog {
+  var alone = bog
+  alone.dig(place, Tool.dig.radius)
+  alone
+}
+
+spec fn after_ditching(bog: Bog, from: Vec2, to: Vec2) -> Bog {
+  var alone = bog
+  alone.cut_ditch(from, to)
+  alone
+}
+
+spec fn after_damming(bog: Bog, place: Vec2) -> Bog {
+  var alone = bog
+  alone.dam(place, Tool.dam.radius)
+  alone
+}
+
+spec fn after_letting_go(bog: Bog, end: Vec2) -> Bog {
+  if bog.has_outfall(end) { bog } else { after_ditching(bog, end, bog.nearest_outfall(end)) }
 }

@@ -169,6 +169,7 @@ spec fn peat_water_at(bog: Bog, cell: Cell) -> Int {
 // Digs a round wallow, through any peat, ditch or dam that's there.
 pub fn Bog.dig(edit self, place: Vec2, radius: F32) {
   claim @year == old @year and is_cut_from(@columns, old @columns)
+  claim @ditches.is_no_more_than(old @ditches)
 
   // It leaves the peat, the ground and the water alone wherever it doesn't reach.
   claim every cell in 0..cell_count {
@@ -223,7 +224,7 @@ fn Bog.dig_cell(edit self, cell: Cell, offset: F32) {
 pub fn Bog.cut_ditch(edit self, from: Vec2, to: Vec2) {
   // It takes peat only from where there's a ditch, and leaves the water to run out by itself.
   claim identical(@water, old @water) and @year == old @year
-  claim is_cut_from(@columns, old @columns)
+  claim is_cut_from(@columns, old @columns) and @ditches.dams.size <= old @ditches.dams.size
   claim every cell in 0..cell_count {
     @ditches.reaches.has(cell) or identical(@columns[cell], (old @columns)[cell])
   }
@@ -324,6 +325,9 @@ fn Bog.is_bed_wet(self, cell: Cell) -> Bool {
 
 // A still ditch is mended once its moss has nearly reached the top of the water.
 fn Bog.mend_ditches(edit self) {
+  claim identical(self, Bog { ..old self, ditches: @ditches })
+  claim @ditches.is_no_more_than(old @ditches)
+
   @ditches.age(years_per_step)
   @ditches.bury(@year, (cell, reach) => {
     depth = @water.depths[cell] - @columns[cell].stored
@@ -383,6 +387,7 @@ pub fn Bog.pass_year(edit self, rainfall: Rainfall) {
   spec rain = weather.rain_in(old @year, rainfall)
 
   claim @year == old @year + 1 and identical(@water.floors, old @water.floors)
+  claim @ditches.is_no_more_than(old @ditches)
 
   // The land holds just the water that the weather left it, less what ditches carried off.
   claim @water.depths.sum() == all_weathered(old self, rain) - carried_off()
@@ -458,7 +463,7 @@ fn Bog.seepage(self, cell: Cell) -> Int {
 }
 
 fn Bog.grow_and_rot(edit self) {
-  claim @year == old @year and identical(@water, old @water)
+  claim @year == old @year and identical(@water, old @water) and identical(@ditches, old @ditches)
   claim every cell in 0..cell_count {
     has_rotted((old @columns)[cell], @columns[cell], @water.depths[cell])
       and has_grown((old @columns)[cell], @columns[cell], @year)

@@ -45,6 +45,11 @@ pub spec fn Ditches.are_dams_tight(self) -> Bool {
   }
 }
 
+// Whether no ditch and no dam has been added to their numbers.
+pub spec fn Ditches.is_no_more_than(self, before: Ditches) -> Bool {
+  @reaches.size <= before.reaches.size and @dams.size <= before.dams.size
+}
+
 pub fn Ditches.leads_outside(self, cell: Cell) -> Bool {
   @distances(reach => not reach.is_in_wallow).has(cell)
 }
@@ -59,7 +64,7 @@ pub fn Ditches.holds_back(self, dam: Cell) -> Bool {
 
 // Cuts a straight ditch, which breaks any dam or scar in its way.
 pub fn Ditches.cut(edit self, from: Vec2, to: Vec2, is_in_wallow: fn(Cell) -> Bool) {
-  claim @are_dams_tight()
+  claim @are_dams_tight() and @dams.size <= old @dams.size
   claim every cell, scar in @scars { (old @scars).get(cell) == scar }
 
   along = (to - from).normalize() else shading.vec2(0, 1)
@@ -123,7 +128,7 @@ fn Ditches.leak_within(self, place: Vec2, radius: F32) -> Reach? {
 }
 
 pub fn Ditches.age(edit self, years: Int) {
-  claim identical(@scars, old @scars)
+  claim identical(@scars, old @scars) and @is_no_more_than(old self)
 
   for _, edit reach in @reaches {
     if not reach.is_running() { reach.idle_years += years }
@@ -133,6 +138,7 @@ pub fn Ditches.age(edit self, years: Int) {
 // Forgets each reach that has grown over, and keeps a scar for those that were dammed.
 pub fn Ditches.bury(edit self, year: Int, is_buried: fn(Cell, Reach) -> Bool) {
   claim if (old self).are_dams_tight() { @are_dams_tight() }
+  claim @is_no_more_than(old self)
 
   // A new scar is left only where a dammed reach was, and is dated from when that lay still.
   claim every cell, scar in @scars {
@@ -169,7 +175,7 @@ fn Ditches.seal_mouths(edit self, is_buried: fn(Cell, Reach) -> Bool) {
 // Forgets each reach that has gone, and each dam that no longer has any ditch beside it.
 pub fn Ditches.forget(edit self, is_gone: fn(Cell, Reach) -> Bool) {
   claim if (old self).are_dams_tight() { @are_dams_tight() }
-  claim identical(@scars, old @scars)
+  claim identical(@scars, old @scars) and @is_no_more_than(old self)
 
   before = @reaches.size
   @reaches.retain((cell, reach) => not is_gone(cell, reach))
@@ -180,7 +186,7 @@ pub fn Ditches.forget(edit self, is_gone: fn(Cell, Reach) -> Bool) {
 
 // A reach runs if open ditch joins it both to the wallow and to the leaky ground outside.
 fn Ditches.trace_water(edit self) {
-  claim @are_dams_tight()
+  claim @are_dams_tight() and @reaches.size == old @reaches.size
   claim identical(@dams, old @dams) and identical(@scars, old @scars)
 
   from_wallow = @distances(reach => reach.is_in_wallow)
