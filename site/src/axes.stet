@@ -28,10 +28,7 @@ pub fn Axes.fitting(accounts: [Account]) -> Axes {
   for done, account in accounts {
     invariant accounts[..done].all(earlier => fits(earlier.line, years, tonnes))
 
-    for at, reading in account.line {
-      invariant accounts[..done].all(earlier => fits(earlier.line, years, tonnes))
-      invariant fits(account.line[..at], years, tonnes)
-
+    for reading in account.line {
       years = max(years, reading.year)
       tonnes = max(tonnes, reading.stored.ceil_div(grams_per_tonne))
     }
