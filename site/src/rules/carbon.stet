@@ -83,6 +83,14 @@ pub data Reading { year: Int, stored: Int }
 
 // A line from one reading to another, by way of all that were noted after the first one's year.
 pub fn History.line(self, first: Reading, last: Reading) -> List<Reading> {
+  claim result.size >= 2 and result[0] == first and result[result.size - 1] == last
+
+  // Each point between them is a reading, with its own date.
+  claim every point in result[1..result.size - 1] {
+    point.year > first.year
+      and any k, stored in @readings { point.year == k * @interval and point.stored == stored }
+  }
+
   var line: List<Reading> = [first]
   for k, stored in @readings {
     year = k * @interval
