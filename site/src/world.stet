@@ -227,6 +227,13 @@ fn World.pull_cores(edit self, cell: grid.Cell) {
     @never_ditched_core is some(theirs) and identical(theirs.column, other.bog.columns[cell])
   }
 
+  claim if @never_ditched is not none {
+    @core is some(yours)
+      and @never_ditched_core is some(theirs)
+      and yours.headroom == max(theirs.column.stored - yours.column.stored, 0)
+      and theirs.headroom == max(yours.column.stored - theirs.column.stored, 0)
+  }
+
   if @never_ditched is some(other) {
     (yours, theirs) = Core.pull_pair(@bog, other.bog, cell)
     (@core, @never_ditched_core) = (yours, theirs)
