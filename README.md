@@ -5,7 +5,7 @@ its own water, ringed with pools and red hummocks. You watch it from above, and 
 shows its layers and its water level. It's written in Stet, and needs a browser that has WebGPU.
 
     stet run               # serves it at http://127.0.0.1:8080
-    stet test --scripts    # takes a few minutes, since the page is drawn on a software GPU
+    stet test --scripts    # takes about ten minutes, since the page is drawn on a software GPU
 
 ## What you can do
 
@@ -128,8 +128,20 @@ that the program never stops on an overflow or a bad index, which are checked at
 - **The slice's bands hold all of a cell's peat.** The last reaches just to the surface, and a cell's
   bands are worked out to end on their dates. Their colors, and the placing of all but the last, are
   only tested.
-- **Each reading in the chart is the carbon that was stored in its year,** and keeps its date when
-  the readings are thinned. Starting over clears them, with the core and the guide's memory.
+- **Each reading in the chart is the carbon that its bog stored in its year,** and keeps its date when
+  the readings are thinned. The scales have room for every point of every line. Starting over clears the
+  readings, with the marks, the comparisons, the cores and the guide's memory. Where each line begins
+  and ends, and which years are marked, is only tested.
+- **At each step, a comparison gets just what it would have had alone, to the gram.** A year and a
+  touch of Dig do to each of the three bogs what they'd do to it by itself. So does a stretch of Ditch,
+  or its carrying on, to yours and to never dammed, and it leaves never ditched as it was. Dam changes
+  only yours. All three stand in the same year, never ditched has no ditch, and never dammed no dam.
+  They're the same kind of bog, so the rules above on carbon, rot and layers hold in each. That a whole
+  visit adds up to those steps is only tested, by playing it again without the tools. So is that Dam
+  is passed over just where it would build nothing.
+- **A comparison's figure is the difference in whole tonnes** between what two bogs' layers hold.
+  **A pair of cores** comes from one cell of yours and of never ditched, and the shorter is lowered by
+  just the difference in their depths. The words and the pictures are only tested.
 
 The proofs stop at the values that are handed to the page and the GPU. These are only tested:
 
@@ -142,10 +154,11 @@ The proofs stop at the values that are handed to the page and the GPU. These are
   visitor uses the tools and the rain.
 - That a core's dates name their plants, keep clear of its mark and stay in order with it, on a phone
   too.
-- Everything on the screen. The page's tests read its text and its chart, and look in its pictures
-  for mud, pools, moss, heather, layers, the water level, ditches and their glints, dams, cores,
-  pines, rain, specks and cranes. test/focus-ring.py, which needs Python, looks in screenshots for
-  the gold ring that shows the map's focus.
+- Everything on the screen. The page's tests read its text, read its chart off the axes, and look in
+  its pictures for mud, pools, moss, heather, layers, the water level, the dashed line, ditches and
+  their glints, dams, cores, pines, rain, specks and cranes. They check that nothing in the panel
+  overlaps at 1280 by 800 or on a phone. test/focus-ring.py, which needs Python, looks in screenshots
+  for the gold ring that shows the map's focus.
 
 ## Limits
 
@@ -158,6 +171,8 @@ on a software GPU.
   plant and is the same all through. So after tens of thousands of years a core can read "Year 5 red
   moss" where sedge grew, and "Mended." can give way to "A raised bog." A spade that cuts into such a
   layer leaves its dates and its mark as they were.
+- **Each comparison is a whole bog to run,** so with both a year is three times the work, and a slow
+  computer runs fewer years a second.
 - **A bog isn't saved.** A reload loses it, and "New hollow" and "Dig your own" don't ask first.
 
 ## The code
@@ -166,7 +181,9 @@ It's all in site/src.
 
 - rules/ is the bog, which runs on the CPU. Start with bog.stet, whose `pass_year` has the claims
   about a whole year. peat.stet, carbon.stet, core.stet and water.stet keep whole numbers.
-- world.stet adds the clock and the visitor's tools, and story.stet chooses what the guide says.
+- world.stet adds the clock and the visitor's tools, and hands both on to the bogs of comparison.stet.
+  story.stet chooses what the guide says.
+- chart.stet draws the chart, on the scales that axes.stet chooses.
 - scene/ draws it. Start with painter.stet. There are no images, since shaders make every shape.
 - exhibit.stet runs the frames. app.stet lays out the page, and has the claims about which code may
   change the peat, the water, the chart and the guide's memory.
