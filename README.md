@@ -7,6 +7,13 @@ shows its layers and its water level. It's written in Stet, and needs a browser 
     stet run               # serves it at http://127.0.0.1:8080
     stet test --scripts    # takes about ten minutes, since the page is drawn on a software GPU
 
+## A question for the owner
+
+**May "released" give way, so that the CO₂ figures add up?** The ticket rounds each figure by itself.
+About a quarter of the time that leaves the panel's sum a tonne out, as in year 300, which would read
+15,862 = 15,454 + 407. That the figures add up is a rule that must always hold, so just then
+"released" is rounded the other way, here to 408. It's still less than a tonne from the truth.
+
 ## What you can do
 
 - **Run centuries of rain.** A dome takes about a minute. You can pause, hurry, or change the rain.
@@ -25,6 +32,8 @@ shows its layers and its water level. It's written in Stet, and needs a browser 
   spots strike groundwater, whatever the rain.
 - **Key.** This shows and hides the key to the colors, which takes the cores' place without losing
   them. Pulling a core puts it away, and starting over brings it back.
+- **CO₂.** This switches the panel and the chart between tonnes of carbon and tonnes of CO₂, at once,
+  even when paused. It's off when the page opens, and starting over leaves it as it was.
 
 With the map in focus, the arrow keys move the pointer and Enter or Space uses the tool. Hold either
 to drag.
@@ -51,6 +60,19 @@ you start over.
 - **Core** pulls a second core from the same cell of the never ditched bog. The two stand to one scale
   with their feet level, and stay as they were pulled. The dates and the mark belong to yours. A core
   that was pulled before the first ditch stays single.
+
+## Reading the carbon as CO₂
+
+While "CO₂" is on, the heading reads "Carbon in tonnes of CO₂", and every weight beneath it is in that
+unit. Switching changes nothing in any bog, or in the map, the slice, the cores or the guide.
+
+- **The three figures** are converted from their own grams, at 44 of CO₂ to 12 of carbon, and rounded
+  to the nearest tonne, with halves going up. Where they then wouldn't add up, "released" is rounded
+  the other way. In carbon, "from the air" and "stored" are rounded down, and "released" is the rest.
+- **The comparisons** keep their words, and go by the whole tonnes of CO₂ that each bog's panel would
+  show. So two bogs can store the same in one unit, and differ in the other.
+- **The chart's side** is numbered in round tonnes of CO₂, and its years and marks stay where they were.
+  A screen reader gets each bog's "tonnes of CO₂".
 
 ## What the guide says
 
