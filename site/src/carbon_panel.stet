@@ -2,17 +2,17 @@
 import ./chart { Chart }
 import ./comparison { Account }
 import ./exhibit
-import ./rules/carbon { Ledger }
+import ./rules/carbon { Ledger, Unit }
 
-fn verdict(yours: Ledger, other: Account) -> Text {
-  (tonnes, name) = (yours.tonnes_over(other.ledger), other.version.label.lower_ascii())
+fn verdict(yours: Ledger, other: Account, unit: Unit) -> Text {
+  (tonnes, name) = (yours.tonnes_over(other.ledger, unit), other.version.label.lower_ascii())
   if tonnes == 0 { return "Stores the same as if {name}" }
   direction = if tonnes > 0 { "more" } else { "less" }
   "Stores {tonnes.abs().with_commas()} {direction} than if {name}"
 }
 
 pub view CarbonPanel() {
-  live tonnes = exhibit.ledger.in_tonnes()
+  live tonnes = exhibit.ledger.in_tonnes(:carbon)
 
   <section class="carbon" aria-label="Carbon">
     <h2>"Carbon " <small>"in tonnes"</small></h2>
@@ -23,7 +23,7 @@ pub view CarbonPanel() {
     </dl>
     for account in exhibit.accounts {
       if account.version != :yours {
-        <p class="verdict {account.version.name}">{verdict(exhibit.ledger, account)}</p>
+        <p class="verdict {account.version.name}">{verdict(exhibit.ledger, account, :carbon)}</p>
       }
     }
     <Chart/>

@@ -11,15 +11,22 @@ fn storing(grams: Size) -> Ledger {
 
 test "the figure is the difference between whole tonnes, however few grams part them" {
   other = Account { version: :never_dammed, ledger: storing(2_000_000), line: [] }
-  expect verdict(storing(1_999_999), other) == "Stores 1 less than if never dammed"
-  expect verdict(storing(2_999_999), other) == "Stores the same as if never dammed"
+  expect verdict(storing(1_999_999), other, :carbon) == "Stores 1 less than if never dammed"
+  expect verdict(storing(2_999_999), other, :carbon) == "Stores the same as if never dammed"
+}
+
+test "as CO₂, the figure is the difference between the nearest tonnes" {
+  other = Account { version: :never_dammed, ledger: storing(1_500_000), line: [] }
+  expect verdict(storing(1_499_999), other, :co2) == "Stores 1 less than if never dammed"
+  expect verdict(storing(1_772_727), other, :co2) == "Stores the same as if never dammed"
+  expect verdict(storing(1_772_728), other, :co2) == "Stores 1 more than if never dammed"
 }
 
 // The tonnes that are stored, and the line on each comparison. The figures in these tests came from
 // running the program again without the tools, before it had any comparisons.
 fn panel(world: World) -> List<Text> {
-  stored: List<Text> = [world.ledger().in_tonnes().stored.with_commas()]
-  stored + world.accounts()[1..].map(account => verdict(world.ledger(), account))
+  stored: List<Text> = [world.ledger().in_tonnes(:carbon).stored.with_commas()]
+  stored + world.accounts()[1..].map(account => verdict(world.ledger(), account, :carbon))
 }
 
 test "a ditch costs carbon at once and for centuries, and dams save some" {

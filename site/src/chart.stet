@@ -47,7 +47,7 @@ fn mark_places(axes: Axes, years: [Int]) -> List<F64> {
 fn description(accounts: [Account], year: Int) -> Text {
   var text = "The carbon stored from year 0 to year {year.with_commas()}."
   for account in accounts {
-    text += " {account.version.label}: {account.ledger.in_tonnes().stored.with_noun("tonne", "tonnes")}."
+    text += " {account.version.label}: {account.ledger.in_tonnes(:carbon).stored.with_noun("tonne", "tonnes")}."
   }
 
   text

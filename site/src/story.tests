@@ -224,7 +224,7 @@ test "a ditch is mended for as long as some of the peat that buried it is left" 
   expect titles_over(edit world, 250) == ["Drained."]
   drag_south(edit world, :dam)
   expect titles_over(edit world, 760) == ["Dammed.", "Mended."]
-  tonnes = world.ledger().in_tonnes()
+  tonnes = world.ledger().in_tonnes(:carbon)
   expect (tonnes.taken, tonnes.stored, tonnes.released) == (24_374, 11_156, 13_218)
 
   var dug = copy world

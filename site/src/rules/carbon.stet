@@ -3,6 +3,27 @@ import ./peat { Column }
 
 pub const grams_per_tonne = 1_000_000
 
+// What the carbon is weighed as. Twelve grams of it make 44 of CO₂.
+pub table Unit | molar_mass: Int | suffix: Str {
+  carbon       | 12              | ""
+  co2          | 44              | " of CO₂"
+}
+
+// So many grams of carbon, in whole tonnes. Carbon is rounded down, and CO₂ to the nearest.
+fn Unit.whole_tonnes(self, grams: Int) -> Int {
+  match self {
+    :carbon => grams / grams_per_tonne
+    :co2 => (grams * @molar_mass / Unit.carbon.molar_mass + grams_per_tonne / 2) / grams_per_tonne
+  }
+}
+
+// How far a figure in tonnes is above what so many grams of carbon weigh, in twelfths of a gram.
+pub spec fn excess(tonnes: Int, unit: Unit, grams: Int) -> Int {
+  tonnes * 12_000_000 - grams * if unit == :co2 { 44 } else { 12 }
+}
+
+spec fn nearest_co2(grams: Int) -> Int { (grams * 44 + 6_000_000) / 12_000_000 }
+
 // Carbon taken from the air always equals what is stored plus what has been released.
 pub type Ledger {
   pub readonly taken: Int = 0,
@@ -31,19 +52,40 @@ pub fn Ledger.of(columns: [Column]) -> Ledger {
 
 // Rounding each figure by itself could leave the sum a tonne out, so what's released takes up the
 // difference.
-pub fn Ledger.in_tonnes(self) -> Ledger {
-  claim result.taken == @taken / 1_000_000 and result.stored == @stored / 1_000_000
-  claim (result.released * 1_000_000 - @released).abs() < 1_000_000
+pub fn Ledger.in_tonnes(self, unit: Unit) -> Ledger {
+  claim if unit == :carbon {
+    result.taken == @taken / 1_000_000 and result.stored == @stored / 1_000_000
+  }
 
-  (taken, stored) = (@taken / grams_per_tonne, @stored / grams_per_tonne)
+  // As CO₂ each is the nearest tonne, unless the three wouldn't then add up.
+  claim if unit == :co2 {
+    result.taken == nearest_co2(@taken)
+      and result.stored == nearest_co2(@stored)
+      and (result.released == nearest_co2(@released)
+        or nearest_co2(@taken) != nearest_co2(@stored) + nearest_co2(@released))
+  }
+
+  // No figure is as much as a tonne from the truth.
+  claim excess(result.taken, unit, @taken).abs() < 12_000_000
+  claim excess(result.stored, unit, @stored).abs() < 12_000_000
+  claim excess(result.released, unit, @released).abs() < 12_000_000
+
+  (taken, stored) = (unit.whole_tonnes(@taken), unit.whole_tonnes(@stored))
   Ledger { taken, stored, released: taken - stored }
 }
 
 // How many more whole tonnes this one's panel shows as stored than the other's would.
-pub fn Ledger.tonnes_over(self, other: Ledger) -> Int {
-  claim result == @stored / 1_000_000 - other.stored / 1_000_000
+pub fn Ledger.tonnes_over(self, other: Ledger, unit: Unit) -> Int {
+  claim result == match unit {
+    :carbon => @stored / 1_000_000 - other.stored / 1_000_000
+    :co2 => nearest_co2(@stored) - nearest_co2(other.stored)
+  }
 
-  @in_tonnes().stored - other.in_tonnes().stored
+  // A bog that holds less is never said to store more, or one that holds more to store less.
+  claim if @stored <= other.stored { result <= 0 }
+  claim if @stored >= other.stored { result >= 0 }
+
+  @in_tonnes(unit).stored - other.in_tonnes(unit).stored
 }
 
 const most_readings = 240
