@@ -26,6 +26,6 @@ pub view CarbonPanel() {
         <p class="verdict {account.version.name}">{verdict(exhibit.ledger, account, :carbon)}</p>
       }
     }
-    <Chart/>
+    <Chart unit={:carbon}/>
   </section>
 }

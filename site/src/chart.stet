@@ -2,7 +2,7 @@
 import ./axes { Axes }
 import ./comparison { Account }
 import ./exhibit
-import ./rules/carbon { Reading, grams_per_tonne }
+import ./rules/carbon { Reading, Unit, twelfths_per_tonne }
 
 const width = 285.0
 const height = 140.0
@@ -21,8 +21,13 @@ table Work | label: Str  | row: F64 | shape: Str {
 
 fn x_of(axes: Axes, year: Int) -> F64 { left + (right - left) * F64(year) / F64(axes.years.end) }
 
+fn y_of_tonnes(axes: Axes, tonnes: F64) -> F64 {
+  foot - (foot - top) * tonnes / F64(axes.tonnes.end)
+}
+
+// The place of so many grams of carbon, whichever unit the side is in.
 fn y_of(axes: Axes, grams: Int) -> F64 {
-  foot - (foot - top) * F64(grams) / F64(axes.tonnes.end * grams_per_tonne)
+  y_of_tonnes(axes, F64(axes.unit.twelfths(grams)) / F64(twelfths_per_tonne))
 }
 
 fn points_of(axes: Axes, line: [Reading]) -> Text {
@@ -44,23 +49,24 @@ fn mark_places(axes: Axes, years: [Int]) -> List<F64> {
   places
 }
 
-fn description(accounts: [Account], year: Int) -> Text {
+fn description(accounts: [Account], year: Int, unit: Unit) -> Text {
   var text = "The carbon stored from year 0 to year {year.with_commas()}."
   for account in accounts {
-    text += " {account.version.label}: {account.ledger.in_tonnes(:carbon).stored.with_noun("tonne", "tonnes")}."
+    tonnes = account.ledger.in_tonnes(unit).stored.with_noun("tonne", "tonnes")
+    text += " {account.version.label}: {tonnes}{unit.suffix}."
   }
 
   text
 }
 
-pub view Chart() {
-  live axes = Axes.fitting(exhibit.accounts)
+pub view Chart(unit: Unit) {
+  live axes = Axes.fitting(exhibit.accounts, unit)
 
   <svg
     class="chart"
     viewBox="0 0 {width} {height}"
     role="img"
-    aria-label={description(exhibit.accounts, exhibit.year)}
+    aria-label={description(exhibit.accounts, exhibit.year, unit)}
   >
     <Scales axes={@axes}/>
     <Marks axes={@axes} work={:ditch} years={exhibit.ditch_years}/>
@@ -82,7 +88,7 @@ view Scales(axes: Axes) {
   <text x={left - 6.0} y="9" text-anchor="end">"tonnes"</text>
   <g class="tonnes">
     for tonnes in axes.tonnes.numbers() {
-      y = y_of(axes, tonnes * grams_per_tonne)
+      y = y_of_tonnes(axes, F64(tonnes))
       <line x1={left} x2={right} y1={y} y2={y}/>
       <text x={left - 6.0} y={y} dy="3.5" text-anchor="end">{tonnes.with_commas()}</text>
     }

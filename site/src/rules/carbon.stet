@@ -1,7 +1,7 @@
 // The whole bog's carbon account, and its history.
 import ./peat { Column }
 
-pub const grams_per_tonne = 1_000_000
+pub const twelfths_per_tonne = 12_000_000
 
 // What the carbon is weighed as. Twelve grams of it make 44 of CO₂.
 pub table Unit | molar_mass: Int | suffix: Str {
@@ -9,12 +9,12 @@ pub table Unit | molar_mass: Int | suffix: Str {
   co2          | 44              | " of CO₂"
 }
 
+// So many grams of carbon, in twelfths of a gram of this unit, which are always whole.
+pub fn Unit.twelfths(self, grams: Int) -> Int { grams * @molar_mass }
+
 // So many grams of carbon, in whole tonnes. Carbon is rounded down, and CO₂ to the nearest.
 fn Unit.whole_tonnes(self, grams: Int) -> Int {
-  match self {
-    :carbon => grams / grams_per_tonne
-    :co2 => (grams * @molar_mass / Unit.carbon.molar_mass + grams_per_tonne / 2) / grams_per_tonne
-  }
+  (@twelfths(grams) + if self == :co2 { twelfths_per_tonne / 2 } else { 0 }) / twelfths_per_tonne
 }
 
 // How far a figure in tonnes is above what so many grams of carbon weigh, in twelfths of a gram.
