@@ -58,6 +58,8 @@ aside p { margin: 0; }
 .rainfall { font-variant-numeric: tabular-nums; }
 
 h2 small { font: 0.85rem var(--font-sans); color: var(--muted-foreground); }
+.carbon header { display: flex; align-items: center; justify-content: space-between; }
+aside header button[aria-pressed="true"] { color: var(--peat); background: var(--gold); }
 .carbon dl { display: grid; grid-template-columns: repeat(3, 1fr); gap: 0; margin: 0.2rem 0 0.3rem; }
 .carbon dl div { position: relative; display: flex; flex-direction: column-reverse; text-align: center; }
 .carbon dt { font-size: 0.8rem; font-weight: 400; color: var(--muted-foreground); }
@@ -85,7 +87,6 @@ h2 small { font: 0.85rem var(--font-sans); color: var(--muted-foreground); }
 
 .core { display: flex; flex: 1; flex-direction: column; min-height: 15rem; }
 .core header { display: flex; gap: 0.7rem; align-items: center; }
-.core button[aria-pressed="true"] { color: var(--peat); background: var(--gold); }
 .caption, .core small { font-size: 0.85rem; color: var(--muted-foreground); }
 .sights { display: grid; flex: 1; align-content: space-evenly; max-height: 24rem; margin: 0.6rem 0 0; padding: 0.3rem 0 0; border-top: 1px solid #55483b; list-style: none; }
 .sights li { margin: 0; font-size: 0.9rem; }

@@ -3,7 +3,7 @@ import ./helpers {
   is_blue, is_brown, is_green, is_pale, core_color, is_yellow, stroke, is_water_line, is_lime,
   is_orange, slice_colors, is_pine, tonnes, is_purple, is_timber, is_red, slice_color, look,
   map_color, map_colors, open_exhibit, run_for, is_tray_tidy, charted, marked_years, drag_by_keys,
-  is_glint, verdicts, dashed_height, is_ink, core_extent, is_panel_tidy,
+  is_glint, verdicts, dashed_height, is_ink, core_extent, is_panel_tidy, unit_shown,
 }
 
 with test_tabs
@@ -463,6 +463,92 @@ test "the chart draws and names each comparison, and marks the ditch and the dam
   expect tab.name_of(css(".chart"))
     == "The carbon stored from year 0 to year 2,510. Yours: 11,156 tonnes. "
       + "Never ditched: 11,911 tonnes. Never dammed: 8,544 tonnes."
+}
+
+test "CO₂ switches the heading, the figures and the chart at once, and back again" {
+  set_time_limit(20m)
+  tab = open_exhibit()
+  run_for(tab, 1500)
+  expect unit_shown(tab) == ("Carbon in tonnes", false) and tonnes(tab) == [17_007, 11_125, 5882]
+  (screen, line) = (tab.screen(), charted(tab, "yours"))
+
+  tab.click("CO₂")
+  expect unit_shown(tab) == ("Carbon in tonnes of CO₂", true)
+  expect tonnes(tab) == [62_361, 40_793, 21_568]
+  expect tab.texts(css(".tonnes text")) == ["0", "20,000", "40,000", "60,000"]
+  expect ends_of(charted(tab, "yours")) == [(0.0, 0.0), (1500.0, 40_790.0)]
+  for k, (year, height) in charted(tab, "yours") {
+    expect year == line[k].0 and (height - line[k].1 * 44.0 / 12.0).abs() < 6.0
+  }
+
+  tab.click("CO₂")
+  expect tab.screen() == screen and charted(tab, "yours") == line
+}
+
+test "a bog that grows with CO₂ on has the usual figures when it's switched off" {
+  set_time_limit(20m)
+  tab = open_exhibit()
+  tab.click("CO₂")
+  run_for(tab, 100)
+  expect tonnes(tab) == [3881, 3870, 11]
+  tab.click("CO₂")
+  expect tonnes(tab) == [1058, 1055, 3]
+
+  // Switching while the clock runs changes nothing either. By itself, 408 would round to 407.
+  tab.click("Fast")
+  for _ in 0..5 {
+    tab.click("CO₂")
+    wait(400ms)
+  }
+
+  tab.click("Pause")
+  expect tab.texts(css(".year")) == ["Year 300"] and tonnes(tab) == [15_862, 15_454, 408]
+
+  tab.click("Dig your own")
+  wait(200ms)
+  expect unit_shown(tab) == ("Carbon in tonnes of CO₂", true) and tonnes(tab) == [0, 0, 0]
+}
+
+test "with CO₂ on, what the ditch cost and what the dams saved are in CO₂" {
+  set_time_limit(20m)
+  tab = open_exhibit()
+  tab.click("CO₂")
+  run_for(tab, 1500)
+  tab.click("Ditch")
+  stroke(tab, [(64.5, 36.5), (64.5, 50.5)])
+  expect tonnes(tab) == [62_361, 40_465, 21_896]
+  expect verdicts(tab) == ["Stores 328 less than if never ditched"]
+  run_for(tab, 250)
+  expect tonnes(tab) == [66_427, 35_281, 31_146]
+  expect verdicts(tab) == ["Stores 5,352 less than if never ditched"]
+  tab.click("Dam")
+  stroke(tab, [(64.5, 34.5), (64.5, 68.5)])
+  expect verdicts(tab)
+    == ["Stores 5,352 less than if never ditched", "Stores the same as if never dammed"]
+
+  run_for(tab, 750)
+  expect tonnes(tab) == [88_947, 40_688, 48_259]
+  expect verdicts(tab)
+    == ["Stores 2,808 less than if never ditched", "Stores 9,455 more than if never dammed"]
+  expect tab.name_of(css(".chart"))
+    == "The carbon stored from year 0 to year 2,500. Yours: 40,688 tonnes of CO₂. "
+      + "Never ditched: 43,496 tonnes of CO₂. Never dammed: 31,233 tonnes of CO₂."
+  expect marked_years(tab, "ditch") == [1500.0] and marked_years(tab, "dam") == [1750.0]
+
+  // A point is placed to a hundredth of a pixel, so 43,496 reads as 43,494.
+  expect ends_of(charted(tab, "never_ditched")) == [(1500.0, 40_790.0), (2500.0, 43_490.0)]
+  expect ends_of(charted(tab, "never_dammed")) == [(1750.0, 35_280.0), (2500.0, 31_230.0)]
+
+  // Nothing but the weights changes or moves, and the button stays under the pointer.
+  tab.click("Core")
+  stroke(tab, [(64.5, 40.5)])
+  rest = css(".years text, .chart path, .carbon button, .guide, .tick, .heading, .tray li")
+  (words, boxes) = (tab.texts(rest), tab.bounding_boxes(rest))
+  tab.click("CO₂")
+  expect tab.texts(rest) == words and tab.bounding_boxes(rest) == boxes
+  expect tonnes(tab) == [24_258, 11_096, 13_162]
+  expect verdicts(tab)
+    == ["Stores 766 less than if never ditched", "Stores 2,578 more than if never dammed"]
 }
 
 test "the slice has the never ditched surface as a dashed line, until the visitor starts over" {

@@ -12,10 +12,21 @@ fn verdict(yours: Ledger, other: Account, unit: Unit) -> Text {
 }
 
 pub view CarbonPanel() {
-  live tonnes = exhibit.ledger.in_tonnes(:carbon)
+  // Only the panel knows the unit, so it can't reach a bog, and starting over leaves it alone.
+  var unit = Unit.carbon
+  live tonnes = exhibit.ledger.in_tonnes(@unit)
 
   <section class="carbon" aria-label="Carbon">
-    <h2>"Carbon " <small>"in tonnes"</small></h2>
+    <header>
+      <h2>"Carbon " <small>"in tonnes{@unit.suffix}"</small></h2>
+      <button
+        class="small"
+        aria-pressed={@unit == :co2}
+        on.click={@unit = if @unit == :co2 { :carbon } else { :co2 }}
+      >
+        "CO₂"
+      </button>
+    </header>
     <dl>
       <div><dt>"from the air"</dt><dd>{@tonnes.taken.with_commas()}</dd></div>
       <div class="stored"><dt>"stored"</dt><dd>{@tonnes.stored.with_commas()}</dd></div>
@@ -23,9 +34,9 @@ pub view CarbonPanel() {
     </dl>
     for account in exhibit.accounts {
       if account.version != :yours {
-        <p class="verdict {account.version.name}">{verdict(exhibit.ledger, account, :carbon)}</p>
+        <p class="verdict {account.version.name}">{verdict(exhibit.ledger, account, @unit)}</p>
       }
     }
-    <Chart unit={:carbon}/>
+    <Chart unit={@unit}/>
   </section>
 }

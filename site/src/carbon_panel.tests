@@ -24,9 +24,9 @@ test "as CO₂, the figure is the difference between the nearest tonnes" {
 
 // The tonnes that are stored, and the line on each comparison. The figures in these tests came from
 // running the program again without the tools, before it had any comparisons.
-fn panel(world: World) -> List<Text> {
-  stored: List<Text> = [world.ledger().in_tonnes(:carbon).stored.with_commas()]
-  stored + world.accounts()[1..].map(account => verdict(world.ledger(), account, :carbon))
+fn panel(world: World, unit: Unit = :carbon) -> List<Text> {
+  stored: List<Text> = [world.ledger().in_tonnes(unit).stored.with_commas()]
+  stored + world.accounts()[1..].map(account => verdict(world.ledger(), account, unit))
 }
 
 test "a ditch costs carbon at once and for centuries, and dams save some" {
@@ -75,6 +75,12 @@ test "a ditch that's dammed at once can leave more carbon than none, or the same
   run_until(edit world, 2500)
   expect panel(world)
     == ["11,862", "Stores the same as if never ditched", "Stores 3,758 more than if never dammed"]
+
+  // CO₂ has finer steps, which tell the first two apart.
+  expect panel(world, unit: :co2)
+    == ["43,497", "Stores 1 more than if never ditched", "Stores 13,780 more than if never dammed"]
+  tonnes = world.ledger().in_tonnes(:co2)
+  expect (tonnes.taken, tonnes.stored, tonnes.released) == (89_908, 43_497, 46_411)
 }
 
 test "a ditch on the rim begins a comparison, and Dam with no ditch under it doesn't" {

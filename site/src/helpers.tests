@@ -73,6 +73,11 @@ pub fn tonnes(tab: BrowserTab) -> List<Int> {
   tab.texts(css(".carbon dd")).filter_map(figure => figure.replace(",", "").to_int())
 }
 
+// The carbon panel's heading, and whether "CO₂" is pressed.
+pub fn unit_shown(tab: BrowserTab) -> (Text, Bool) {
+  (tab.texts(css(".carbon h2"))[0], tab.attribute("CO₂", "aria-pressed") == "true")
+}
+
 // The panel's lines on the comparisons.
 pub fn verdicts(tab: BrowserTab) -> List<Text> { tab.texts(css(".verdict")) }
 
@@ -220,7 +225,7 @@ pub fn is_tray_tidy(tab: BrowserTab) -> Bool {
 // Whether all that's in the panel lies within its sides, and no two parts overlap.
 pub fn is_panel_tidy(tab: BrowserTab) -> Bool {
   words = "h1, h2, dt, dd, .time, .verdict, .legend li, .caption, .heading, .tray li, .sights li"
-  boxes = tab.bounding_boxes(css("{words}, .chart text, .chart path, .core button, .start-over"))
+  boxes = tab.bounding_boxes(css("{words}, .chart text, .chart path, header button, .start-over"))
   panel = tab.bounding_box(css("aside"))
   boxes.all(
     box => boxes.count(other => other.overlaps(box)) == 1
