@@ -63,7 +63,9 @@ aside header button[aria-pressed="true"] { color: var(--peat); background: var(-
 .carbon dl { display: grid; grid-template-columns: repeat(3, 1fr); gap: 0; margin: 0.2rem 0 0.3rem; }
 .carbon dl div { position: relative; display: flex; flex-direction: column-reverse; text-align: center; }
 .carbon dt { font-size: 0.8rem; font-weight: 400; color: var(--muted-foreground); }
-.carbon dd { margin: 0; font-size: 1.15rem; font-weight: 600; font-variant-numeric: tabular-nums; }
+.carbon dd { align-self: center; margin: 0; font-size: 1.15rem; font-weight: 600; line-height: 1.65rem; font-variant-numeric: tabular-nums; }
+/* From a million tonnes the figures shrink, to keep clear of the signs between them. */
+.carbon .co2 dd { font-size: min(1.15rem, 9rem / var(--length)); }
 .carbon dd::before { position: absolute; left: 0; translate: -50%; font-weight: 400; color: var(--muted-foreground); }
 .stored dd { color: #b9dd6b; }
 .stored dd::before { content: "="; }

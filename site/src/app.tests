@@ -4,6 +4,7 @@ import ./helpers {
   is_orange, slice_colors, is_pine, tonnes, is_purple, is_timber, is_red, slice_color, look,
   map_color, map_colors, open_exhibit, run_for, is_tray_tidy, charted, marked_years, drag_by_keys,
   is_glint, verdicts, dashed_height, is_ink, core_extent, is_panel_tidy, unit_shown,
+  are_signs_clear,
 }
 
 with test_tabs
@@ -255,10 +256,48 @@ test "with all that it can show, nothing in the panel overlaps or is cut off" {
   expect tab.count(css(".seam")) == 1 and verdicts(tab).size == 2
   for (width, height) in [(1280, 800), (390, 800)] {
     tab.resize(width, height)
-    for _ in 0..2 {
+    for button in ["Key", "CO₂", "Key", "CO₂"] {
       expect is_panel_tidy(tab) and not tab.overflows_horizontally(css("html"))
-      tab.click("Key")
+      tab.click(button)
     }
+  }
+}
+
+test "a wet bog's CO₂ fits the panel and the chart, and starting over leaves the button on" {
+  set_time_limit(20m)
+  tab = open_exhibit()
+  run_for(tab, 100)
+  tab.type("Rain", "200")
+  tab.click("CO₂")
+  run_for(tab, 2900)
+  expect tonnes(tab) == [196_915, 121_222, 75_693]
+  expect tab.texts(css(".tonnes text")) == ["0", "50,000", "100,000", "150,000"]
+  expect charted(tab, "yours").all(((_, height)) => 0.0 <= height <= 150_000.0)
+  for width in [1280, 390] {
+    tab.resize(width, 800)
+    expect is_panel_tidy(tab) and are_signs_clear(tab)
+    expect not tab.overflows_horizontally(css("html"))
+  }
+
+  tab.click("New hollow")
+  wait(200ms)
+  expect unit_shown(tab) == ("Carbon in tonnes of CO₂", true) and tonnes(tab) == [0, 0, 0]
+}
+
+test "a million tonnes of CO₂ keep clear of the signs, and don't move the chart" {
+  set_time_limit(20m)
+  tab = open_exhibit()
+  tab.click("Dig")
+  for y in [6.0, 16.0, 26.0, 36.0, 46.0, 56.0, 66.0] { stroke(tab, [(124.0, y), (16.0, y)]) }
+  tab.type("Rain", "200")
+  run_for(tab, 8500)
+  for width in [1280, 390] {
+    tab.resize(width, 800)
+    tab.click("CO₂")
+    expect tonnes(tab)[0] >= 1_000_000 and is_panel_tidy(tab) and are_signs_clear(tab)
+    chart = tab.bounding_box(css(".chart"))
+    tab.click("CO₂")
+    expect tab.bounding_box(css(".chart")) == chart
   }
 }
 

@@ -27,7 +27,8 @@ pub view CarbonPanel() {
         "CO₂"
       </button>
     </header>
-    <dl>
+    // What's taken is the longest of the three.
+    <dl class.co2={@unit == :co2} style.--length={@tonnes.taken.with_commas().size}>
       <div><dt>"from the air"</dt><dd>{@tonnes.taken.with_commas()}</dd></div>
       <div class="stored"><dt>"stored"</dt><dd>{@tonnes.stored.with_commas()}</dd></div>
       <div class="released"><dt>"released"</dt><dd>{@tonnes.released.with_commas()}</dd></div>

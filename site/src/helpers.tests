@@ -235,6 +235,13 @@ pub fn is_panel_tidy(tab: BrowserTab) -> Bool {
   )
 }
 
+// Whether the three figures leave 16 pixels for each sign, where one column meets the next.
+pub fn are_signs_clear(tab: BrowserTab) -> Bool {
+  figures = tab.bounding_boxes(css(".carbon dd"))
+  tab.bounding_boxes(css(".carbon dl div + div"))
+    .all(column => figures.all(box => box.x + box.width < column.x - 8.0 or box.x > column.x + 8.0))
+}
+
 pub fn is_yellow(c: TestColor) -> Bool { c.r > 240 and c.g > 180 and c.b < 100 }
 pub fn is_ink(c: TestColor) -> Bool { c.r < 130 and c.b < 140 and Int(c.g) + 5 > c.r }
 pub fn is_purple(c: TestColor) -> Bool { c.r > c.b > c.g }
