@@ -5,7 +5,7 @@ its own water, ringed with pools and red hummocks. You watch it from above, and 
 shows its layers and its water level. It's written in Stet, and needs a browser that has WebGPU.
 
     stet run               # serves it at http://127.0.0.1:8080
-    stet test --scripts    # takes about ten minutes, since the page is drawn on a software GPU
+    stet test --scripts    # takes ten to fifteen minutes, since the page is drawn on a software GPU
 
 ## A question for the owner
 
@@ -69,6 +69,7 @@ unit. Switching changes nothing in any bog, or in the map, the slice, the cores 
 - **The three figures** are converted from their own grams, at 44 of CO₂ to 12 of carbon, and rounded
   to the nearest tonne, with halves going up. Where they then wouldn't add up, "released" is rounded
   the other way. In carbon, "from the air" and "stored" are rounded down, and "released" is the rest.
+  From a million tonnes of CO₂ they're in smaller type, so that they still fit.
 - **The comparisons** keep their words, and go by the whole tonnes of CO₂ that each bog's panel would
   show. So two bogs can store the same in one unit, and differ in the other.
 - **The chart's side** is numbered in round tonnes of CO₂, and its years and marks stay where they were.
@@ -113,7 +114,8 @@ that the program never stops on an overflow or a bad index, which are checked at
 
 - **Carbon taken from the air equals what is stored plus what has been released,** to the gram, in
   every cell and in their total. What's stored is exactly what the layers hold. The figures for the
-  panel are in whole tonnes, still add up, and are each less than a tonne from the truth.
+  panel are in whole tonnes, still add up, and are each less than a tonne from the truth, as carbon and
+  as CO₂. As CO₂ each is the nearest tonne, but for "released" where the three wouldn't then add up.
 - **Only peat above the water level rots quickly.** Peat takes a step every fifth year, and doesn't
   change in the others. In a step each cell rots once, by its own water level, and releases nothing
   more. The quick rot takes a twenty-fifth of whatever part of a layer is above the water, rounded
@@ -151,9 +153,9 @@ that the program never stops on an overflow or a bad index, which are checked at
   bands are worked out to end on their dates. Their colors, and the placing of all but the last, are
   only tested.
 - **Each reading in the chart is the carbon that its bog stored in its year,** and keeps its date when
-  the readings are thinned. The scales have room for every point of every line. Starting over clears the
-  readings, with the marks, the comparisons, the cores and the guide's memory. Where each line begins
-  and ends, and which years are marked, is only tested.
+  the readings are thinned. The scales have room for every point of every line, in either unit.
+  Starting over clears the readings, with the marks, the comparisons, the cores and the guide's memory.
+  Where each line begins and ends, and which years are marked, is only tested.
 - **At each step, a comparison gets just what it would have had alone, to the gram.** A year and a
   touch of Dig do to each of the three bogs what they'd do to it by itself. So does a stretch of Ditch,
   or its carrying on, to yours and to never dammed, and it leaves never ditched as it was. Dam changes
@@ -161,7 +163,8 @@ that the program never stops on an overflow or a bad index, which are checked at
   They're the same kind of bog, so the rules above on carbon, rot and layers hold in each. That a whole
   visit adds up to those steps is only tested, by playing it again without the tools. So is that Dam
   is passed over just where it would build nothing.
-- **A comparison's figure is the difference in whole tonnes** between what two bogs' layers hold.
+- **A comparison's figure is the difference in whole tonnes** between what two bogs' layers hold, as
+  carbon or as CO₂. It's never above zero for the bog that holds less, or below for the other.
   **A pair of cores** comes from one cell of yours and of never ditched, and the shorter is lowered by
   just the difference in their depths. The words and the pictures are only tested.
 
@@ -172,6 +175,8 @@ The proofs stop at the values that are handed to the page and the GPU. These are
 - Where the tools act, by pointer and by keys, and where a ditch with no way out is carried.
 - That just the ditches which lead out of the wallow run, against a slow model, and that digging
   never raises water to within 44 cm of the meadow.
+- That every weight in the panel and the chart is in the heading's unit, and that switching it changes
+  nothing else.
 - The guide's words, and that they're fair. A witness checks each line against the bog while a random
   visitor uses the tools and the rain.
 - That a core's dates name their plants, keep clear of its mark and stay in order with it, on a phone
@@ -205,7 +210,8 @@ It's all in site/src.
   about a whole year. peat.stet, carbon.stet, core.stet and water.stet keep whole numbers.
 - world.stet adds the clock and the visitor's tools, and hands both on to the bogs of comparison.stet.
   story.stet chooses what the guide says.
-- chart.stet draws the chart, on the scales that axes.stet chooses.
+- carbon_panel.stet keeps the choice of unit to itself and its chart. chart.stet draws that, on the
+  scales that axes.stet chooses.
 - scene/ draws it. Start with painter.stet. There are no images, since shaders make every shape.
 - exhibit.stet runs the frames. app.stet lays out the page, and has the claims about which code may
   change the peat, the water, the chart and the guide's memory.
