@@ -109,70 +109,70 @@ When none of those lines applies:
 
 ## The rules that it keeps
 
-These are proved, for all inputs and in any year. Most hold for calls that return: it isn't proved
-that the program never stops on an overflow or a bad index, which are checked at run time.
+These rules are proved for all inputs and in any year, but for the parts that say otherwise. The proofs
+are about the bog's numbers, and not about the pictures or where a click lands. REVIEWS.md has four
+cases where those disagree. It also isn't proved that the program never stops on an overflow or a bad
+index.
 
 - **Carbon taken from the air equals what is stored plus what has been released,** to the gram, in
-  every cell and in their total. What's stored is exactly what the layers hold. The figures for the
-  panel are in whole tonnes, still add up, and are each less than a tonne from the truth, as carbon and
-  as CO₂. As CO₂ each is the nearest tonne, but for "released" where the three wouldn't then add up.
-- **Only peat above the water level rots quickly.** Peat takes a step every fifth year, and doesn't
-  change in the others. In a step each cell rots once, by its own water level, and releases nothing
-  more. The quick rot takes a twenty-fifth of whatever part of a layer is above the water, rounded
-  up, and nothing from beneath. The slow rot takes a 160th of each layer once in ten steps. Besides
-  that, peat goes only when the visitor digs or ditches, and then from the top.
+  every cell and in their total. What's stored is exactly what the layers hold. The panel's three
+  figures add up too, and each is less than a tonne from the truth, as carbon and as CO₂. As CO₂ each
+  is the nearest tonne, except that "released" gives way where they wouldn't add up.
+- **Only peat above the water level rots quickly.** Peat grows and rots in a step every fifth year.
+  In each step, a layer loses a twenty-fifth of the part that's above its cell's water, rounded up.
+  Every tenth layer, in turn, also loses a 160th, wet or dry. Besides that, peat goes only when the
+  visitor digs or ditches, and then from the top.
 - **Older layers always lie beneath younger ones,** in every cell and in a core's stripes and dates,
   whatever is grown, rotted or cut. New peat goes on top with the year when it grew, and none is
   dated in the future. How much grows, and of which plant, is only tested.
 - **A year's water adds up,** to the micrometer. It's what was there, plus rain and runoff, less
-  evaporation, seepage and what running ditches carried off. So a year without rain adds none.
-  Passing water sideways neither makes nor loses any, between two cells it runs only downhill, and
-  it never climbs above the highest water that there was. Ditching and damming pour none. It isn't
-  proved how much rain falls, or how fast water moves.
-- **Digging never makes a cell's open water shallower.** Where it leaves peat, that's as wet as it
-  was, under the same depth of open water. It leaves the water, the peat and the ground alone outside
-  its ring. How much water bare ground strikes is only tested.
-- **No ditch runs at a dam or beside one, and the rim of the map is never dug.** Damming leaves none
-  running within half of the tool's reach. A ditch is marked as in the wallow just where the ground
-  is dug, and one that runs has no years of healing. A scar is left only by a ditch that's marked as
-  dammed. Which stretches run, and which are marked as dammed, is only tested.
+  evaporation, seepage and what running ditches carried off. So a year without rain adds none, and
+  nor does Ditch or Dam. Water that moves sideways runs only downhill, and none is made or lost.
+  It isn't proved how much rain falls, or how fast water moves.
+- **Digging never makes a cell's open water shallower.** Peat that it leaves is as wet as it was, under
+  the same depth of open water. Nothing is dug beyond the tool's reach of the place where it acts, or
+  on the rim of the map. That place should be the middle of the ring on the screen, but isn't for a
+  click beyond the map's edge. How much water bare ground strikes is only tested.
+- **No ditch runs at a dam or beside one.** Damming leaves none running within half of the tool's
+  reach. A ditch counts as in the wallow just where the ground is dug. One that runs again loses any
+  healing, and only one that counts as dammed leaves a scar. Which stretches run, and which count as
+  dammed, is only tested.
 - **The guide chooses its line by the rules above.** It says "A raised bog.", "The dome is lost.",
   "The high pools have gone.", "Mended.", "A small wallow." and the lines that come first exactly
-  when their rules hold. Its measures of the summit and the high pools, its memory of both, and the
-  peat that a step gained are proved too. It goes by the ditches' own marks for running and dammed.
-  Which dams on the grass hold ditch back is only tested. So is which cells the ditches carried water
-  from, though the total is proved.
-  It sends you to look for missing years only if a core from a scar has a mark, but that it does so
-  when it should is only tested.
-- **A core marks its longest gap of a century or more, and the uppermost of equals.** That leaves out
-  layers that have rotted away, and counts the gaps that joined layers remember. No layer starts
-  inside a mark, and one between two layers has peat from both its ends. One that a joined layer
-  remembers stays while any of that layer is left. That the same years stay marked as the bog grows
-  on and its layers are joined, and how far down the mark is, are only tested.
-- **The slice's bands hold all of a cell's peat.** The last reaches just to the surface, and a cell's
-  bands are worked out to end on their dates. Their colors, and the placing of all but the last, are
-  only tested.
-- **Each reading in the chart is the carbon that its bog stored in its year,** and keeps its date when
-  the readings are thinned. The scales have room for every point of every line, in either unit.
-  Starting over clears the readings, with the marks, the comparisons, the cores and the guide's memory.
-  Where each line begins and ends, and which years are marked, is only tested.
-- **At each step, a comparison gets just what it would have had alone, to the gram.** A year and a
-  touch of Dig do to each of the three bogs what they'd do to it by itself. So does a stretch of Ditch,
-  or its carrying on, to yours and to never dammed, and it leaves never ditched as it was. Dam changes
-  only yours. All three stand in the same year, never ditched has no ditch, and never dammed no dam.
-  They're the same kind of bog, so the rules above on carbon, rot and layers hold in each. That a whole
-  visit adds up to those steps is only tested, by playing it again without the tools. So is that Dam
-  is passed over just where it would build nothing.
-- **A comparison's figure is the difference in whole tonnes** between what two bogs' layers hold, as
-  carbon or as CO₂. It's never above zero for the bog that holds less, or below for the other.
-  **A pair of cores** comes from one cell of yours and of never ditched, and the shorter is lowered by
-  just the difference in their depths. The words and the pictures are only tested.
+  when their rules hold. It measures and remembers the summit and the high pools correctly, and knows
+  whether the last step gained peat. It sends you to look for missing years only if a core from a scar
+  marks some. That it does so whenever it should is only tested. So is what it's told of the ditches:
+  which run, which are dammed and by which dam, and which carried water last year.
+- **A core marks its longest gap of a century or more, and the uppermost of equals.** Layers that have
+  rotted away count as missing, and so does a gap that a joined layer remembers. No layer starts
+  inside the marked years. There's peat from both ends of them, unless the gap is a remembered one.
+  How far down the mark is, and that it keeps its years as the bog grows on, are only tested.
+- **The slice's bands hold all of a cell's peat,** and the last reaches just to the surface. Each band
+  is worked out to end on its date. Their colors, and that the lower ones are drawn in the right
+  place, are only tested.
+- **Each reading that's kept for the chart is the carbon that its bog stored in that year,** and keeps
+  its date when the readings are thinned. The scales have room for every point of every line, in
+  either unit. Starting over clears the readings, the marks, the comparisons, the cores and the
+  guide's memory. It's only tested that each line is drawn from all of its own bog's readings, where
+  it begins and ends, and which years are marked.
+- **Each year and each use of a tool does to a comparison just what it would do to that bog alone,** to
+  the gram. Years and Dig reach all three bogs, Ditch reaches yours and never dammed, and Dam only
+  yours. All three stand in the same year, and keep the rules above on carbon, rot and layers. Never
+  ditched has no ditch, and never dammed no dam. That a whole visit then comes out as it would have
+  without those tools is only tested, by playing it again. So is that a click of Dam is ignored only
+  where it would build nothing.
+- **A comparison's figure is the difference between two bogs' whole tonnes stored,** as carbon or as
+  CO₂. It's never above zero for the bog that holds less, or below zero for the one that holds more.
+  The words "more" and "less" are only tested.
+- **A pair of cores comes from the same cell of yours and of never ditched.** The shorter is lowered by
+  just the difference in their depths.
 
-The proofs stop at the values that are handed to the page and the GPU. These are only tested:
+These are only tested:
 
 - That a dome rises with pools and hummocks, that a ditch or a drought shrinks it, that the ditch
   behind a dam lies still, and that dams revive it.
-- Where the tools act, by pointer and by keys, and where a ditch with no way out is carried.
+- Where the tools act, by pointer and by keys, how much they cut, and where a ditch with no way out is
+  carried.
 - That just the ditches which lead out of the wallow run, against a slow model, and that digging
   never raises water to within 44 cm of the meadow.
 - That every weight in the panel and the chart is in the heading's unit, and that switching it changes
