@@ -4,7 +4,7 @@ import ./helpers {
   is_orange, slice_colors, is_pine, tonnes, is_purple, is_timber, is_red, slice_color, look,
   map_color, map_colors, open_exhibit, run_for, is_tray_tidy, charted, marked_years, drag_by_keys,
   is_glint, verdicts, dashed_height, is_ink, core_extent, is_panel_tidy, unit_shown,
-  are_signs_clear,
+  are_signs_clear, resized, is_within, swipe_to,
 }
 
 with test_tabs
@@ -757,6 +757,26 @@ test "on any screen, the tools, the guide and the slice are all in view and clea
       expect boxes.all(box => box.x >= 0.0 and box.y >= 0.0 and box.x + box.width <= F64(width))
       expect boxes.all(box => boxes.count(other => other.overlaps(box)) == 1)
     }
+  }
+}
+
+test "a phone on its side shows the map, the guide and the tools, and swipes reach the rest" {
+  set_time_limit(20m)
+  tab = open_exhibit(has_touch_screen: true)
+  run_for(tab, 1500)
+  for (width, height) in [(667, 375), (736, 414), (740, 360)] {
+    tab.resize(height, width)
+    tab.tap("Dig")
+    window = resized(tab, width, height)
+    parts = tab.bounding_boxes(css("#map, .guide, .tools button"))
+    expect parts.size == 6 and parts.all(box => is_within(box, window))
+    expect parts.all(box => parts.count(other => other.overlaps(box)) == 1)
+    for target in [css(".slice"), css(".carbon dl"), "Dig your own", css("#map")] {
+      expect swipe_to(tab, target, window)
+    }
+
+    wait(200ms)
+    expect tonnes(tab) == [17_007, 11_125, 5882]
   }
 }
 

@@ -1,6 +1,6 @@
 // Steps and questions for the tests that play with a world, or open the page.
 import shading { Vec2, vec2 }
-import test_tabs { BrowserTab, TestColor, css, open_blank_tab, wait }
+import test_tabs { BoundingBox, BrowserTab, TestColor, css, open_blank_tab, wait }
 import ./rules/bog { Bog }
 import ./rules/weather { Rainfall }
 import ./world { Tool, Touch, World }
@@ -41,9 +41,10 @@ pub fn grown(years: Int) -> World {
 }
 
 // The GPU is drawn in software, so the window is small and is drawn only when a test looks.
-pub fn open_exhibit() -> BrowserTab {
+pub fn open_exhibit(has_touch_screen: Bool = false) -> BrowserTab {
   tab = open_blank_tab()
   tab.add_gpu()
+  if has_touch_screen { tab.add_touch_screen() }
   tab.resize(960, 600)
   tab.set_frame_rate(10)
   tab.set_gpu_drawing(false)
@@ -210,6 +211,46 @@ pub fn core_extent(tab: BrowserTab, across: F64) -> (F64, F64) {
   })
 
   (rows[0] / box.height, (rows[rows.size - 1] + 1.0) / box.height)
+}
+
+// Resizes the window, and returns its box.
+pub fn resized(tab: BrowserTab, width: Int, height: Int) -> BoundingBox {
+  tab.resize(width, height)
+  BoundingBox { x: 0.0, y: 0.0, width: F64(width), height: F64(height) }
+}
+
+// A page scrolls by whole pixels, so this lets a box be out by less than one.
+pub fn is_within(box: BoundingBox, outer: BoundingBox) -> Bool {
+  box.x > outer.x - 1.0
+    and box.y > outer.y - 1.0
+    and box.x + box.width < outer.x + outer.width + 1.0
+    and box.y + box.height < outer.y + outer.height + 1.0
+}
+
+// Swipes until all of the target is in the window, and returns whether it got there. Each swipe
+// starts on the panel, the slice or the tools, and only where a fingertip's height of one is showing.
+pub fn swipe_to(tab: BrowserTab, target: Str, window: BoundingBox) -> Bool {
+  for _ in 0..12 {
+    box = tab.bounding_box(target)
+    if is_within(box, window) { return true }
+    grip = [css("aside"), css(".slice"), css(".tools")].first_where(part => {
+      (top, bottom) = rows_shown(tab.bounding_box(part), window)
+      bottom - top >= 44.0
+    }) else return false
+
+    held = tab.bounding_box(grip)
+    (top, bottom) = rows_shown(held, window)
+    (from, to) = ((top + bottom) / 2.0, box.y + box.height / 2.0 - window.height / 2.0)
+    tab.finger_down(grip, 12.0, from - held.y)
+    tab.finger_move(grip, 12.0, (from - to).clamp(1.0, window.height - 1.0) - held.y)
+    tab.finger_up()
+  }
+
+  false
+}
+
+fn rows_shown(box: BoundingBox, window: BoundingBox) -> (F64, F64) {
+  (max(box.y, 0.0), min(box.y + box.height, window.height))
 }
 
 // Whether each line of the core's panel is clear of the next, and none runs off the side.
