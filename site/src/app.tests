@@ -780,6 +780,34 @@ test "a phone on its side shows the map, the guide and the tools, and swipes rea
   }
 }
 
+test "on any screen, swipes that keep off the map reach every control, and change no bog" {
+  set_time_limit(20m)
+  tab = open_exhibit(has_touch_screen: true)
+  run_for(tab, 100)
+  for tool in ["Ditch", "Dam", "Core"] {
+    tab.click(tool)
+    stroke(tab, [(64.5, 34.5), (64.5, 50.5)])
+  }
+
+  tab.click("Dig")
+  screen = tab.screen()
+  targets = [
+    css(".slice"), "Pause", "Rain", "CO₂", css(".chart"), "Key", css(".tray"), "Dig your own",
+    css(".tools"), css(".map"),
+  ]
+
+  for width in [320, 568, 760, 761, 1920] {
+    for height in [320, 430, 600, 1080] {
+      window = resized(tab, width, height)
+      for target in targets { expect swipe_to(tab, target, window) }
+      expect not tab.overflows_horizontally(css("html, aside"))
+    }
+  }
+
+  wait(200ms)
+  expect tab.screen() == screen
+}
+
 test "a browser with no GPU is told so" {
   tab = open_tab("/")
   expect tab.is_visible("This exhibit needs a browser with WebGPU.")
