@@ -38,6 +38,10 @@ About a quarter of the time that leaves the panel's sum a tonne out, as in year 
 With the map in focus, the arrow keys move the pointer and Enter or Space uses the tool. Hold either
 to drag.
 
+A swipe on the map uses the tool, and a swipe anywhere else scrolls. So on any screen of at least 320
+pixels each way, the map leaves room to reach the slice and all of the panel without touching it. A
+phone on its side shows the whole map, the guide and the four tools together.
+
 ## What the ditch cost, and what the dams saved
 
 Your bog is compared with two others, which aren't on the map. The guide doesn't speak of them.

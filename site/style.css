@@ -130,4 +130,10 @@ aside header button[aria-pressed="true"] { color: var(--peat); background: var(-
   .guide { inset: auto 0 0; width: auto; border-radius: 0; font-size: 0.85rem; }
   .guide b { font-size: 0.95rem; }
   .core { min-height: 24rem; }
+
+  /* A swipe on the map uses the tool, so on a short screen the map leaves room to scroll by: the
+     tools, a glimpse of the slice, and two lines of the guide. */
+  .map { max-height: calc(100svh - 5.2rem); }
+  #map { max-height: calc(100svh - 5.2rem - 3.1rem); }
+  .guide { pointer-events: auto; }
 }

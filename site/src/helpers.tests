@@ -233,24 +233,29 @@ pub fn swipe_to(tab: BrowserTab, target: Str, window: BoundingBox) -> Bool {
   for _ in 0..12 {
     box = tab.bounding_box(target)
     if is_within(box, window) { return true }
-    grip = [css("aside"), css(".slice"), css(".tools")].first_where(part => {
-      (top, bottom) = rows_shown(tab.bounding_box(part), window)
-      bottom - top >= 44.0
-    }) else return false
+    grip = tab
+      .bounding_boxes(css("aside, .slice, .tools"))
+      .map(part => shown_of(part, window))
+      .max_by(part => part.height.to_int_clamped()) else return false
 
-    held = tab.bounding_box(grip)
-    (top, bottom) = rows_shown(held, window)
-    (from, to) = ((top + bottom) / 2.0, box.y + box.height / 2.0 - window.height / 2.0)
-    tab.finger_down(grip, 12.0, from - held.y)
-    tab.finger_move(grip, 12.0, (from - to).clamp(1.0, window.height - 1.0) - held.y)
+    if grip.height < 44.0 { return false }
+    distance = (window.height - box.height) / 2.0 - box.y
+    from = if distance > 0.0 { grip.y + 22.0 } else { grip.y + grip.height - 22.0 }
+    to = (from + distance).clamp(1.0, window.height - 1.0)
+
+    // A step scrolls its own target into view, so these aim at what always fills the window.
+    page_top = tab.bounding_box(css("main")).y
+    tab.finger_down(css("main"), grip.x + 12.0, from - page_top)
+    tab.finger_move(css("main"), grip.x + 12.0, to - page_top)
     tab.finger_up()
   }
 
   false
 }
 
-fn rows_shown(box: BoundingBox, window: BoundingBox) -> (F64, F64) {
-  (max(box.y, 0.0), min(box.y + box.height, window.height))
+fn shown_of(box: BoundingBox, window: BoundingBox) -> BoundingBox {
+  y = max(box.y, 0.0)
+  BoundingBox { ..box, y, height: min(box.y + box.height, window.height) - y }
 }
 
 // Whether each line of the core's panel is clear of the next, and none runs off the side.
