@@ -40,7 +40,8 @@ to drag.
 
 A swipe on the map uses the tool, and a swipe anywhere else scrolls. So on any screen of at least 320
 pixels each way, the map leaves room to reach the slice and all of the panel without touching it. A
-phone on its side shows the whole map, the guide and the four tools together.
+phone on its side shows the whole map, the guide and the four tools together. Each tool has a tip,
+which never covers a tool, and lets a click through to whatever it does cover.
 
 ## What the ditch cost, and what the dams saved
 

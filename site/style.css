@@ -36,6 +36,7 @@ canvas { position: absolute; inset: 0; width: 100%; height: 100%; }
 .tools button:hover { background: #ffffff1c; }
 .tools button[aria-pressed="true"] { color: var(--peat); background: var(--gold); }
 .tools svg { width: 1.4rem; height: 1.4rem; }
+.tip { pointer-events: none; }
 
 .tick, .key { position: absolute; font-size: 0.75rem; line-height: 1; pointer-events: none; }
 .tick { left: 0; padding: 0 0.4rem 2px; border-bottom: 1px solid; translate: 0 -100%; color: #1d2f33; }
@@ -119,7 +120,7 @@ aside header button[aria-pressed="true"] { color: var(--peat); background: var(-
 
 .start-over { display: grid; grid-template-columns: 1fr 1fr; gap: 0.5rem; }
 
-/* A phone scrolls, with the tools in a row between the two pictures. */
+/* A phone scrolls, with the tools in a row between the two pictures. controls.stet has this width too. */
 
 @media (max-width: 760px) {
   main { display: block; height: auto; }

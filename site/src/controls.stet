@@ -1,5 +1,6 @@
 // The buttons and sliders.
 import icons { Icon }
+import widgets/floating { Placement }
 import widgets/tooltips
 import ./exhibit
 import ./world { Speed, Tool }
@@ -19,6 +20,16 @@ table tool_tip(tool: Tool) -> Str {
 }
 
 pub view Toolbar() {
+  // Tips go beside a column of tools and under a row, and so never over a tool.
+  var is_row = false
+
+  task follow_layout {
+    loop {
+      @is_row = Window.matches_media("(max-width: 760px)")  // As in style.css.
+      await Window.wait_for(["resize"])
+    }
+  }
+
   <div class="tools" role="group" aria-label="Tool">
     for tool in Tool.all {
       <button
@@ -30,7 +41,12 @@ pub view Toolbar() {
         {tool.label}
       </button>
     }
-    <tooltips.Tooltips/>
+    // A tip keeps the side that it opened on, so the key puts it away when the layout changes.
+    <tooltips.Tooltips
+      key={@is_row}
+      placement={Placement { side: if @is_row { :bottom } else { :right }, align: :center, gap: 8 }}
+      popup_class="tip"
+    />
   </div>
 }
 

@@ -54,6 +54,20 @@ test "on any screen, each tool has a tip for the mouse and the keys, which cover
   }
 }
 
+test "a tip that's showing goes when the screen is turned, and isn't left lying over the tools" {
+  set_time_limit(20m)
+  tab = open_tab("/")
+  for (width, height) in [(600, 960), (960, 600)] {
+    window = resized(tab, width, height)
+    tab.focus(css("#map"))
+    tab.press("tab")
+    expect_tip_clear(tab, window)
+    tab.resize(height, width)
+    wait(600ms)
+    expect not tab.is_visible(role(:tooltip))
+  }
+}
+
 test "a tip doesn't take a click that's meant for the map beneath it" {
   set_time_limit(20m)
   tab = open_exhibit()
