@@ -167,6 +167,11 @@ pub fn World.core_age(self) -> F32 { F32(@seconds - @core_seconds) }
 // ## The visitor's tools
 
 pub fn World.touch(edit self, touch: Touch) {
+  // A click beyond the map's edge changes no bog, comparison, core or slice.
+  claim if touch is :press(_, at) and (at.x < 0 or at.x > 128 or at.y < 0 or at.y > 72) {
+    identical(self, World { ..old self, stroke: @stroke, revision: @revision })
+  }
+
   match touch {
     :press(tool, place) => @press(tool, grid.inside(place))
     :drag(place) => @drag(grid.inside(place))

@@ -190,6 +190,57 @@ test "digging never raises water to within 44 cm of the meadow" (x: u8, y: u8, d
   }
 }
 
+fn is_beyond_edge(at: Vec2) -> Bool { at.x < 0 or at.x > 128 or at.y < 0 or at.y > 72 }
+
+// A slow model of where the ring goes between two places. It tries a thousand steps, and keeps
+// those on the map. The ring stays half a cell in from the edge.
+fn ring_path(from: Vec2, to: Vec2) -> List<Vec2> {
+  [start, end] = [from, to].map(at => if is_beyond_edge(at) { at } else { grid.inside(at) })
+    else panic("there are two ends")
+  List.filled_by(1001, k => start.mix(end, F32(k) / 1000)).filter(at => not is_beyond_edge(at))
+}
+
+fn is_near(cell: grid.Cell, path: [Vec2], reach: F32) -> Bool {
+  path.any(at => (grid.middle_of(cell) - at).length() < reach)
+}
+
+test "a stroke works along the part of its path that's on the map, and nowhere else" (
+  tool: Tool,
+  corners: [(u8, u8); 5],
+) {
+  set_time_limit(5m)
+  var world = World(Bog(1))
+  if tool == :dam { use_tool(edit world, :ditch, vec2(1, 1), vec2(127, 71)) }
+  places = corners.map(((x, y)) => vec2(F32(x) * 0.8 - 38, F32(y) * 0.6 - 40))
+  for k, place in places {
+    (before, from) = (copy world, places[max(k - 1, 0)])
+    world.touch(if k == 0 { :press(tool, place) } else { :drag(place) })
+    (path, bog) = (ring_path(from, place), world.bog)
+    if path.is_empty() {
+      expect world == World { ..before, stroke: world.stroke, revision: world.revision }
+    }
+
+    // A tool trails the pointer by up to a stride, and so rounds off a corner that's on the map.
+    reach = tool.radius + if k > 1 and not is_beyond_edge(from) { 1.5 } else { 0.1 }
+    expect count_cells(cell => {
+      is_changed = bog.water.floors[cell] != before.bog.water.floors[cell]
+        or (bog.ditches.reaches.has(cell) and not before.bog.ditches.reaches.has(cell))
+        or (bog.ditches.dams.has(cell) and not before.bog.ditches.dams.has(cell))
+        or (world.core?.cell == cell and before.core?.cell != cell)
+      is_changed and not is_near(cell, path, reach + if tool == :core { 1.5 } else { 0 })
+    }) == 0
+
+    cells = path.map(grid.cell_under)
+    match tool {
+      :dig => expect cells.all(cell => bog.is_dug(cell) or grid.distance_to_edge(cell) < 4)
+      :ditch =>
+        expect path.all(at => bog.ditches.reaches.any((cell, _) => is_near(cell, [at], 2.3)))
+      :core => expect path.is_empty() or world.core is not none
+      :dam => {}
+    }
+  }
+}
+
 fn are_touching(a: Int, b: Int) -> Bool {
   (a % grid.width - b % grid.width).abs() <= 1 and (a / grid.width - b / grid.width).abs() <= 1
 }
