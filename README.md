@@ -38,6 +38,10 @@ About a quarter of the time that leaves the panel's sum a tonne out, as in year 
 With the map in focus, the arrow keys move the pointer and Enter or Space uses the tool. Hold either
 to drag.
 
+Beyond the map's edge no ring shows, and no tool does anything. A drag works just along the part of
+its path that's on the map. Within half a cell of the edge, the ring and the tool both stay half a cell
+in.
+
 A swipe on the map uses the tool, and a swipe anywhere else scrolls. So on any screen of at least 320
 pixels each way, the map leaves room to reach the slice and all of the panel without touching it. A
 phone on its side shows the whole map, the guide and the four tools together. Each tool has a tip,
@@ -136,8 +140,10 @@ index.
   It isn't proved how much rain falls, or how fast water moves.
 - **Digging never makes a cell's open water shallower.** Peat that it leaves is as wet as it was, under
   the same depth of open water. Nothing is dug beyond the tool's reach of the place where it acts, or
-  on the rim of the map. That place should be the middle of the ring on the screen, but isn't for a
-  click beyond the map's edge. How much water bare ground strikes is only tested.
+  on the rim of the map. How much water bare ground strikes is only tested.
+- **A click of Dig cuts nothing outside its ring, and a click beyond the map's edge does nothing,**
+  whatever the tool. It's only tested that the ring is drawn in that place, and that a drag keeps to
+  the part of its path that's on the map.
 - **No ditch runs at a dam or beside one.** Damming leaves none running within half of the tool's
   reach. A ditch counts as in the wallow just where the ground is dug. One that runs again loses any
   healing, and only one that counts as dammed leaves a scar. Which stretches run, and which count as

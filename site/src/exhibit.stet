@@ -6,6 +6,7 @@ import ./comparison { Account }
 import ./rules/bog { Bog }
 import ./rules/carbon { Ledger }
 import ./rules/core { Core }
+import ./rules/grid
 import ./rules/weather { Rainfall }
 import ./scene/marks { Brush }
 import ./scene/painter { Painter, draw_core }
@@ -38,7 +39,7 @@ pub var never_ditched_core: Core? = none
 var touches: List<Touch> = []
 var next_bog: Bog? = none
 
-// Where the pointer is on the map, if it's there.
+// Where the pointer is, if it's over the map's picture, which may reach beyond the map's edge.
 pub var pointer: Vec2? = none
 
 // This is none until the browser has answered.
@@ -125,10 +126,9 @@ fn take_input(edit world: World) {
     @is_key_shown = true
   }
 
-  for next in replace(edit @touches, []) {
-    world.touch(next)
-    if next is :press(:core, _) { @is_key_shown = false }
-  }
+  corings = world.corings
+  for next in replace(edit @touches, []) { world.touch(next) }
+  if world.corings != corings { @is_key_shown = false }
 }
 
 fn publish(world: World, painter: Painter) {
@@ -140,9 +140,13 @@ fn publish(world: World, painter: Painter) {
   }
 }
 
+fn brush(world: World) -> Brush? {
+  Brush { at: try grid.aim(try @pointer), radius: (world.tool_in_use() else @tool).radius }
+}
+
 fn draw(painter: Painter, world: World) {
   map = @map_canvas else return
-  painter.draw_map(map, world, @rainfall, @pointer.map(at => Brush { at, radius: @tool.radius }))
+  painter.draw_map(map, world, @rainfall, brush(world))
   if @slice_canvas is some(slice) { painter.draw_slice(slice, map, world) }
   if not @is_key_shown and @core_canvas is some(tray) { draw_core(tray, world) }
 }

@@ -40,3 +40,26 @@ test "beyond the map's edge there's no ring, and no tool does anything" {
   look(tab)
   expect tab.texts(css(".guide b")) == ["A small wallow."] and has_ring(tab, 64.5, 20.5)
 }
+
+test "the ring is drawn where Dig acts, at the map's edge and until the drag ends" {
+  set_time_limit(20m)
+  tab = open_exhibit()
+  tab.resize(960, 800)
+  tab.click("Dig your own")
+  point_at(tab, 64.5, 0.1)
+  tab.pointer_down()
+  tab.press_in("Core", "enter")
+  look(tab)
+  expect tab.texts(css(".tools [aria-pressed=true]")) == ["Core"] and has_ring(tab, 64.5, 0.5)
+  tab.pointer_up()
+  look(tab)
+  expect not has_ring(tab, 64.5, 0.5)
+}
+
+test "a drag of Core pulls a core, and puts the key away, once it comes onto the map" {
+  set_time_limit(20m)
+  tab = open_exhibit()
+  tab.resize(390, 800)
+  stroke(tab, [(64.5, -12.0), (64.5, 20.5)])
+  expect tab.is_visible(css("#core")) and not tab.is_visible(css(".sights"))
+}

@@ -26,8 +26,9 @@ pub table Tool | label: Str | radius: F32 {
 // What the pointer did on the map, at a place that's measured in cells.
 pub type Touch = press(Tool, Vec2) | drag(Vec2) | lift
 
-// A drag that's under way. `last` is where its tool was last used.
-data Stroke { tool: Tool, last: Vec2, highest_rise: F32 = 0 }
+// A drag that's under way. `pointer` may be off the map, and `last` is where its tool was last
+// used.
+data Stroke { tool: Tool, pointer: Vec2, last: Vec2, highest_rise: F32 = 0 }
 
 // Tools are used at about this spacing along a drag, which also smooths the line of a ditch.
 const stride: F32 = 1.5
@@ -36,7 +37,7 @@ const stride: F32 = 1.5
 const most_years_per_frame = 10.0
 
 // `revision` goes up whenever there's something new to draw. `shower` is how hard it looks to be
-// raining, from 0 to 1.
+// raining, from 0 to 1. `corings` counts the times that Core has been set down on the map.
 pub type World {
   pub readonly bog: Bog,
   pub readonly never_ditched: Comparison? = none,
@@ -50,6 +51,7 @@ pub type World {
   pub readonly slice_row: Int = grid.height / 2,
   pub readonly core: Core? = none,
   pub readonly never_ditched_core: Core? = none,
+  pub readonly corings: Int = 0,
   stroke: Stroke? = none,
   core_seconds: F64 = 0.0,
   seconds: F64 = 0.0,
@@ -172,31 +174,56 @@ pub fn World.touch(edit self, touch: Touch) {
     identical(self, World { ..old self, stroke: @stroke, revision: @revision })
   }
 
+  // A click of Dig cuts no peat and no ground outside its ring.
+  claim if touch is :press(:dig, at) and grid.aim(at) is some(ring) {
+    every cell in 0..grid.cell_count {
+      (grid.middle_of(cell) - ring).length() < Tool.dig.radius
+        or (identical(@bog.columns[cell], (old @bog).columns[cell])
+          and @bog.water.floors[cell] == (old @bog).water.floors[cell])
+    }
+  }
+
   match touch {
-    :press(tool, place) => @press(tool, grid.inside(place))
-    :drag(place) => @drag(grid.inside(place))
+    :press(tool, place) => @press(tool, place)
+    :drag(place) => @drag(place)
     :lift => @lift()
   }
 
   @revision += 1
 }
 
+// A stroke keeps the tool that it began with.
+pub fn World.tool_in_use(self) -> Tool? { @stroke?.tool }
+
 fn World.press(edit self, tool: Tool, place: Vec2) {
-  if tool == :core { @core_seconds = @seconds }
-  var stroke = Stroke { tool, last: place }
-  @work(edit stroke, place)
+  var stroke = Stroke { tool, pointer: grid.aim(place) else place, last: place }
+  if grid.aim(place) is some(spot) { @set_down(edit stroke, spot) }
   @stroke = stroke
 }
 
 fn World.drag(edit self, place: Vec2) {
   var stroke = @stroke.take() else return
-  @work_toward(edit stroke, place)
+  pointer = grid.aim(place) else place
+  if grid.part_on_map(stroke.pointer, pointer) is some((from, to)) {
+    if not grid.is_on_map(stroke.pointer) { @set_down(edit stroke, from) }
+    @work_toward(edit stroke, to)
+  }
+
+  stroke.pointer = pointer
   @stroke = stroke
 }
 
+// A ditch that has left the map has crossed the rim, and so has a way out already.
 fn World.lift(edit self) {
   stroke = @stroke.take() else return
-  if stroke.tool == :ditch { @carry_ditch_on(stroke.last) }
+  if stroke.tool == :ditch and grid.is_on_map(stroke.pointer) { @carry_ditch_on(stroke.last) }
+}
+
+// Starts work where a stroke begins on the map, or comes onto it.
+fn World.set_down(edit self, edit stroke: Stroke, place: Vec2) {
+  if stroke.tool == :core { (@core_seconds, @corings) = (@seconds, @corings + 1) }
+  stroke.last = place
+  @work(edit stroke, place)
 }
 
 fn World.work_toward(edit self, edit stroke: Stroke, place: Vec2) {

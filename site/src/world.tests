@@ -49,6 +49,13 @@ test "a ditch that already has a way out is left as it was drawn" {
   expect world.bog.ditches.reaches.keys().sorted() == List.filled_by(19, k => cell_at(64, k + 2))
 }
 
+test "a ditch that's dragged off the map runs out over the rim, and gets no other outfall" {
+  var world = World(aged(100))
+  use_tool(edit world, :ditch, vec2(64.5, 36.5), vec2(64.5, -12))
+  expect world.bog.ditches.is_running(summit)
+  expect world.bog.ditches.reaches.keys().sorted() == List.filled_by(37, k => cell_at(64, k))
+}
+
 test "a ditch stops running once its way out has been dug into the wallow" {
   var world = World(aged(100))
   use_tool(edit world, :ditch, vec2(74.5, 66.5), vec2(74.5, 36.5))
@@ -94,7 +101,7 @@ test "the deepest spots strike the same water after a drought as on a fresh mead
 
 test "the rim can't be dug, however far off the map the pointer goes" {
   var world = World(Bog(1))
-  use_tool(edit world, :dig, vec2(-900, -900), vec2(900, 900))
+  use_tool(edit world, :dig, vec2(-836, -864), vec2(964, 936))
   expect world.bog.is_dug(summit)
   expect count_cells(cell => world.bog.is_dug(cell) and grid.distance_to_edge(cell) < 4) == 0
 }
@@ -138,6 +145,24 @@ test "a bog that nobody digs in has the same peat and water as ever, to the micr
   use_tool(edit world, :dam, vec2(65.5, 66.5), vec2(65.5, 66.5))
   _ = titles_over(edit world, 400)
   expect peat_and_water(world) == (7_106_839_005, 7_063_210_511)
+}
+
+// These were recorded too. Some of the corners are within half a cell of the edge.
+test "strokes that stay on the map give the same peat and water as ever" {
+  set_time_limit(3m)
+  var world = grown(200)
+  for (tool, corners) in [
+    (Tool.dig, [vec2(30, 0), vec2(40.3, 20.1), vec2(0.2, 33), vec2(20, 71.9)]),
+    (Tool.ditch, [vec2(128, 30), vec2(70.7, 31.2), vec2(71, 32), vec2(55.1, 72)]),
+    (Tool.dam, [vec2(127.8, 31), vec2(80, 30.4), vec2(70, 33), vec2(60, 60)]),
+  ] {
+    world.touch(:press(tool, corners[0]))
+    for corner in corners[1..] { world.touch(:drag(corner)) }
+    world.touch(:lift)
+    _ = titles_over(edit world, 50)
+  }
+
+  expect peat_and_water(world) == (4_601_003_239, 4_741_685_483)
 }
 
 test "the first years pass slowly" {
@@ -190,18 +215,37 @@ test "digging never raises water to within 44 cm of the meadow" (x: u8, y: u8, d
   }
 }
 
-fn is_beyond_edge(at: Vec2) -> Bool { at.x < 0 or at.x > 128 or at.y < 0 or at.y > 72 }
-
-// A slow model of where the ring goes between two places. It tries a thousand steps, and keeps
-// those on the map. The ring stays half a cell in from the edge.
-fn ring_path(from: Vec2, to: Vec2) -> List<Vec2> {
-  [start, end] = [from, to].map(at => if is_beyond_edge(at) { at } else { grid.inside(at) })
-    else panic("there are two ends")
-  List.filled_by(1001, k => start.mix(end, F32(k) / 1000)).filter(at => not is_beyond_edge(at))
+fn is_beyond_edge(at: Vec2, by: F32 = 0) -> Bool {
+  at.x < -by or at.x > 128 + by or at.y < -by or at.y > 72 + by
 }
 
-fn is_near(cell: grid.Cell, path: [Vec2], reach: F32) -> Bool {
-  path.any(at => (grid.middle_of(cell) - at).length() < reach)
+// A slow model of the ring's way between two places, in steps. On the map, the ring stays half a
+// cell in from the edge.
+fn ring_steps(from: Vec2, to: Vec2) -> List<Vec2> {
+  ends = [from, to].map(at => if is_beyond_edge(at) { at } else { grid.inside(at) })
+  List.filled_by(1001, k => ends[0].mix(ends[1], F32(k) / 1000))
+}
+
+// No place on the way is farther than this from a step.
+const half_step: F32 = 0.13
+
+// Where there's newly dug ground, a new ditch, a new dam or a new core.
+fn places_worked(before: World, after: World) -> List<Vec2> {
+  (was, now) = (before.bog, after.bog)
+  cells = List
+    .filled_by(cell_count, cell => cell)
+    .filter(
+      cell => now.water.floors[cell] != was.water.floors[cell]
+        or (now.ditches.reaches.has(cell) and not was.ditches.reaches.has(cell))
+        or (after.core?.cell == cell and before.core?.cell != cell)
+    )
+
+  dams = now.ditches.dams.values().filter(dam => not was.ditches.dams.has(grid.cell_under(dam.at)))
+  cells.map(cell => grid.middle_of(cell)) + dams.map(dam => dam.at)
+}
+
+fn is_near(place: Vec2, others: [Vec2], reach: F32) -> Bool {
+  others.any(other => (other - place).length() < reach)
 }
 
 test "a stroke works along the part of its path that's on the map, and nowhere else" (
@@ -215,28 +259,23 @@ test "a stroke works along the part of its path that's on the map, and nowhere e
   for k, place in places {
     (before, from) = (copy world, places[max(k - 1, 0)])
     world.touch(if k == 0 { :press(tool, place) } else { :drag(place) })
-    (path, bog) = (ring_path(from, place), world.bog)
+    path = ring_steps(from, place).filter(at => not is_beyond_edge(at, by: half_step))
     if path.is_empty() {
       expect world == World { ..before, stroke: world.stroke, revision: world.revision }
     }
 
     // A tool trails the pointer by up to a stride, and so rounds off a corner that's on the map.
-    reach = tool.radius + if k > 1 and not is_beyond_edge(from) { 1.5 } else { 0.1 }
-    expect count_cells(cell => {
-      is_changed = bog.water.floors[cell] != before.bog.water.floors[cell]
-        or (bog.ditches.reaches.has(cell) and not before.bog.ditches.reaches.has(cell))
-        or (bog.ditches.dams.has(cell) and not before.bog.ditches.dams.has(cell))
-        or (world.core?.cell == cell and before.core?.cell != cell)
-      is_changed and not is_near(cell, path, reach + if tool == :core { 1.5 } else { 0 })
-    }) == 0
+    lag: F32 = if k > 1 and not is_beyond_edge(from) { 1.5 } else { 0 }
+    expect places_worked(before, world).all(at => is_near(at, path, tool.radius + half_step + lag))
 
-    cells = path.map(grid.cell_under)
-    match tool {
-      :dig => expect cells.all(cell => bog.is_dug(cell) or grid.distance_to_edge(cell) < 4)
-      :ditch =>
-        expect path.all(at => bog.ditches.reaches.any((cell, _) => is_near(cell, [at], 2.3)))
-      :core => expect path.is_empty() or world.core is not none
-      :dam => {}
+    on_map = path.filter(at => not is_beyond_edge(at))
+    ditch = world.bog.ditches.reaches.keys().map(grid.middle_of)
+    expect match tool {
+      :dig => on_map.map(grid.cell_under)
+        .all(cell => world.bog.is_dug(cell) or grid.distance_to_edge(cell) < 4)
+      :ditch => on_map.all(at => is_near(at, ditch, 2.3))
+      :core => on_map.is_empty() or world.core is not none
+      :dam => true
     }
   }
 }
