@@ -1,6 +1,6 @@
 import random
 import shading { Vec2, vec2 }
-import ./helpers as visitor { grown, titles_over, use_tool, cut_south, drag_south }
+import ./helpers as visitor { grown, run_until, titles_over, use_tool, cut_south, drag_south }
 import ./rules/core { Core }
 import ./rules/grid { Cell }
 import ./rules/helpers { count_cells, run }
@@ -108,6 +108,35 @@ test "a young bog that gets too little rain has stalled, and rises again with mo
   var world = grown(300)
   expect titles_over(edit world, 600, rainfall: 60).has("The bog has stalled.")
   expect titles_over(edit world, 100, rainfall: 150).last() == "The bog rises."
+}
+
+test "five small wallows become a low bog, and stay one until heavy rain lifts them" {
+  set_time_limit(5m)
+  var world = World(Bog(1))
+  for x in [F32(24.5), 44.5, 64.5, 84.5, 104.5] {
+    use_tool(edit world, :dig, vec2(x, 36.5), vec2(x, 36.5))
+  }
+
+  expect titles_over(edit world, 700) == ["A muddy hollow.", "The pond is closing.", "A low bog."]
+  expect titles_over(edit world, 2300) == ["A low bog."]
+  expect world.story.chapter(world.bog, 100).text
+    == "Its peat hasn't risen into a dome. That takes centuries, a wide wallow and plenty of rain."
+  expect titles_over(edit world, 299, rainfall: 200) == ["A low bog.", "The bog rises."]
+}
+
+test "a narrow wallow is a low bog for centuries, and starting over forgets that" {
+  set_time_limit(5m)
+  var world = World(Bog(1))
+  use_tool(edit world, :dig, vec2(34.5, 36.5), vec2(94.5, 36.5))
+  run_until(edit world, 699)
+  expect titles_over(edit world, 1201) == ["A low bog."]
+
+  // These reach years 169, 339 and 844.
+  world.start_over(Bog.with_hollow(1))
+  expect titles_over(edit world, 169) == ["A muddy hollow."]
+  expect titles_over(edit world, 170) == ["The pond is closing."]
+  expect titles_over(edit world, 505) == ["The bog rises."]
+  expect titles_over(edit world, 1) == ["A raised bog."]
 }
 
 test "the guide says that rain can bring back what's lost" {
