@@ -344,11 +344,13 @@ test "a ditch that has run dry gives way to the drought, and drains again with t
 
 // Someone who has watched the bog all along, and doesn't take the guide's word for anything.
 // `dammed` has the year since which each cell of the wallow's ditches has lain still behind dams,
-// and `buried` has the years over which such a cell went by itself.
+// and `buried` has the years over which such a cell went by itself. A pond has closed once its peat
+// has passed the brim and stopped growing.
 data Witness {
   highest: F32 = 0,
   has_seen_high_pools: Bool = false,
   is_peat_growing: Bool = false,
+  has_seen_pond_close: Bool = false,
   dammed: Map<Cell, Int> = Map(),
   buried: Map<Cell, (Int, Int)> = Map(),
 }
@@ -371,6 +373,7 @@ fn Witness.watch_step(edit self, edit world: World, rainfall: Rainfall) {
 
   @is_peat_growing = world.ledger().stored > before
   @highest = max(@highest, world.bog.summit())
+  if not @is_peat_growing and world.bog.summit() >= 0.3 { @has_seen_pond_close = true }
 }
 
 fn Witness.note_dammed(edit self, bog: Bog) {
@@ -407,7 +410,7 @@ fn Witness.agrees(self, chapter: Chapter, bog: Bog, rainfall: Rainfall) -> Bool 
     :meadow => count_cells(cell => bog.is_dug(cell)) == 0
     :cramped => @highest < 2.5 and not has_lost_pools
     :pond => @highest < 1.5 and height < 0.5
-    :fen => @highest < 1.5 and height > 0.2 and @is_peat_growing
+    :fen => @highest < 1.5 and height > 0.2 and @is_peat_growing and not @has_seen_pond_close
     :rising => @is_peat_growing and height > @highest / 2 and not has_lost_pools
     :dome => has_high_pools
     :stalled => not @is_peat_growing and not has_lost_pools
@@ -468,4 +471,25 @@ test "whatever a visitor does, what the guide says is true of the bog as it stan
 
   expect Chapter.all.filter(chapter => untrue.has(chapter)) == []
   expect Chapter.all.filter(chapter => not heard.has(chapter)) == []
+}
+
+test "in scattered wallows and changing rain, what the guide says stays true for centuries" {
+  set_time_limit(10m)
+  var rng = random.new(each(0..6)), world = World(Bog(1)), witness = Witness {}
+  var untrue = Set<Chapter>()
+  while count_cells(cell => world.bog.is_dug(cell)) < 700 {
+    place = some_place(edit rng)
+    use_tool(edit world, :dig, place, place)
+  }
+
+  for _ in 0..12 {
+    rainfall = 60 + rng.below(8) * 10
+    for _ in 0..20 {
+      witness.watch_step(edit world, rainfall)
+      chapter = world.story.chapter(world.bog, rainfall)
+      if not witness.agrees(chapter, world.bog, rainfall) { untrue.add(chapter) }
+    }
+  }
+
+  expect Chapter.all.filter(chapter => untrue.has(chapter)) == [] and witness.has_seen_pond_close
 }
