@@ -115,6 +115,9 @@ When none of those lines applies:
   It sends you to look for missing years only if a core along the ditch marks some.
 - A pond is closing, or a bog rising, only while it gains peat, going by the last step. If not,
   **"The bog has stalled."**
+- **"A low bog."** takes the place of "The pond is closing." and "The bog has stalled.", from the first
+  step that gains no peat while the summit is 0.3 m or more, until the summit first reaches 1.2 m.
+  Starting over forgets that step.
 
 ## The rules that it keeps
 
@@ -150,7 +153,8 @@ index.
   dammed, is only tested.
 - **The guide chooses its line by the rules above.** It says "A raised bog.", "The dome is lost.",
   "The high pools have gone.", "Mended.", "A small wallow." and the lines that come first exactly
-  when their rules hold. It measures and remembers the summit and the high pools correctly, and knows
+  when their rules hold. It says "A low bog." in place of just the two lines that it should. It
+  measures and remembers the summit, the high pools and a step that stalled correctly, and knows
   whether the last step gained peat. It sends you to look for missing years only if a core from a scar
   marks some. That it does so whenever it should is only tested. So is what it's told of the ditches:
   which run, which are dammed and by which dam, and which carried water last year.

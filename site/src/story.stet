@@ -10,6 +10,7 @@ pub table Chapter | title: Str                  | text: Str {
   cramped         | "A small wallow."           | "It drains too easily to hold up a dome. Dig it wider."
   pond            | "A muddy hollow."           | "Rain is filling it. Dead plants hardly rot under water, so they pile up as peat."
   fen             | "The pond is closing."      | "Sedge has built the peat up to the brim, and bog moss is moving in."
+  low             | "A low bog."                | "Its peat hasn't risen into a dome. That takes centuries, a wide wallow and plenty of rain."
   rising          | "The bog rises."            | "Peat holds the rain like a sponge, so the water climbs with it. Click to pull up a core."
   dome            | "A raised bog."             | "Its pools now stand meters above the meadow. What would a ditch do? Cut one and see."
   stalled         | "The bog has stalled."      | "For now its peat rots as fast as it grows. More rain or a wider wallow would lift it."
@@ -36,14 +37,24 @@ const low_dome_height = 1200 * millimeter
 const full_dome_height = 3300 * millimeter
 
 // What has happened so far, which tells a bog that has lost something from one that never had it.
-// `peak` is the highest that it has ever risen, in micrometers.
-pub type Story { pub readonly peak: Int = 0, pub readonly had_high_pools: Bool = false }
+// `peak` is the highest that it has ever risen, in micrometers. `has_stalled` is whether a step has
+// ever gained no peat while the summit was as high as a fen's.
+pub type Story {
+  pub readonly peak: Int = 0,
+  pub readonly had_high_pools: Bool = false,
+  pub readonly has_stalled: Bool = false,
+}
 
 pub fn Story.new() -> Story { Story {} }
 
 pub fn Story.follow(edit self, bog: Bog) {
   // Peat grows only in steps, but a pool can come and go between two of them.
-  if bog.year % years_per_step == 0 { @peak = max(@peak, bog.height()) }
+  if bog.year % years_per_step == 0 {
+    summit = bog.height()
+    @peak = max(@peak, summit)
+    @has_stalled = @has_stalled or (summit >= fen_height and bog.gains.sum() <= 0)
+  }
+
   @had_high_pools = @had_high_pools or bog.has_high_pools()
 }
 
@@ -114,7 +125,16 @@ pub fn Story.chapter(self, bog: Bog, rainfall: Rainfall) -> Chapter {
   }
 
   claim if result == :stalled { bog.gains.sum() <= 0 }
-  claim if result is :pond | :fen | :rising | :stalled { (result == :pond) == (height < 300_000) }
+  claim if result is :pond | :fen | :low | :rising | :stalled {
+    (result == :pond) == (height < 300_000)
+  }
+
+  // A bog that has stalled is called low until it first reaches 1.2 m, and never a closing pond.
+  claim if result is :fen | :low | :rising | :stalled {
+    (result == :low) == (@has_stalled and @peak < 1_200_000)
+  }
+
+  claim if @has_stalled { result != :fen }
 
   // Nobody is sent to look for missing years unless a core from a scar marks some.
   claim if result == :mended {
@@ -170,6 +190,7 @@ pub fn Story.chapter(self, bog: Bog, rainfall: Rainfall) -> Chapter {
 
   if has_high_pools and @peak >= full_dome_height { return :dome }
   if summit < fen_height { return :pond }
+  if @has_stalled and @peak < low_dome_height { return :low }
   if bog.gains.sum() <= 0 { return :stalled }
   if @peak < low_dome_height { :fen } else { :rising }
 }
