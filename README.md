@@ -26,7 +26,8 @@ About a quarter of the time that leaves the panel's sum a tonne out, as in year 
   dry.
 - **Dam.** Drag along the ditch. The water comes back and moss buries the scar, which stays in the
   slice and in later cores. Dams are spaced out, but any water that still runs near the pointer gets
-  one of its own.
+  one of its own. A ditch that isn't running is drawn with water only in cells that hold some at or
+  above its bed, and empty elsewhere.
 - **Dig.** Widen the hollow, cut a lake in the peat, or start from a bare meadow. A wider wallow
   grows a higher dome. A spade takes only the water that was in the peat that it cuts. The deepest
   spots strike groundwater, whatever the rain.

@@ -228,15 +228,16 @@ pub fn is_within(box: BoundingBox, outer: BoundingBox) -> Bool {
 }
 
 // Swipes until all of the target is in the window, and returns whether it got there. Each swipe
-// starts on the panel, the slice or the tools, and only where a fingertip's height of one is showing.
+// starts on the panel, the slice or the tools, and only where a fingertip's height of one is
+// showing.
 pub fn swipe_to(tab: BrowserTab, target: Str, window: BoundingBox) -> Bool {
   for _ in 0..12 {
     box = tab.bounding_box(target)
     if is_within(box, window) { return true }
-    grip = tab
-      .bounding_boxes(css("aside, .slice, .tools"))
-      .map(part => shown_of(part, window))
-      .max_by(part => part.height.to_int_clamped()) else return false
+    grip = tab.bounding_boxes(css("aside, .slice, .tools"))
+        .map(part => shown_of(part, window))
+        .max_by(part => part.height.to_int_clamped())
+      else return false
 
     if grip.height < 44.0 { return false }
     distance = (window.height - box.height) / 2.0 - box.y

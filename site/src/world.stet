@@ -114,7 +114,9 @@ fn World.pass_year(edit self, rainfall: Rainfall) {
   claim @story.had_high_pools == (old @story.had_high_pools or @bog.has_high_pools())
 
   // It also remembers any step that gained no peat with the summit at 0.3 m or more.
-  claim @story.has_stalled == (old @story.has_stalled or (@bog.year % 5 == 0 and @bog.height() >= 300_000 and @bog.gains.sum() <= 0))
+  claim @story.has_stalled
+    == (old @story.has_stalled
+      or (@bog.year % 5 == 0 and @bog.height() >= 300_000 and @bog.gains.sum() <= 0))
 
   @bog.pass_year(rainfall)
   if edit @never_ditched is some(other) { other.pass_year(rainfall) }

@@ -318,9 +318,11 @@ pub fn Bog.are_ditches_dry(self, rainfall: Rainfall) -> Bool {
 
 // In the shallows a ditch is emptied to the ground, so only its outflow shows that water reaches
 // it.
-fn Bog.is_bed_wet(self, cell: Cell) -> Bool {
-  @outflows[cell] > 0
-    or (@water.depths[cell] > 0 and @water.level(cell) >= @meadow[cell] - ditch_fall)
+fn Bog.is_bed_wet(self, cell: Cell) -> Bool { @outflows[cell] > 0 or @has_water_at_bed(cell) }
+
+// Whether a cell holds some water at or above the level that ditches are cut to.
+pub fn Bog.has_water_at_bed(self, cell: Cell) -> Bool {
+  @water.depths[cell] > 0 and @water.level(cell) >= @meadow[cell] - ditch_fall
 }
 
 // A still ditch is mended once its moss has nearly reached the top of the water.

@@ -1,11 +1,13 @@
 // Ditches and dams, on the map and in the slice.
 import gpu
-import graphics { RenderPass }
+import graphics { Grid, RenderPass }
 import shading {
-  Quad, Rgba, Vec2, abs, black, fract, noise, saturate, sin, smoothstep, srgb, transparent, vec2,
+  Quad, Rgba, Vec2, abs, black, fract, mix, noise, saturate, sin, smoothstep, srgb, transparent,
+  vec2,
 }
-import ../rules/bog { years_to_mend }
+import ../rules/bog { Bog, years_to_mend }
 import ../rules/ditches { Dam, Ditches, Reach }
+import ../rules/grid
 import ./land { Land }
 import ./paint { coverage, distance_to_segment, over, toward_sun }
 import ./palette
@@ -20,20 +22,38 @@ const timber = srgb(0xe6c48a)
 // `healing` runs from 0 to 1 as a still reach grows over.
 data Trench { from: Vec2, to: Vec2, is_running: Bool, is_dry: Bool, course: F32, healing: F32 }
 
-fn trench_of(reach: Reach, are_dry: Bool) -> Trench {
+fn trench_of(reach: Reach, is_dry: Bool) -> Trench {
   Trench {
     from: reach.at - reach.along * 0.7,
     to: reach.at + reach.along * 0.7,
     is_running: reach.is_running(),
-    is_dry: reach.is_running() and are_dry,
+    is_dry,
     course: F32(reach.course else 0),
     healing: saturate(F32(reach.idle_years) / F32(years_to_mend)),
   }
 }
 
-// All the banks are drawn before any of the water, so that reaches join without a seam.
-pub fn draw_on_map(edit pass: RenderPass, ditches: Ditches, are_dry: Bool, land: Land, view: View) {
-  trenches = gpu.Buffer.of(ditches.reaches.values().map(reach => trench_of(reach, are_dry)))
+// This is 1 in each cell that has water at a ditch's bed, and 0 elsewhere.
+fn wet_cells(bog: Bog) -> Grid<F32> {
+  var wet = Grid.filled(grid.width, grid.height, F32(0))
+  wet.cells = gpu.Buffer.of(List.filled_by(grid.cell_count, cell => if bog.has_water_at_bed(cell) {
+    F32(1)
+  } else {
+    0
+  }))
+
+  wet
+}
+
+// All the banks are drawn before any of the water, so that reaches join without a seam. Running
+// ditches are dry all together, if `are_dry`, and a still one goes by its own cells.
+pub fn draw_on_map(edit pass: RenderPass, bog: Bog, are_dry: Bool, land: Land, view: View) {
+  if bog.ditches.reaches.is_empty() { return }
+  wet = wet_cells(bog)
+  trenches = gpu.Buffer.of(bog.ditches.reaches.map((cell, reach) => {
+    trench_of(reach, if reach.is_running() { are_dry } else { not bog.has_water_at_bed(cell) })
+  }))
+
   pass.draw_quads(
     trenches,
     :alpha,
@@ -44,10 +64,10 @@ pub fn draw_on_map(edit pass: RenderPass, ditches: Ditches, are_dry: Bool, land:
     trenches,
     :alpha,
     trench => Quad.stroke(trench.from, trench.to, 1.3),
-    (pixel, trench) => trench.water_at(pixel.position_2d(), land, view),
+    (pixel, trench) => trench.water_at(pixel.position_2d(), wet, land, view),
   )
   pass.draw_quads(
-    gpu.Buffer.of(ditches.dams.values()),
+    gpu.Buffer.of(bog.ditches.dams.values()),
     :premultiplied,
     dam => Quad.square(dam.at, 2.6),
     (pixel, dam) => dam_from_above(pixel.position_2d() - dam.at, dam.along, view),
@@ -69,15 +89,16 @@ fn Trench.bank_at(self, at: Vec2, land: Land, view: View) -> Rgba {
   color.with_alpha(coverage(distance - 1.1 + @healing * 0.3, view.pixel_size))
 }
 
-// Glints run down an open ditch, unless it's dry. A dammed one brims, and then moss closes in from
-// its sides.
-fn Trench.water_at(self, at: Vec2, land: Land, view: View) -> Rgba {
+// Glints run down an open ditch, unless it's dry. A still one brims as far as the wet cells reach,
+// and then moss closes in from its sides.
+fn Trench.water_at(self, at: Vec2, wet: Grid<F32>, land: Land, view: View) -> Rgba {
   if @is_dry or @is_drowned(at, land) { return transparent }
   distance = distance_to_segment(at, @from, @to) + noise(at * 2) * 0.15
   glint = smoothstep(0.3, 1, sin(@course * 0.9 + view.time * 7)) * noise(at * 3 + view.time * 2)
   color = if @is_running { stream.mix(foam, glint) } else { palette.shallows * 1.2 }
   radius = if @is_running { 0.4 } else { 0.85 - @healing * 0.55 }
-  color.with_alpha(coverage(distance - radius, view.pixel_size))
+  share = if @is_running { 1 } else { smoothstep(0.35, 0.55, wet.sample(at.over(grid.size), mix)) }
+  color.with_alpha(coverage(distance - radius, view.pixel_size) * share)
 }
 
 fn dam_from_above(offset: Vec2, along: Vec2, view: View) -> Rgba {

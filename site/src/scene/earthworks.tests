@@ -40,7 +40,13 @@ test "a ditch across the dry meadow is empty" {
     run_for(tab, years)
     look(tab)
     ditch = map_colors(tab, (30.5, 36.8), (88.5, 36.8), 58)
-    expect not ditch.any(is_blue) and ditch.count(color => color.g < 100) > 40
+    expect not ditch.any(is_blue)
+
+    // Its bed turns from brown to olive as it heals, and both are redder than the grass.
+    expect ditch.count(color => color.r * 10 > color.g * 8) > 40
+    expect map_colors(tab, (30.5, 40.0), (88.5, 40.0), 58)
+        .count(color => color.r * 10 > color.g * 8)
+      < 10
   }
 }
 

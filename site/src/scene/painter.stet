@@ -83,7 +83,7 @@ pub fn Painter.draw_map(
   frame.render_to_screen(black, (edit pass) => {
     pass.camera = view.camera
     pass.fill(pixel => ground.color_at(pixel.position_2d(), @land, view))
-    earthworks.draw_on_map(edit pass, world.bog.ditches, are_ditches_dry, @land, view)
+    earthworks.draw_on_map(edit pass, world.bog, are_ditches_dry, @land, view)
     @woods.draw_on_map(edit pass, view)
     cranes.draw(edit pass, view)
     rain.draw_on_map(edit pass, view)
