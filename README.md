@@ -7,13 +7,6 @@ shows its layers and its water level. It's written in Stet, and needs a browser 
     stet run               # serves it at http://127.0.0.1:8080
     stet test --scripts    # takes ten to fifteen minutes, since the page is drawn on a software GPU
 
-## A question for the owner
-
-**May "released" give way, so that the CO₂ figures add up?** The ticket rounds each figure by itself.
-About a quarter of the time that leaves the panel's sum a tonne out, as in year 300, which would read
-15,862 = 15,454 + 407. That the figures add up is a rule that must always hold, so just then
-"released" is rounded the other way, here to 408. It's still less than a tonne from the truth.
-
 ## What you can do
 
 - **Run centuries of rain.** A dome takes about a minute. You can pause, hurry, or change the rain.
@@ -79,7 +72,8 @@ unit. Switching changes nothing in any bog, or in the map, the slice, the cores 
 - **The three figures** are converted from their own grams, at 44 of CO₂ to 12 of carbon, and rounded
   to the nearest tonne, with halves going up. Where they then wouldn't add up, "released" is rounded
   the other way. In carbon, "from the air" and "stored" are rounded down, and "released" is the rest.
-  From a million tonnes of CO₂ they're in smaller type, so that they still fit.
+  So in either unit it can step back a tonne. From a million tonnes of CO₂ they're in smaller type, so
+  that they still fit.
 - **The comparisons** keep their words, and go by the whole tonnes of CO₂ that each bog's panel would
   show. So two bogs can store the same in one unit, and differ in the other.
 - **The chart's side** is numbered in round tonnes of CO₂, and its years and marks stay where they were.
@@ -123,9 +117,9 @@ When none of those lines applies:
 ## The rules that it keeps
 
 These rules are proved for all inputs and in any year, but for the parts that say otherwise. The proofs
-are about the bog's numbers, and not about the pictures or where a click lands. REVIEWS.md has four
-cases where those disagree. It also isn't proved that the program never stops on an overflow or a bad
-index.
+are about the bog's numbers, and not about the pictures or which place a pixel stands for. "Limits" has
+the known cases where those disagree. It also isn't proved that the program never stops on an overflow
+or a bad index.
 
 - **Carbon taken from the air equals what is stored plus what has been released,** to the gram, in
   every cell and in their total. What's stored is exactly what the layers hold. The panel's three
@@ -197,10 +191,13 @@ These are only tested:
   visitor uses the tools and the rain.
 - That a core's dates name their plants, keep clear of its mark and stay in order with it, on a phone
   too.
+- That swipes which keep off the map reach all of the page, and that no tip covers a tool. Each is
+  tried on some twenty sizes of screen, from 320 by 320.
 - Everything on the screen. The page's tests read its text, read its chart off the axes, and look in
   its pictures for mud, pools, moss, heather, layers, the water level, the dashed line, ditches and
   their glints, dams, cores, pines, rain, specks and cranes. They check that nothing in the panel
-  overlaps at 1280 by 800 or on a phone. test/focus-ring.py, which needs Python, looks in screenshots
+  overlaps at 1280 by 800 or on a phone, and that a still ditch is blue only where its cells hold
+  water. test/focus-ring.py, which needs Python, looks in screenshots
   for the gold ring that shows the map's focus.
 
 ## Limits
@@ -217,6 +214,22 @@ on a software GPU.
 - **Each comparison is a whole bog to run,** so with both a year is three times the work, and a slow
   computer runs fewer years a second.
 - **A bog isn't saved.** A reload loses it, and "New hollow" and "Dig your own" don't ask first.
+- **A drag rounds off its corners.** The tool follows the pointer in strides of 1.5 cells, so after a
+  sharp turn and a long jump it can work up to that far from the straight line between two rings.
+
+REVIEWS.md has the inputs for these, which are left as they are:
+
+- A bog that reaches the map's edge is smeared out to the edge of the picture.
+- On the widest wallow in heavy rain, the water level can run off the top of the slice, and a lake can
+  stand in a heap with no peat to hold it up.
+- The guide ignores a ditch of five cells, though it does real harm.
+- At Fast, a ditch can grow over while it's still being cut.
+- Space or Enter uses the tool in the middle of the map when the pointer is elsewhere on the page, and
+  no ring is shown.
+- At 50% rain the guide says that the water sinks and the peat rots, even while a new bog fills and
+  grows.
+- Dams in a ditch that runs east and west stand clear of the water on the map, but can be stubs under
+  it in the slice.
 
 ## The code
 
