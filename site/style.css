@@ -133,7 +133,7 @@ aside header button[aria-pressed="true"] { color: var(--peat); background: var(-
   .core { min-height: 24rem; }
 
   /* A swipe on the map uses the tool, so on a short screen the map leaves room to scroll by: the
-     tools, a glimpse of the slice, and two lines of the guide. */
+     tools, a glimpse of the slice, and two lines of the guide, which takes its own touches. */
   .map { max-height: calc(100svh - 5.2rem); }
   #map { max-height: calc(100svh - 5.2rem - 3.1rem); }
   .guide { pointer-events: auto; }

@@ -201,8 +201,9 @@ pub fn World.touch(edit self, touch: Touch) {
 pub fn World.tool_in_use(self) -> Tool? { @stroke?.tool }
 
 fn World.press(edit self, tool: Tool, place: Vec2) {
-  var stroke = Stroke { tool, pointer: grid.aim(place) else place, last: place }
-  if grid.aim(place) is some(spot) { @set_down(edit stroke, spot) }
+  pointer = grid.aim(place) else place
+  var stroke = Stroke { tool, pointer, last: pointer }
+  if grid.is_on_map(place) { @set_down(edit stroke, pointer) }
   @stroke = stroke
 }
 

@@ -35,13 +35,9 @@ fn trench_of(reach: Reach, is_dry: Bool) -> Trench {
 
 // This is 1 in each cell that has water at a ditch's bed, and 0 elsewhere.
 fn wet_cells(bog: Bog) -> Grid<F32> {
+  has_water = List.filled_by(grid.cell_count, cell => bog.has_water_at_bed(cell))
   var wet = Grid.filled(grid.width, grid.height, F32(0))
-  wet.cells = gpu.Buffer.of(List.filled_by(grid.cell_count, cell => if bog.has_water_at_bed(cell) {
-    F32(1)
-  } else {
-    0
-  }))
-
+  wet.cells = gpu.Buffer.of(has_water.map(is_wet => if is_wet { F32(1) } else { 0 }))
   wet
 }
 
