@@ -5,7 +5,7 @@ its own water, ringed with pools and red hummocks. You watch it from above, and 
 shows its layers and its water level. It's written in Stet, and needs a browser that has WebGPU.
 
     stet run               # serves it at http://127.0.0.1:8080
-    stet test --scripts    # takes ten to fifteen minutes, since the page is drawn on a software GPU
+    stet test --scripts    # takes about fifteen minutes, since the page is drawn on a software GPU
 
 ## What you can do
 

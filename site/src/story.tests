@@ -461,7 +461,7 @@ fn wander(edit world: World, seed: Int, edit heard: Set<Chapter>, edit untrue: S
 }
 
 test "whatever a visitor does, what the guide says is true of the bog as it stands" {
-  set_time_limit(10m)
+  set_time_limit(40m)
   var heard = Set<Chapter>(), untrue = Set<Chapter>()
   for seed in 0..10 {
     var bog = if seed % 3 == 0 { Bog(1) } else { Bog.with_hollow(u16(seed)) }
